@@ -1,0 +1,25 @@
+// Incidents for tests to share.
+import ./fish { Fish }
+import ./incident { Deed, Incident, Onlooker }
+import ./sight { Cover, Point }
+
+// A deed at the station. Those who see it are in open water on the left, and those from whom it's
+// hidden are behind a boulder on the right.
+pub fn incident(
+  deed: Deed,
+  client: Fish,
+  seen_by: [Fish] = [],
+  hidden_from: [Fish] = [],
+  day: Int = 1,
+) -> Incident {
+  in_the_open = seen_by.map(fish => Onlooker { fish, eye: Point { x: 200, y: 200 } })
+  behind_cover = hidden_from.map(fish => Onlooker { fish, eye: Point { x: 1100, y: 560 } })
+  Incident {
+    day,
+    deed,
+    client,
+    place: Point { x: 640, y: 400 },
+    onlookers: in_the_open + behind_cover,
+    covers: [Cover { center: Point { x: 970, y: 520 }, radius: 60 }],
+  }
+}
