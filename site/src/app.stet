@@ -3,6 +3,9 @@ import ./art/brush
 import ./art/cover
 import ./art/scenery
 import ./play/reef
+import ./art/client
+import ./play/body { Pose }
+import ./rules/fish { Fish }
 
 fn animate(canvas: HTMLCanvasElement) {
   loop {
@@ -11,6 +14,11 @@ fn animate(canvas: HTMLCanvasElement) {
     scenery.draw_backdrop(pen, seconds)
     for rock in reef.rocks { cover.draw_rock(pen, rock) }
     for shoal in reef.shoals(:calm, seconds) { cover.draw_shoal(pen, shoal, seconds) }
+    for i, fish in Fish.all {
+      center = reef.at(180.0 + 310.0 * F64(i % 4), 130.0 + 200.0 * F64(i / 4))
+      client.draw(pen, fish, Pose { center, scale: 0.62, stroke: seconds * 3.0 }, reef.station)
+    }
+
     scenery.draw_foreground(pen, seconds)
   }
 }
