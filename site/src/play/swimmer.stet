@@ -1,0 +1,119 @@
+// A fish while it's near the station: what it's there for, and how it moves.
+import random { Rng }
+import ../rules/chronicle { Ending, Visit }
+import ../rules/fish { Fish }
+import ../rules/opinion { Opinion }
+import ../rules/skin { Morsel, Skin }
+import ../rules/tide { Tide, ticks_per_second }
+import ./body { Pose }
+import ./reef { Vector, at }
+
+const slime_patches = 3
+const fewest_parasites = 2
+
+// Fish that aren't being cleaned are further off, and so look smaller.
+pub const distant_scale = 0.4
+
+pub type Errand = waiting(berth: Size) | served | leaving | passing
+
+pub data Swimmer {
+  fish: Fish,
+  errand: Errand,
+  pose: Pose,
+  // This is 1 if it wants to face right, and -1 for left.
+  heading: F64,
+  velocity: Vector = at(0.0, 0.0),
+  skin: Skin = Skin([], []),
+  // These are in ticks. A local has no limit to its patience.
+  patience: Int? = none,
+  waited: Int = 0,
+}
+
+pub fn Swimmer.client(
+  fish: Fish,
+  opinion: Opinion,
+  tide: Tide,
+  berth: Size,
+  edit rng: Rng,
+) -> Swimmer {
+  var sites = List.filled_by(body.site_count, site => Size(site))
+  rng.shuffle(edit sites)
+  parasites = max(opinion.parasites - tide.scarcity, fewest_parasites)
+  heading = heading_at(berth)
+  Swimmer {
+    fish,
+    errand: :waiting(berth),
+    pose: offstage(heading, reef.berths[berth].y),
+    heading,
+    skin: Skin(sites[slime_patches..slime_patches + parasites], sites[..slime_patches]),
+    patience: if fish.is_local() { none } else { opinion.patience_seconds * ticks_per_second },
+  }
+}
+
+pub fn Swimmer.passer_by(fish: Fish) -> Swimmer {
+  heading = if Int(fish) % 2 == 0 { 1.0 } else { -1.0 }
+  Swimmer { fish, errand: :passing, pose: offstage(heading, 120.0), heading }
+}
+
+fn offstage(heading: F64, y: F64) -> Pose {
+  Pose { center: at(reef.station.x - heading * 760.0, y), scale: distant_scale, facing: heading }
+}
+
+// A waiting fish faces the station.
+fn heading_at(berth: Size) -> F64 { (reef.station.x - reef.berths[berth].x).sign() }
+
+pub fn Swimmer.is_client(self) -> Bool { @errand is :waiting(_) | :served }
+
+pub fn Swimmer.has_lost_patience(self) -> Bool {
+  @errand is :waiting(_) and @patience is some(limit) and @waited >= limit
+}
+
+pub fn Swimmer.has_gone(self) -> Bool {
+  not @is_client()
+    and (@pose.center.y < -90.0 or (@pose.center.x - reef.station.x) * @heading > 790.0)
+}
+
+pub fn Swimmer.eye(self) -> Vector { @pose.locate(body.build_of(@fish.species).eye(@pose.stroke)) }
+
+pub fn Swimmer.place_of(self, morsel: Morsel) -> Vector {
+  @pose.locate(body.site_on(@fish.species, morsel.site, @pose.stroke))
+}
+
+pub fn Swimmer.visit(self, day: Int, ending: Ending) -> Visit {
+  Visit {
+    fish: @fish,
+    day,
+    brought: @skin.brought(:parasite),
+    picked: @skin.eaten(:parasite),
+    bites: @skin.eaten(:slime),
+    ending,
+  }
+}
+
+pub fn Swimmer.swim(edit self, tide: Tide, seconds: F64) {
+  if @errand is :waiting(berth) {
+    @waited += 1
+    @heading = heading_at(berth)
+  }
+
+  @velocity = @velocity.mix(@wanted_velocity(tide, seconds), 0.2)
+  @pose.center += @velocity / F64(ticks_per_second)
+  @pose.scale += ((if @errand == :served { 1.0 } else { distant_scale }) - @pose.scale) * 0.06
+  @pose.facing += (@heading - @pose.facing) * 0.12
+  @pose.tilt += ((@velocity.y * @heading / 700.0).clamp(-0.5, 0.5) - @pose.tilt) * 0.1
+  @pose.stroke += 0.04 + @velocity.length() / 3500.0
+}
+
+fn Swimmer.wanted_velocity(self, tide: Tide, seconds: F64) -> Vector {
+  phase = seconds + F64(Int(@fish)) * 1.7
+  drift = at(42.0 * (phase * 1.1).sin(), 34.0 * (phase * 1.7).sin()) * tide.sway
+  target = match @errand {
+    :waiting(berth) => reef.berths[berth] + drift * 0.2
+    :served => reef.station + drift
+    :leaving => return at(@heading * 420.0, -330.0)
+    :passing => return at(@heading * 100.0, drift.y * 0.3)
+  }
+
+  gap = target - @pose.center
+  gap.normalize_or_zero() * min(gap.length() * 4.5, 800.0)
+}
