@@ -1,5 +1,6 @@
 // One day at the station, which moves on a tick at a time. It knows nothing about the page.
 import random { Rng }
+import ../rules/belly { Belly, Food }
 import ../rules/chronicle { Chronicle, Ending }
 import ../rules/fish { Fish }
 import ../rules/incident { Deed, Incident, Onlooker }
@@ -9,27 +10,41 @@ import ../rules/tide { Day, Tide, ticks_per_day, ticks_per_second }
 import ./reef { Vector }
 import ./schedule { Arrival }
 import ./swimmer { Swimmer }
+import ./wrasse { Order, Wrasse }
+
+// While no fish is near, this many ticks pass at each step.
+const quiet_pace = 6
+
+// Something that has just happened, for the page to show and sound.
+pub type Event = ate(Food) | missed | called | snapped | judged(Fish, impression: Int) | finished
+pub data Cue { event: Event, place: Vector, age: Int = 0 }
+pub const cue_lifetime = 90
 
 pub type Shift {
   pub readonly day: Day,
   pub readonly chronicle: Chronicle,
+  pub readonly belly: Belly,
+  pub readonly wrasse: Wrasse = Wrasse(),
   pub readonly ticks: Int = 0,
+  pub readonly cues: List<Cue> = [],
   // These are in the order that they arrived, which is the order that they're served in.
   pub readonly swimmers: List<Swimmer> = [],
   expected: List<Arrival>,
   rng: Rng,
 }
 
-pub fn Shift.new(day: Day, take chronicle: Chronicle, seed: Int) -> Shift {
+pub fn Shift.new(day: Day, take chronicle: Chronicle, belly: Belly, seed: Int) -> Shift {
   expected = schedule.arrivals(day, chronicle.incidents)
-  Shift { day, chronicle, expected, rng: random.stream(seed, day) }
+  Shift { day, chronicle, belly, expected, rng: random.stream(seed, day) }
 }
 
 pub fn Shift.tide(self) -> Tide { Tide.on(@day) }
 
 pub fn Shift.seconds(self) -> F64 { F64(@ticks) / F64(ticks_per_second) }
 
-pub fn Shift.is_over(self) -> Bool { @ticks >= ticks_per_day }
+pub fn Shift.is_over(self) -> Bool { @ticks >= ticks_per_day or @belly.is_empty() }
+
+pub fn Shift.is_quiet(self) -> Bool { @swimmers.is_empty() }
 
 pub fn Shift.covers(self) -> List<Cover> { reef.covers(@tide(), @seconds()) }
 
@@ -41,22 +56,84 @@ pub fn Shift.opinion_of(self, fish: Fish) -> Opinion {
 pub fn Shift.served(self) -> Size? { @swimmers.find_where(swimmer => swimmer.errand == :served) }
 
 // Everyone who is in the picture is looking, whether they're waiting, leaving or passing by.
-pub fn Shift.onlookers(self, client: Fish) -> List<Onlooker> {
+fn Shift.onlookers(self, client: Fish) -> List<Onlooker> {
   present = @swimmers.filter(swimmer => swimmer.fish != client and reef.is_in_view(swimmer.eye()))
   present.map(swimmer => Onlooker { fish: swimmer.fish, eye: reef.point_of(swimmer.eye()) })
 }
 
-pub fn Shift.tick(edit self) {
+pub fn Shift.order(edit self, order: Order) { @wrasse.obey(order) }
+
+// Moves on by a sixtieth of a second of the player's time. The cues that this adds have an age
+// of 0.
+pub fn Shift.step(edit self) {
+  if @is_over() { return }
+  for edit cue in @cues { cue.age += 1 }
+  @cues.retain(cue => cue.age < cue_lifetime)
+  if @wrasse.swim() { @nip(@wrasse.position) }
+  for _ in 0..if @is_quiet() { quiet_pace } else { 1 } { @tick() }
+}
+
+fn Shift.tick(edit self) {
   if @is_over() { return }
   @admit_next()
   @serve_next()
   @ticks += 1
+  @belly.burn_for_a_tick(@tide())
 
   (tide, seconds) = (@tide(), @seconds())
   for edit swimmer in @swimmers { swimmer.swim(tide, seconds) }
   @swimmers.retain(swimmer => not swimmer.has_gone())
   @let_impatient_go()
   if @is_over() { @close() }
+}
+
+fn Shift.nip(edit self, place: Vector) {
+  if @served() is some(index) and @swimmers[index].morsel_at(place) is some(morsel) {
+    @eat(index, morsel, place)
+  } else if @swimmers.find_where(swimmer => swimmer.is_called_at(place)) is some(index) {
+    @call(index)
+  } else {
+    @cues.push(Cue { event: :missed, place })
+  }
+}
+
+fn Shift.eat(edit self, index: Size, morsel: Size, place: Vector) {
+  food = @swimmers[index].skin.feed(morsel, edit @belly) else return
+  @cues.push(Cue { event: :ate(food), place })
+  if food == :slime { return @answer_bite(index, place) }
+  if @swimmers[index].skin.parasites_left() > 0 { return }
+
+  @cues.push(Cue { event: :finished, place: @swimmers[index].pose.center })
+  @record(:cleaned, @swimmers[index].fish, place)
+  @end_visit(index, :spotless)
+}
+
+fn Shift.answer_bite(edit self, index: Size, place: Vector) {
+  fish = @swimmers[index].fish
+  @record(:bit, fish, place)
+  @swimmers[index].velocity.y += 900.0
+  if fish.species.is_predator {
+    @wrasse.daze()
+    @cues.push(Cue { event: :snapped, place })
+  }
+
+  if @swimmers[index].has_had_enough() { @end_visit(index, :bolted) }
+}
+
+// Brings a waiting fish to the station at once. A local who is there goes back to wait with what's
+// left of its parasites, but a visitor takes offense and leaves.
+fn Shift.call(edit self, index: Size) {
+  if @served() is some(current) {
+    if @swimmers[current].fish.is_local() {
+      @swimmers[current].errand = @swimmers[index].errand
+    } else {
+      @record(:rushed, @swimmers[current].fish, @swimmers[current].pose.center)
+      @end_visit(current, :sent_off)
+    }
+  }
+
+  @swimmers[index].errand = :served
+  @cues.push(Cue { event: :called, place: @swimmers[index].pose.center })
 }
 
 // A client that finds every berth taken hangs back, out of sight, until one is free.
@@ -88,18 +165,28 @@ fn Shift.let_impatient_go(edit self) {
 // Nobody blames the cleaner for the sunset, so these visits end with no incident.
 fn Shift.close(edit self) {
   for index in 0..@swimmers.size {
-    if @swimmers[index].is_client() { @end_visit(index, :dusk) }
+    if @swimmers[index].is_client() { @end_visit(index, :closed) }
   }
 }
 
-fn Shift.record(edit self, deed: Deed, client: Fish, place: Vector) {
-  incident = Incident {
+// The incident that there would be if this were done now.
+pub fn Shift.imagine(self, deed: Deed, client: Fish, place: Vector) -> Incident {
+  Incident {
     day: @day,
     deed,
     client,
     place: reef.point_of(place),
     onlookers: @onlookers(client),
     covers: @covers(),
+  }
+}
+
+fn Shift.record(edit self, deed: Deed, client: Fish, place: Vector) {
+  incident = @imagine(deed, client, place)
+  for swimmer in @swimmers {
+    if not incident.is_known_to(swimmer.fish) { continue }
+    event = Event.judged(swimmer.fish, incident.impression_on(swimmer.fish))
+    @cues.push(Cue { event, place: swimmer.eye() })
   }
 
   @chronicle.add_incident(incident)

@@ -1,10 +1,10 @@
 import ../rules/samples
 
 fn run(edit shift: Shift, seconds: Int) {
-  for _ in 0..seconds * ticks_per_second { shift.tick() }
+  for _ in 0..seconds * ticks_per_second { shift.step() }
 }
 
-fn first_day() -> Shift { Shift(1, Chronicle(), 7) }
+fn first_day() -> Shift { Shift(1, Chronicle(), Belly(), 7) }
 
 fn clients(shift: Shift) -> List<Fish> {
   shift.swimmers.filter(swimmer => swimmer.is_client()).map(swimmer => swimmer.fish)
@@ -31,17 +31,97 @@ test "locals wait until dusk" {
   run(edit shift, 80)
   expect shift.ticks == ticks_per_day and shift.chronicle.visits.size == 7
   for visit in shift.chronicle.visits {
-    expect visit.ending == if visit.fish.is_local() { Ending.dusk } else { Ending.gave_up }
+    expect visit.ending == if visit.fish.is_local() { Ending.closed } else { Ending.gave_up }
   }
 }
 
 test "a local that shuns the station swims past and looks, but pays no visit" {
   var chronicle = Chronicle()
   chronicle.add_incident(samples.incident(:bit, :gus))
-  var shift = Shift(2, chronicle, 7)
+  var shift = Shift(2, chronicle, Belly(), 7)
   run(edit shift, 5)
   expect shift.onlookers(:pia).any(onlooker => onlooker.fish == :gus)
   run(edit shift, 70)
   expect shift.chronicle.visits_of(:gus).is_empty()
   expect shift.swimmers.all(swimmer => swimmer.fish != :gus)
+}
+
+// Nips the first of the client's morsels of this kind, and returns where that was.
+fn nip_one(edit shift: Shift, food: Food) -> Vector {
+  client = shift.swimmers[shift.served() else panic("nobody is at the station")]
+  morsel = client.skin.morsels.first_where(it => it.food == food and not it.is_eaten)
+  place = client.place_of(morsel else panic("there's none left"))
+  shift.nip(place)
+  place
+}
+
+fn call_forward(edit shift: Shift, fish: Fish) {
+  swimmer = shift.swimmers.first_where(it => it.fish == fish) else panic("it isn't here")
+  shift.nip(copy swimmer.pose.center)
+  run(edit shift, 1)
+}
+
+test "nipping the same parasite twice feeds the cleaner once" {
+  var shift = first_day()
+  run(edit shift, 5)
+  hungry = shift.belly.percent()
+  place = nip_one(edit shift, :parasite)
+  shift.nip(place)
+  expect shift.belly.percent() == hungry + 2
+}
+
+test "the last parasite ends the visit, and the next in line comes forward" {
+  var shift = first_day()
+  run(edit shift, 5)
+  for _ in 0..5 { _ = nip_one(edit shift, :parasite) }
+  expect shift.chronicle.visits.map(it => (it.fish, it.picked, it.ending))
+    == [(Fish.gus, 5, Ending.spotless)]
+  shift.step()
+  expect shift.served() == 1
+}
+
+test "a grouper dazes the cleaner for one bite, and bolts at the second" {
+  var shift = first_day()
+  run(edit shift, 5)
+  _ = nip_one(edit shift, :slime)
+  expect shift.wrasse.is_dazed() and clients(shift).has(:gus)
+  run(edit shift, 2)
+  expect not shift.wrasse.is_dazed()
+  _ = nip_one(edit shift, :slime)
+  expect shift.chronicle.visits.map(it => (it.bites, it.ending)) == [(2, Ending.bolted)]
+}
+
+test "a visitor bolts at the first bite" {
+  var shift = first_day()
+  run(edit shift, 5)
+  call_forward(edit shift, :pia)
+  _ = nip_one(edit shift, :slime)
+  expect not clients(shift).has(:pia) and not shift.wrasse.is_dazed()
+}
+
+test "a local that makes way keeps its place and its parasites, but a visitor leaves" {
+  var shift = first_day()
+  run(edit shift, 5)
+  _ = nip_one(edit shift, :parasite)
+  call_forward(edit shift, :pia)
+  call_forward(edit shift, :morag)
+  expect shift.chronicle.visits.map(it => (it.fish, it.ending)) == [(Fish.pia, Ending.sent_off)]
+  for _ in 0..5 { _ = nip_one(edit shift, :parasite) }
+  shift.step()
+  expect shift.served() == 0 and shift.swimmers[0].skin.parasites_left() == 4
+}
+
+test "a bite is seen from open water, but not from behind the tall rocks" {
+  var shift = first_day()
+  run(edit shift, 4)
+  (shift.swimmers[2].errand, shift.swimmers[3].errand) = (:waiting(2), :waiting(5))
+  run(edit shift, 3)
+  _ = nip_one(edit shift, :slime)
+  expect shift.opinion_of(:dot) == :shunning and shift.opinion_of(:morag) == :curious
+}
+
+test "the day stops when the cleaner starves" {
+  var shift = Shift(5, Chronicle(), Belly(), 7)
+  run(edit shift, 75)
+  expect shift.belly.is_empty() and shift.ticks == ticks_per_day / 2
 }

@@ -1,5 +1,6 @@
 // A fish while it's near the station: what it's there for, and how it moves.
 import random { Rng }
+import ../rules/belly { Food }
 import ../rules/chronicle { Ending, Visit }
 import ../rules/fish { Fish }
 import ../rules/opinion { Opinion }
@@ -10,6 +11,10 @@ import ./reef { Vector, at }
 
 const slime_patches = 3
 const fewest_parasites = 2
+
+// How close a nip has to be. Slime takes a more exact aim, so that it's seldom bitten by mistake.
+const parasite_reach = 27.0
+const slime_reach = 21.0
 
 // Fish that aren't being cleaned are further off, and so look smaller.
 pub const distant_scale = 0.4
@@ -77,6 +82,44 @@ pub fn Swimmer.eye(self) -> Vector { @pose.locate(body.build_of(@fish.species).e
 
 pub fn Swimmer.place_of(self, morsel: Morsel) -> Vector {
   @pose.locate(body.site_on(@fish.species, morsel.site, @pose.stroke))
+}
+
+// It takes a client a moment to come close enough to be cleaned.
+pub fn Swimmer.is_ready(self) -> Bool { @errand == :served and @pose.scale > 0.9 }
+
+// The position of the morsel that a nip here would take. If a parasite is in reach, it's never
+// slime.
+pub fn Swimmer.morsel_at(self, place: Vector) -> Size? {
+  if not @is_ready() { return none }
+  if @nearest(:parasite, place, parasite_reach) is some(index) { return index }
+  @nearest(:slime, place, slime_reach)
+}
+
+fn Swimmer.nearest(self, food: Food, place: Vector, reach: F64) -> Size? {
+  var found: Size? = none
+  var shortest = reach
+  for index, morsel in @skin.morsels {
+    distance = (@place_of(morsel) - place).length()
+    if morsel.food == food and not morsel.is_eaten and distance <= shortest {
+      found = index
+      shortest = distance
+    }
+  }
+
+  found
+}
+
+// Whether a nip here calls this fish forward. One that's still on its way back from the station
+// can't be called, since the nip was probably meant for the new client.
+pub fn Swimmer.is_called_at(self, place: Vector) -> Bool {
+  :waiting(berth) = @errand else return false
+  is_at_berth = (@pose.center - reef.berths[berth]).length() < 150.0
+  is_at_berth and ((place - @pose.center) / at(115.0, 75.0)).length() <= 1.0
+}
+
+// A visitor bolts at the first bite, and a local at the second.
+pub fn Swimmer.has_had_enough(self) -> Bool {
+  @skin.eaten(:slime) >= if @fish.is_local() { 2 } else { 1 }
 }
 
 pub fn Swimmer.visit(self, day: Int, ending: Ending) -> Visit {

@@ -9,7 +9,7 @@ pub table Ending | label: Str {
   bolted         | "Bolted"
   sent_off       | "Sent off early"
   gave_up        | "Gave up waiting"
-  dusk           | "Still there at dusk"
+  closed         | "Station closed"
 }
 
 pub Ending is Json
