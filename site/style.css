@@ -12,3 +12,4 @@ body { background: #061c2e }
 }
 
 canvas { display: block; width: 100% }
+#reef { touch-action: none; cursor: crosshair }

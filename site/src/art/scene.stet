@@ -1,0 +1,58 @@
+// The whole picture of a day at the station, from back to front.
+import browser
+import ../play/body { Pose }
+import ../play/reef
+import ../play/shift { Shift }
+import ../play/swimmer { Swimmer }
+import ../play/wrasse { Wrasse }
+import ../rules/tide { ticks_per_day }
+import ./brush { Pen }
+import ./cleaner
+import ./client
+import ./cover
+import ./scenery
+
+// `seconds` only moves things that don't affect the game, such as the seagrass.
+pub fn draw(pen: Pen, today: Shift, seconds: F64) {
+  scenery.draw_backdrop(pen, seconds)
+  for swimmer in today.swimmers.sorted_by(swimmer => swimmer.pose.scale) {
+    draw_swimmer(pen, today, swimmer, seconds)
+  }
+
+  for rock in reef.rocks { cover.draw_rock(pen, rock) }
+  for shoal in reef.shoals(today.tide(), today.seconds()) { cover.draw_shoal(pen, shoal, seconds) }
+  scenery.draw_foreground(pen, seconds)
+  draw_dusk(pen, F64(today.ticks) / F64(ticks_per_day))
+  cleaner.draw_wrasse(pen, pose_of(today.wrasse, seconds))
+}
+
+fn draw_swimmer(pen: Pen, today: Shift, swimmer: Swimmer, seconds: F64) {
+  is_cross = today.opinion_of(swimmer.fish) is :wary | :shunning or swimmer.skin.eaten(:slime) > 0
+  client.draw(pen, swimmer.fish, swimmer.pose, today.wrasse.position, is_cross: is_cross)
+  scale = swimmer.pose.scale
+  for morsel in swimmer.skin.morsels {
+    (place, phase) = (swimmer.place_of(morsel), seconds + F64(morsel.site) * 7.3)
+    match morsel.food {
+      :parasite => if not morsel.is_eaten { cleaner.draw_parasite(pen, place, scale, phase) }
+      :slime if morsel.is_eaten => cleaner.draw_wound(pen, place, scale)
+      :slime => if swimmer.errand == :served { cleaner.draw_slime(pen, place, scale, phase) }
+    }
+  }
+}
+
+fn pose_of(wrasse: Wrasse, seconds: F64) -> Pose {
+  climb = (wrasse.velocity.y * wrasse.facing / 14.0).clamp(-0.9, 0.9)
+  Pose {
+    center: wrasse.position,
+    facing: wrasse.facing,
+    tilt: if wrasse.is_dazed() { seconds * 7.0 } else { climb },
+    stroke: seconds * 13.0,
+  }
+}
+
+// The water darkens over the last fifth of the day.
+fn draw_dusk(pen: Pen, progress: F64) {
+  if progress <= 0.8 { return }
+  pen.fill_style = "rgb(34 16 74 / {((progress - 0.8) * 2.0).to_fixed(3)})"
+  pen.fill_rect(0, 0, reef.width, reef.height)
+}

@@ -1,0 +1,44 @@
+// Turns the pointer and the held keys into orders for the wrasse.
+import ./game
+import ./play/reef { Vector, at }
+
+var held_keys = Set<Text>()
+
+pub fn point(event: PointerEvent) { game.order(:follow(place_of(event))) }
+
+pub fn press(event: PointerEvent) {
+  if event.button == 0 { game.order(:nip_at(place_of(event))) }
+}
+
+fn place_of(event: PointerEvent) -> Vector { at(event.x, event.y) * (reef.width / event.width) }
+
+// Keys go by their position, so that WASD is in the same place on any keyboard.
+table direction_of(code: Str) -> Vector? {
+  "ArrowLeft" or "KeyA"  => at(-1.0, 0.0)
+  "ArrowRight" or "KeyD" => at(1.0, 0.0)
+  "ArrowUp" or "KeyW"    => at(0.0, -1.0)
+  "ArrowDown" or "KeyS"  => at(0.0, 1.0)
+  else                   => none
+}
+
+pub fn key_down(event: KeyEvent) {
+  if event.ctrl or event.meta or event.alt { return }
+  if event.key == " " {
+    event.prevent_default()
+    if not event.repeat { game.order(:nip) }
+  } else if direction_of(event.code) is not none {
+    event.prevent_default()
+    @held_keys.add(event.code)
+    steer()
+  }
+}
+
+pub fn key_up(event: KeyEvent) {
+  if @held_keys.swap_remove(event.code) { steer() }
+}
+
+fn steer() {
+  var total = at(0.0, 0.0)
+  for code in @held_keys { total += direction_of(code) else continue }
+  game.order(:head(total))
+}

@@ -1,0 +1,30 @@
+// The reef, with whatever is laid over it.
+import browser
+import ../art/brush
+import ../art/scene
+import ../controls
+import ../game
+import ../play/reef
+
+fn animate(canvas: HTMLCanvasElement) {
+  loop {
+    now = await Window.next_frame()
+    pen = brush.prepare(canvas, reef.width, reef.height) else return
+    scene.draw(pen, game.today, now / 1000.0)
+  }
+}
+
+pub view Stage() {
+  <div class="stage">
+    <canvas
+      id="reef"
+      width="1280"
+      height="720"
+      role="img"
+      aria-label="The reef"
+      on.pointermove={controls.point(event)}
+      on.pointerdown={controls.press(event)}
+      on.mount={await animate(element)}
+    ></canvas>
+  </div>
+}
