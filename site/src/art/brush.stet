@@ -89,3 +89,15 @@ pub fn top_to_bottom(pen: Pen, top: F64, bottom: F64, colors: [Str]) -> CanvasGr
 
   gradient
 }
+
+// Centered words, with a dark edge that keeps them readable on anything.
+pub fn write(pen: Pen, words: Str, center: Vector, size: Int, color: Str) {
+  pen.font = "700 {size}px system-ui, sans-serif"
+  pen.text_align = :center
+  pen.text_baseline = :middle
+  pen.stroke_style = "#06223ae0"
+  pen.line_width = F64(size) * 0.28
+  pen.stroke_text(words, center.x, center.y)
+  pen.fill_style = color
+  pen.fill_text(words, center.x, center.y)
+}

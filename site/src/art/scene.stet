@@ -11,6 +11,8 @@ import ./cleaner
 import ./client
 import ./cover
 import ./scenery
+import ./sightlines
+import ./signs
 
 // `seconds` only moves things that don't affect the game, such as the seagrass.
 pub fn draw(pen: Pen, today: Shift, seconds: F64) {
@@ -23,7 +25,10 @@ pub fn draw(pen: Pen, today: Shift, seconds: F64) {
   for shoal in reef.shoals(today.tide(), today.seconds()) { cover.draw_shoal(pen, shoal, seconds) }
   scenery.draw_foreground(pen, seconds)
   draw_dusk(pen, F64(today.ticks) / F64(ticks_per_day))
+  if today.exposure() is some(incident) { sightlines.draw(pen, incident) }
+  for swimmer in today.swimmers { signs.draw_name_tag(pen, today, swimmer) }
   cleaner.draw_wrasse(pen, pose_of(today.wrasse, seconds))
+  for cue in today.cues { signs.draw_cue(pen, cue) }
 }
 
 fn draw_swimmer(pen: Pen, today: Shift, swimmer: Swimmer, seconds: F64) {

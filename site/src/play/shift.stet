@@ -16,7 +16,7 @@ import ./wrasse { Order, Wrasse }
 const quiet_pace = 6
 
 // Something that has just happened, for the page to show and sound.
-pub type Event = ate(Food) | missed | called | snapped | judged(Fish, impression: Int) | finished
+pub type Event = ate(Food) | missed | called | snapped | judged(impression: Int) | finished
 pub data Cue { event: Event, place: Vector, age: Int = 0 }
 pub const cue_lifetime = 90
 
@@ -59,6 +59,13 @@ pub fn Shift.served(self) -> Size? { @swimmers.find_where(swimmer => swimmer.err
 fn Shift.onlookers(self, client: Fish) -> List<Onlooker> {
   present = @swimmers.filter(swimmer => swimmer.fish != client and reef.is_in_view(swimmer.eye()))
   present.map(swimmer => Onlooker { fish: swimmer.fish, eye: reef.point_of(swimmer.eye()) })
+}
+
+// What would be recorded if the wrasse took a bite where it is. It's none away from the client.
+pub fn Shift.exposure(self) -> Incident? {
+  client = @swimmers[try @served()]
+  is_close = ((@wrasse.position - client.pose.center) / reef.at(290.0, 170.0)).length() <= 1.0
+  if client.is_ready() and is_close { @imagine(:bit, client.fish, @wrasse.position) } else { none }
 }
 
 pub fn Shift.order(edit self, order: Order) { @wrasse.obey(order) }
@@ -170,7 +177,7 @@ fn Shift.close(edit self) {
 }
 
 // The incident that there would be if this were done now.
-pub fn Shift.imagine(self, deed: Deed, client: Fish, place: Vector) -> Incident {
+fn Shift.imagine(self, deed: Deed, client: Fish, place: Vector) -> Incident {
   Incident {
     day: @day,
     deed,
@@ -185,7 +192,7 @@ fn Shift.record(edit self, deed: Deed, client: Fish, place: Vector) {
   incident = @imagine(deed, client, place)
   for swimmer in @swimmers {
     if not incident.is_known_to(swimmer.fish) { continue }
-    event = Event.judged(swimmer.fish, incident.impression_on(swimmer.fish))
+    event = Event.judged(incident.impression_on(swimmer.fish))
     @cues.push(Cue { event, place: swimmer.eye() })
   }
 

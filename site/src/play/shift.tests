@@ -125,3 +125,12 @@ test "the day stops when the cleaner starves" {
   run(edit shift, 75)
   expect shift.belly.is_empty() and shift.ticks == ticks_per_day / 2
 }
+
+test "the lines of sight that are shown are those that a bite there is judged by" (seed: u8) {
+  var shift = Shift(1, Chronicle(), Belly(), seed)
+  shift.order(:follow(reef.station))
+  run(edit shift, 5)
+  shown = shift.exposure() else panic("no lines are shown")
+  shift.answer_bite(0, copy shift.wrasse.position)
+  expect shift.chronicle.incidents == [shown] and shown.onlookers.size == 3
+}
