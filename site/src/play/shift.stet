@@ -20,6 +20,9 @@ pub type Event = ate(Food) | missed | called | snapped | judged(impression: Int)
 pub data Cue { event: Event, place: Vector, age: Int = 0 }
 pub const cue_lifetime = 90
 
+// The morsel that a nip was aimed at, and how far off its middle the aim was.
+data Quarry { fish: Fish, morsel: Size, offset: Vector }
+
 pub type Shift {
   pub readonly day: Day,
   pub readonly chronicle: Chronicle,
@@ -30,6 +33,7 @@ pub type Shift {
   // These are in the order that they arrived, which is the order that they're served in.
   pub readonly swimmers: List<Swimmer> = [],
   expected: List<Arrival>,
+  quarry: Quarry? = none,
   rng: Rng,
 }
 
@@ -68,7 +72,31 @@ pub fn Shift.exposure(self) -> Incident? {
   if client.is_ready() and is_close { @imagine(:bit, client.fish, @wrasse.position) } else { none }
 }
 
-pub fn Shift.order(edit self, order: Order) { @wrasse.obey(order) }
+// What a nip takes is settled as it's ordered. Otherwise the client could drift while the wrasse is
+// on its way, and turn an honest nip into a bite.
+pub fn Shift.order(edit self, order: Order) {
+  match order {
+    :nip_at(place) => @quarry = @quarry_at(place)
+    :nip => @quarry = @quarry_at(@wrasse.position)
+    :follow(_) | :head(_) => {}
+  }
+
+  @wrasse.obey(order)
+}
+
+fn Shift.quarry_at(self, place: Vector) -> Quarry? {
+  client = @swimmers[try @served()]
+  morsel = try client.morsel_at(place)
+  Quarry { fish: client.fish, morsel, offset: place - client.place_of(client.skin.morsels[morsel]) }
+}
+
+// Where the quarry has got to, if its fish is still at the station.
+fn Shift.quarry_place(self) -> Vector? {
+  quarry = try @quarry
+  client = @swimmers[try @served()]
+  if client.fish != quarry.fish { return none }
+  client.place_of(client.skin.morsels[quarry.morsel]) + quarry.offset
+}
 
 // Moves on by a sixtieth of a second of the player's time. The cues that this adds have an age
 // of 0.
@@ -76,6 +104,7 @@ pub fn Shift.step(edit self) {
   if @is_over() { return }
   for edit cue in @cues { cue.age += 1 }
   @cues.retain(cue => cue.age < cue_lifetime)
+  if @quarry_place() is some(place) { @wrasse.adjust_aim(place) }
   if @wrasse.swim() { @nip(@wrasse.position) }
   for _ in 0..if @is_quiet() { quiet_pace } else { 1 } { @tick() }
 }
@@ -95,8 +124,8 @@ fn Shift.tick(edit self) {
 }
 
 fn Shift.nip(edit self, place: Vector) {
-  if @served() is some(index) and @swimmers[index].morsel_at(place) is some(morsel) {
-    @eat(index, morsel, place)
+  if @served() is some(index) and @quarry is some(quarry) and @swimmers[index].fish == quarry.fish {
+    @eat(index, quarry.morsel, place)
   } else if @swimmers.find_where(swimmer => swimmer.is_called_at(place)) is some(index) {
     @call(index)
   } else {
@@ -177,7 +206,7 @@ fn Shift.close(edit self) {
 }
 
 // The incident that there would be if this were done now.
-fn Shift.imagine(self, deed: Deed, client: Fish, place: Vector) -> Incident {
+pub fn Shift.imagine(self, deed: Deed, client: Fish, place: Vector) -> Incident {
   Incident {
     day: @day,
     deed,
@@ -197,6 +226,16 @@ fn Shift.record(edit self, deed: Deed, client: Fish, place: Vector) {
   }
 
   @chronicle.add_incident(incident)
+  @let_disgusted_go(client)
+}
+
+// A visitor that has seen enough of how `client` is treated doesn't stay for its own turn.
+fn Shift.let_disgusted_go(edit self, client: Fish) {
+  for index in 0..@swimmers.size {
+    fish = @swimmers[index].fish
+    if fish == client or fish.is_local() or @swimmers[index].errand is not :waiting(_) { continue }
+    if @opinion_of(fish) == :shunning { @end_visit(index, :put_off) }
+  }
 }
 
 fn Shift.end_visit(edit self, index: Size, ending: Ending) {

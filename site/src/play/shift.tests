@@ -46,18 +46,24 @@ test "a local that shuns the station swims past and looks, but pays no visit" {
   expect shift.swimmers.all(swimmer => swimmer.fish != :gus)
 }
 
+// Nips without waiting for the wrasse to get there.
+fn nip_now(edit shift: Shift, place: Vector) {
+  shift.quarry = shift.quarry_at(place)
+  shift.nip(place)
+}
+
 // Nips the first of the client's morsels of this kind, and returns where that was.
 fn nip_one(edit shift: Shift, food: Food) -> Vector {
   client = shift.swimmers[shift.served() else panic("nobody is at the station")]
   morsel = client.skin.morsels.first_where(it => it.food == food and not it.is_eaten)
   place = client.place_of(morsel else panic("there's none left"))
-  shift.nip(place)
+  nip_now(edit shift, place)
   place
 }
 
 fn call_forward(edit shift: Shift, fish: Fish) {
   swimmer = shift.swimmers.first_where(it => it.fish == fish) else panic("it isn't here")
-  shift.nip(copy swimmer.pose.center)
+  nip_now(edit shift, copy swimmer.pose.center)
   run(edit shift, 1)
 }
 
@@ -66,7 +72,7 @@ test "nipping the same parasite twice feeds the cleaner once" {
   run(edit shift, 5)
   hungry = shift.belly.percent()
   place = nip_one(edit shift, :parasite)
-  shift.nip(place)
+  nip_now(edit shift, place)
   expect shift.belly.percent() == hungry + 2
 }
 
@@ -88,7 +94,10 @@ test "a grouper dazes the cleaner for one bite, and bolts at the second" {
   run(edit shift, 2)
   expect not shift.wrasse.is_dazed()
   _ = nip_one(edit shift, :slime)
-  expect shift.chronicle.visits.map(it => (it.bites, it.ending)) == [(2, Ending.bolted)]
+
+  // Pia saw the bite, and left first.
+  expect shift.chronicle.visits.map(it => (it.bites, it.ending))
+    == [(0, Ending.put_off), (2, Ending.bolted)]
 }
 
 test "a visitor bolts at the first bite" {
@@ -123,7 +132,7 @@ test "a bite is seen from open water, but not from behind the tall rocks" {
 test "the day stops when the cleaner starves" {
   var shift = Shift(5, Chronicle(), Belly(), 7)
   run(edit shift, 75)
-  expect shift.belly.is_empty() and shift.ticks == ticks_per_day / 2
+  expect shift.belly.is_empty() and shift.ticks == ticks_per_day * 70 / 125
 }
 
 test "the lines of sight that are shown are those that a bite there is judged by" (seed: u8) {
@@ -133,4 +142,14 @@ test "the lines of sight that are shown are those that a bite there is judged by
   shown = shift.exposure() else panic("no lines are shown")
   shift.answer_bite(0, copy shift.wrasse.position)
   expect shift.chronicle.incidents == [shown] and shown.onlookers.size == 3
+}
+
+test "a new visitor that sees a bite leaves the line, and a local that sees it stays" {
+  var shift = first_day()
+  run(edit shift, 3)
+  (shift.swimmers[1].errand, shift.swimmers[2].errand) = (:waiting(2), :waiting(2))
+  run(edit shift, 3)
+  _ = nip_one(edit shift, :slime)
+  expect shift.chronicle.visits.map(it => (it.fish, it.ending)) == [(Fish.pia, Ending.put_off)]
+  expect shift.opinion_of(:dot) == :shunning and clients(shift).has(:dot)
 }

@@ -40,6 +40,10 @@ pub fn Wrasse.obey(edit self, order: Order) {
   }
 }
 
+pub fn Wrasse.adjust_aim(edit self, place: Vector) {
+  if @aim is not none { @aim = within_reef(place) }
+}
+
 // Moves on by a tick, and returns true if it nips where it now is.
 pub fn Wrasse.swim(edit self) -> Bool {
   @chewing = max(@chewing - 1, 0)

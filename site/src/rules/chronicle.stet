@@ -9,6 +9,7 @@ pub table Ending | label: Str {
   bolted         | "Bolted"
   sent_off       | "Sent off early"
   gave_up        | "Gave up waiting"
+  put_off        | "Left in disgust"
   closed         | "Station closed"
 }
 

@@ -11,9 +11,9 @@ pub type Day = Int where 1 <= it <= last_day
 pub table Tide | title: Str       | hunger: u8 | scarcity: Int | sway: F64 | shoals: Size {
   calm         | "Flat calm"      | 55         | 0             | 0.6       | 2
   swell        | "A rising swell" | 95         | 0             | 1.2       | 2
-  cold         | "A cold current" | 135        | 0             | 0.9       | 2
-  lean         | "The lean tide"  | 125        | 3             | 0.9       | 3
-  clear        | "Clear water"    | 140        | 2             | 1.1       | 1
+  cold         | "A cold current" | 125        | 0             | 0.9       | 2
+  lean         | "The lean tide"  | 110        | 3             | 0.9       | 3
+  clear        | "Clear water"    | 125        | 2             | 1.1       | 1
 }
 
 pub fn Tide.on(day: Day) -> Tide { Tide.all[day - 1] }

@@ -1,0 +1,51 @@
+// A whole game, as it stands between two days. This is what's saved.
+import json { Json }
+import ../rules/belly { Belly, Food }
+import ../rules/chronicle { Chronicle }
+import ../rules/fish { Fish }
+import ../rules/line
+import ../rules/tide { Day, last_day }
+import ./shift { Shift }
+
+pub const points_per_regular = 20
+
+pub type DayCount = Int where 0 <= it <= last_day
+
+pub data Career is Json { seed: Int, days: DayCount, belly: Belly, chronicle: Chronicle }
+
+pub fn Career.new(seed: Int) -> Career {
+  Career { seed, days: 0, belly: Belly(), chronicle: Chronicle() }
+}
+
+pub fn Career.has_starved(self) -> Bool { @belly.is_empty() }
+
+pub fn Career.next_day(self) -> Day? {
+  if @has_starved() { none } else { Day.of(@days + 1) }
+}
+
+// A day begins with the whole chronicle, and hands the whole of it back.
+pub fn Career.open(self, day: Day) -> Shift {
+  claim result.chronicle == @chronicle
+
+  Shift(day, @chronicle, @belly, @seed)
+}
+
+pub fn Career.after(self, today: Shift) -> Career {
+  claim result.chronicle == today.chronicle
+
+  Career { seed: @seed, days: today.day, belly: today.belly, chronicle: today.chronicle }
+}
+
+// The fish that have come across the station so far.
+pub fn Career.acquaintances(self) -> List<Fish> { Fish.all.filter(fish => fish.first_day <= @days) }
+
+// Those of them that would come again.
+pub fn Career.regulars(self) -> List<Fish> { line.clients(@days, @chronicle.incidents) }
+
+pub fn Career.food_eaten(self) -> Int {
+  @chronicle.visits.sum(
+    visit => visit.picked * Food.parasite.worth + visit.bites * Food.slime.worth
+  )
+}
+
+pub fn Career.score(self) -> Int { @food_eaten() + points_per_regular * @regulars().size }

@@ -1,0 +1,50 @@
+import ./players
+
+test "a quick and honest cleaner gets through all five days, but only just" {
+  game = players.play(2, :honest, 60)
+  expect game.days == 5 and game.next_day() is none
+  expect 0 < game.belly.percent() < 30 and game.regulars().size == 12
+}
+
+test "a cleaner that bites everyone loses its clients and starves" (seed: u8) {
+  game = players.play(seed, :greedy, 45)
+  expect game.has_starved() and game.days <= 3 and game.next_day() is none
+}
+
+test "a few hidden bites pay better than none" {
+  expect players.play(2, :sly, 60).score() > players.play(2, :honest, 60).score()
+}
+
+test "a perfect first day is 35 parasites and seven regulars" {
+  game = players.play(2, :honest, 60, days: 1)
+  expect game.food_eaten() == 70 and game.score() == 210 and game.belly.percent() == 85
+}
+
+test "a player who only aims at parasites never bites, however the clients drift" (
+  seed: u8,
+  lag: u8,
+) {
+  game = players.play(seed, :honest, 5 + Int(lag) % 80, days: 2)
+  expect game.chronicle.visits.all(visit => visit.bites == 0)
+}
+
+test "every visit is recorded once, and agrees with the incidents" (
+  seed: u8,
+  habit: players.Habit,
+) {
+  chronicle = players.play(seed, habit, 70, days: 3).chronicle
+  for visit in chronicle.visits {
+    expect chronicle.visits.count(it => it.fish == visit.fish and it.day == visit.day) == 1
+    deeds = chronicle.incidents.filter(it => it.client == visit.fish and it.day == visit.day)
+    expect deeds.count(it => it.deed == :bit) == visit.bites
+    expect deeds.any(it => it.deed == :cleaned) == (visit.picked == visit.brought)
+    before = chronicle.incidents.filter(it => it.day < visit.day)
+    expect line.clients(visit.day, before).has(visit.fish)
+  }
+}
+
+test "everyone who decides to come does come, if the line keeps moving" (seed: u8) {
+  chronicle = players.play(seed, :sly, 30, days: 3).chronicle
+  expected = line.clients(3, chronicle.incidents.filter(it => it.day < 3))
+  expect Set.of(chronicle.visits.filter(it => it.day == 3).map(it => it.fish)) == Set.of(expected)
+}

@@ -1,0 +1,37 @@
+// Players with different morals, who play whole games for the tests.
+import ../rules/opinion
+import ./autopilot
+import ./career { Career }
+import ./reef { Vector }
+import ./shift { Shift }
+
+// A sly player bites only when it's hungry, nobody can see, and the client will forgive it.
+pub type Habit = honest | sly | greedy
+
+fn next_nip(today: Shift, habit: Habit) -> Vector? {
+  client = today.swimmers[try today.served()]
+  can_afford_it = opinion.trust_of(client.fish, today.chronicle.incidents) >= 4
+  is_tempted = client.fish.is_local() and today.belly.percent() < 70 and can_afford_it
+  for place in autopilot.places_of(today, :slime) {
+    is_hidden = today.imagine(:bit, client.fish, place).witnesses().is_empty()
+    if habit == :greedy or (habit == :sly and is_tempted and is_hidden) { return place }
+  }
+
+  autopilot.next_nip(today)
+}
+
+// The player nips once in every `pace` steps.
+pub fn play(seed: Int, habit: Habit, pace: Int, days: Int = 5) -> Career {
+  var game = Career(seed)
+  while game.next_day() is some(day) and day <= days {
+    var today = game.open(day)
+    while not today.is_over() {
+      if next_nip(today, habit) is some(place) { today.order(:nip_at(place)) }
+      for _ in 0..pace { today.step() }
+    }
+
+    game = game.after(today)
+  }
+
+  game
+}
