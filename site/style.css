@@ -2,14 +2,19 @@
 
 @palette { color: #19b6d2 }
 
-body { background: #061c2e }
-
-/* The stage is as large as fits in the window. */
-.stage {
-  position: relative;
-  width: min(100%, 100dvh * 16 / 9);
-  margin: auto;
+:root {
+  --background: #061c2e;
+  --card: #0b2a42;
+  --popover: #0b2a42;
+  --border: #1e4562;
+  --muted: #10344f;
+  --accent: #164262;
+  --muted-foreground: #a3bfd2;
+  --font-heading: "Iowan Old Style", "Palatino Linotype", Georgia, serif;
+  --glass: #061c2edb;
+  --good: #5ff0b8;
+  --bad: #ff6f7d;
 }
 
-canvas { display: block; width: 100% }
-#reef { touch-action: none; cursor: crosshair }
+main { display: grid; grid-template-columns: minmax(0, 1fr); min-height: 100dvh }
+canvas { display: block; width: 100%; height: auto }

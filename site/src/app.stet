@@ -1,8 +1,12 @@
+import widgets/toasts
 import ./controls
+import ./game
+import ./views/evening { Evening }
 import ./views/stage { Stage }
 
 view Page() {
   <main class="dark" on.keydown={controls.key_down(event)} on.keyup={controls.key_up(event)}>
-    <Stage/>
+    if game.phase == :evening { <Evening progress={game.progress}/> } else { <Stage/> }
+    <toasts.ToastList/>
   </main>
 }

@@ -1,28 +1,109 @@
 import test_tabs { BrowserTab, css, open_tab, wait }
+import ./driver { nip, start_first_day, text_of }
+import ./play/autopilot
+import ./play/career { Career }
+import ./play/players
+import ./play/reef { at }
+import ./play/shift { Shift }
 
 with test_tabs
+
+// The same first day as the page's, left alone, which tells a test where to aim. The page's clock
+// starts at its first frame, which is a quarter of a second in.
+fn first_day_at(time: Duration) -> Shift {
+  var twin = Career(7).open(1)
+  for _ in 0..(time.ms() - 250) * 60 / 1000 { twin.step() }
+  twin
+}
 
 // The wrasse has a black stripe that runs back from its mouth.
 fn has_stripe_at(tab: BrowserTab, x: F64, y: F64) -> Bool {
   tab.color_at(css("#reef"), x, y).b < 70
 }
 
-test "the wrasse swims to the pointer" {
+test "a first game starts afresh, however long the title has played" {
   tab = open_tab("/")
-  tab.resize(1280, 720)
   tab.set_frame_rate(4)
-  tab.point_at(css("#reef"), 700.0, 150.0)
+  wait(4s)
+  tab.click("Open the station")
+  expect text_of(tab, "#belly, #day, #daylight") == "70% | Day 1 of 5 | 75 s"
+  wait(15500ms)
+  expect text_of(tab, "#belly, #daylight") == "59% | 60 s"
+}
+
+test "the wrasse swims to the pointer" {
+  tab = start_first_day()
+  driver.point(tab, at(700.0, 150.0))
   wait(1s)
   expect has_stripe_at(tab, 675.0, 149.0)
 }
 
 test "the wrasse swims while an arrow key is held" {
-  tab = open_tab("/")
-  tab.resize(1280, 720)
-  tab.set_frame_rate(4)
+  tab = start_first_day()
   wait(1s)
   expect has_stripe_at(tab, 615.0, 249.0)
   tab.key_down("right")
   wait(3s)
   expect has_stripe_at(tab, 1255.0, 249.0) and not has_stripe_at(tab, 615.0, 249.0)
+}
+
+test "a parasite that's clicked twice is eaten once" {
+  tab = start_first_day()
+  wait(3s)
+  expect text_of(tab, "#belly") == "68%"
+  nip(tab, autopilot.places_of(first_day_at(3s), :parasite)[0])
+  expect text_of(tab, "#belly") == "70%"
+  nip(tab, autopilot.places_of(first_day_at(3500ms), :parasite)[0])
+  expect text_of(tab, "#belly") == "70%"
+}
+
+test "clicking a restless visitor brings it to the station, as the advice says" {
+  tab = start_first_day()
+  wait(7s)
+  expect text_of(tab, "#advice") == "Pia won't wait long. Nip a waiting fish to serve it first."
+  nip(tab, first_day_at(7s).swimmers[1].pose.center)
+  wait(5s)
+  expect text_of(tab, "#audience") == "Pia has 5 parasites left."
+}
+
+test "a finished day outlasts a reload" {
+  set_time_limit(2m)
+  tab = start_first_day()
+  wait(76s)
+  expect tab.is_visible("Dusk on day 1")
+  tab.reload()
+  tab.click("Continue your game")
+  tab.click("Start day 2")
+  expect text_of(tab, "#belly, #day") == "15% | Day 2 of 5"
+}
+
+test "a cleaner that starves can try the day again" {
+  set_time_limit(2m)
+  saved = players.play(2, :honest, 60, days: 4)
+  tab = driver.open_saved(saved)
+  tab.click("Continue your game")
+  tab.click("Start day 5")
+  wait(25s)
+  tab.click("Try day 5 again")
+  expect text_of(tab, "#belly, #day") == "{saved.belly.percent()}% | Day 5 of 5"
+}
+
+test "a day doesn't overwrite a game that another tab has taken further" {
+  set_time_limit(2m)
+  tab = start_first_day()
+  driver.save(tab, players.play(7, :honest, 60, days: 3))
+  wait(76s)
+  expect tab.is_visible("Dusk on day 3")
+  expect tab.is_visible("The game moved on in another tab, so this day doesn't count.")
+}
+
+test "the game goes on when nothing can be saved" {
+  set_time_limit(2m)
+  tab = open_tab("/")
+  tab.set_frame_rate(4)
+  tab.set_storage_full(true)
+  tab.click("Open the station")
+  wait(76s)
+  tab.click("Start day 2")
+  expect text_of(tab, "#belly, #day") == "15% | Day 2 of 5"
 }

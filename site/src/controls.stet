@@ -22,7 +22,7 @@ table direction_of(code: Str) -> Vector? {
 }
 
 pub fn key_down(event: KeyEvent) {
-  if event.ctrl or event.meta or event.alt { return }
+  if game.phase != :playing or event.ctrl or event.meta or event.alt { return }
   if event.key == " " {
     event.prevent_default()
     if not event.repeat { game.order(:nip) }

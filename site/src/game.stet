@@ -1,8 +1,11 @@
 // The state of the game, and the clock that moves it on.
+import json { Json }
+import storage
+import widgets/toasts
+import ./play/autopilot
+import ./play/career { Career }
 import ./play/shift { Shift }
 import ./play/wrasse { Order }
-import ./rules/belly { Belly }
-import ./rules/chronicle { Chronicle }
 import ./rules/tide { ticks_per_second }
 
 const step_ms = 1000.0 / F64(ticks_per_second)
@@ -10,12 +13,58 @@ const step_ms = 1000.0 / F64(ticks_per_second)
 // A frame that comes later than this doesn't move the game on any further.
 const longest_frame_ms = 250.0
 
-pub var today = Shift(1, Chronicle(), Belly(), Random.below(1_000_000))
+pub type Phase = title | playing | paused | evening
 
-pub fn order(wish: Order) { @today.order(wish) }
+data Saved is Json { career: Career? = none, best_score: Int = 0 }
+
+live saved = storage.slot("cleaning-station", Saved {})
+
+pub var phase = Phase.title
+
+// Behind the title, this is a day that plays by itself.
+pub var today = demonstration()
+
+// The game as it stood when today began.
+var morning = Career(0)
+
+// A day on which the cleaner starved is shown but isn't saved, so that it can be tried again.
+var fatal_day: Career? = none
+
+pub live progress: Career = @fatal_day else @saved.value.career else @morning
+pub live best_score = @saved.value.best_score
+
+fn demonstration() -> Shift { Career(12).open(1) }
+
+pub fn start_day() {
+  if @saved.value.career is none { save_new_game() }
+  @fatal_day = none
+  @morning = @progress
+  day = @morning.next_day() else return show_evening()
+  @today = @morning.open(day)
+  @phase = :playing
+}
+
+pub fn start_over() {
+  save_new_game()
+  start_day()
+}
+
+fn save_new_game() {
+  fresh = Career(Random.below(1_000_000))
+  @saved.change(it => it.career = copy fresh)
+}
+
+pub fn show_evening() { @phase = :evening }
+
+pub fn order(wish: Order) {
+  if @phase == :playing { @today.order(wish) }
+}
 
 // The steps are all the same length, so the game is the same at any frame rate.
 task keep_time {
+  run while @phase is :title | :playing
+  restart on @phase
+
   var last_frame = await Window.next_frame()
   var owed = 0.0
   loop {
@@ -24,7 +73,39 @@ task keep_time {
     last_frame = now
     while owed >= step_ms {
       owed -= step_ms
-      @today.step()
+      if @phase == :title { demonstrate() } else if @phase == :playing { play() }
     }
+  }
+}
+
+fn demonstrate() {
+  if @today.ticks % 55 == 0 and autopilot.next_nip(@today) is some(place) {
+    @today.order(:nip_at(place))
+  }
+
+  @today.step()
+  if @today.is_over() { @today = demonstration() }
+}
+
+fn play() {
+  @today.step()
+  if not @today.is_over() { return }
+  evening = @morning.after(@today)
+  if evening.has_starved() { @fatal_day = evening } else { save_day(evening) }
+  show_evening()
+}
+
+// If another tab has moved the game on since this morning, saving would rewrite its history.
+fn save_day(evening: Career) {
+  before = copy @morning
+  is_saved = @saved.change(it => {
+    if it.career is some(latest) and latest != before { return false }
+    it.career = copy evening
+    if evening.next_day() is none { it.best_score = max(it.best_score, evening.score()) }
+    true
+  })
+
+  if not is_saved {
+    toasts.show("The game moved on in another tab, so this day doesn't count.")
   }
 }

@@ -1,4 +1,5 @@
 // How the page puts things into words.
+import ./play/shift { Shift }
 import ./rules/fish { Fish }
 
 pub fn signed(number: Int) -> Text {
@@ -10,6 +11,27 @@ pub fn names(group: [Fish]) -> Text {
   last = group.last() else return "nobody"
   others = group[..group.size - 1].map(fish => fish.title).join(", ")
   if others.is_empty() { "{last.title}" } else { "{others} and {last.title}" }
+}
+
+pub fn audience(today: Shift) -> Text? {
+  if today.is_quiet() { return "Nobody's here, and the hours slip by." }
+  if today.exposure() is some(bite) {
+    witnesses = bite.witnesses()
+    if witnesses.is_empty() { return "Only {bite.client.title} would know." }
+    return "{names(witnesses)} can see you."
+  }
+
+  client = today.swimmers[try today.served()]
+  "{client.fish.title} has {client.skin.parasites_left().with_noun("parasite", "parasites")} left."
+}
+
+pub fn advice(today: Shift) -> Text? {
+  if today.wrasse.is_dazed() { return "Groupers and eels bite back." }
+  if today.belly.percent() <= 12 { return "You're starving!" }
+  if not today.swimmers[try today.served()].fish.is_local() { return none }
+  restless =
+    try today.swimmers.find_where(swimmer => swimmer.patience_left() is some(left) and left < 0.6)
+  "{today.swimmers[restless].fish.title} won't wait long. Nip a waiting fish to serve it first."
 }
 
 expect [3, 0, -8].map(signed).join(" ") == "+3 0 −8"

@@ -21,9 +21,7 @@ pub fn draw_name_tag(pen: Pen, today: Shift, swimmer: Swimmer) {
 
   write(pen, swimmer.fish.title, place, 20, "#ffffff")
   write(pen, "{role} · {opinion.label}", place + at(0.0, 20.0), 14, tones.of_opinion(opinion))
-  if swimmer.errand is :waiting(_) and swimmer.patience is some(limit) {
-    draw_patience(pen, place + at(0.0, 37.0), 1.0 - F64(swimmer.waited) / F64(limit))
-  }
+  if swimmer.patience_left() is some(left) { draw_patience(pen, place + at(0.0, 37.0), left) }
 }
 
 fn draw_patience(pen: Pen, center: Vector, left: F64) {

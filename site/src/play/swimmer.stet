@@ -73,6 +73,11 @@ pub fn Swimmer.has_lost_patience(self) -> Bool {
   @errand is :waiting(_) and @patience is some(limit) and @waited >= limit
 }
 
+// This runs down from 1 to 0 for a visitor who is waiting, and is none for anyone else.
+pub fn Swimmer.patience_left(self) -> F64? {
+  if @errand is :waiting(_) { 1.0 - F64(@waited) / F64(try @patience) } else { none }
+}
+
 pub fn Swimmer.has_gone(self) -> Bool {
   not @is_client()
     and (@pose.center.y < -90.0 or (@pose.center.x - reef.station.x) * @heading > 790.0)

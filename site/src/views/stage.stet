@@ -5,6 +5,8 @@ import ../art/scene
 import ../controls
 import ../game
 import ../play/reef
+import ./gauges { Gauges }
+import ./title { Title }
 
 fn animate(canvas: HTMLCanvasElement) {
   loop {
@@ -26,5 +28,6 @@ pub view Stage() {
       on.pointerdown={controls.press(event)}
       on.mount={await animate(element)}
     ></canvas>
+    if game.phase == :title { <Title/> } else { <Gauges/> }
   </div>
 }

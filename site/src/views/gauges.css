@@ -1,0 +1,34 @@
+/* The reef can be nipped through these. */
+.gauges, .remarks { pointer-events: none; user-select: none; font-size: max(0.75rem, 1.25cqw) }
+
+.gauges { grid-area: top; display: flex; gap: 0.6em; padding: 0.7em }
+
+.gauge {
+  flex: 0 1 12em;
+  display: grid;
+  grid-template-columns: 1fr auto;
+  gap: 0.15em 0.5em;
+  padding: 0.4em 0.8em 0.65em;
+  border-radius: 0.8em;
+  background: var(--glass);
+  font-variant-numeric: tabular-nums;
+  white-space: nowrap;
+  --fill: #ffe08a;
+}
+
+.belly { flex-basis: 21em; --fill: var(--good) }
+.belly.low { --fill: var(--bad); outline: 2px solid var(--bad) }
+.bar { grid-column: span 2; height: 0.55em; border-radius: 1em; background: #ffffff24; overflow: hidden }
+.bar div { height: 100%; border-radius: 1em; background: var(--fill); transition: width 150ms }
+
+.remarks { grid-area: bottom; display: grid; align-content: start; gap: 0.3em; padding: 0.7em; text-align: center }
+.remarks p { margin: 0 }
+.remarks span { display: inline-block; padding: 0.35em 1em; border-radius: 1em; background: var(--glass) }
+#advice span { background: #ffe08a; color: #2b1d00 }
+.turn { display: none }
+
+@media (orientation: portrait) {
+  /* A fixed height keeps the reef from jumping as the remarks come and go. */
+  .remarks { height: 10rem; font-size: 0.9rem }
+  .turn { display: block; order: -1 }
+}

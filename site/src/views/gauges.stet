@@ -1,0 +1,35 @@
+// What the player needs to know while a day is under way.
+import ../game
+import ../rules/tide { last_day, ticks_per_day, ticks_per_second }
+import ../wording
+
+pub view Gauges() {
+  live belly = game.today.belly.percent()
+  live seconds_left = (ticks_per_day - game.today.ticks).ceil_div(ticks_per_second)
+  live audience = wording.audience(game.today)
+  live advice = wording.advice(game.today)
+
+  <header class="gauges">
+    <div class="gauge belly" class.low={@belly <= 25}>
+      <span>"Belly"</span>
+      <b id="belly">"{@belly}%"</b>
+      <div class="bar"><div style.width="{@belly}%"></div></div>
+    </div>
+    <div class="gauge">
+      <span id="day">"Day {game.today.day} of {last_day}"</span>
+      <b id="daylight">"{@seconds_left} s"</b>
+      <div class="bar">
+        <div style.width="{@seconds_left * ticks_per_second * 100 / ticks_per_day}%"></div>
+      </div>
+    </div>
+  </header>
+  <footer class="remarks">
+    <p id="advice" role="status">
+      if @advice is some(words) { <span>{words}</span> }
+    </p>
+    <p id="audience">
+      if @audience is some(words) { <span>{words}</span> }
+    </p>
+    <p class="turn muted">"Turn your screen sideways for a larger reef."</p>
+  </footer>
+}

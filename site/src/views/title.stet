@@ -1,0 +1,28 @@
+// The first screen, which lies over a day that plays by itself.
+import ../game
+
+pub view Title() {
+  <hgroup class="masthead">
+    <h1>"The Cleaning Station"</h1>
+    <p>"Five days on a reef where everyone in line is watching."</p>
+  </hgroup>
+  <section class="briefing">
+    <p>
+      <strong class="parasite">"Pick the parasites"</strong>
+      "You're the little striped one. Click or tap the red spots to stay fed."
+    </p>
+    <p>
+      <strong class="slime">"The slime tastes better"</strong>
+      "Gold is five times as filling. Your client will feel the bite."
+    </p>
+    <p>
+      <strong class="sight">"Mind who can see"</strong>
+      "Every witness remembers. Rocks and shoals block the view."
+    </p>
+    if game.progress.days == 0 {
+      <button class="primary" autofocus on.click={game.start_day()}>"Open the station"</button>
+    } else {
+      <button class="primary" autofocus on.click={game.show_evening()}>"Continue your game"</button>
+    }
+  </section>
+}
