@@ -2,14 +2,15 @@
 
 @palette { color: #19b6d2 }
 
+/* The page is always dark, so the light colors are only for paper. */
 :root {
-  --background: #061c2e;
-  --card: #0b2a42;
-  --popover: #0b2a42;
-  --border: #1e4562;
-  --muted: #10344f;
-  --accent: #164262;
-  --muted-foreground: #a3bfd2;
+  --background: light-dark(white, #061c2e);
+  --card: light-dark(white, #0b2a42);
+  --popover: light-dark(white, #0b2a42);
+  --border: light-dark(white, #1e4562);
+  --muted: light-dark(white, #10344f);
+  --accent: light-dark(white, #164262);
+  --muted-foreground: light-dark(black, #a3bfd2);
   --font-heading: "Iowan Old Style", "Palatino Linotype", Georgia, serif;
   --glass: #061c2edb;
   --good: #5ff0b8;

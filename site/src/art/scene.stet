@@ -14,21 +14,50 @@ import ./scenery
 import ./sightlines
 import ./signs
 
+// The parts of the picture that never move. Painting them just once nearly halves the time of a
+// frame.
+pub type Stills { back: HTMLCanvasElement, front: HTMLCanvasElement }
+
+pub fn Stills.new() -> Stills {
+  stills = Stills {
+    back: document.create_element("canvas"),
+    front: document.create_element("canvas"),
+  }
+
+  if brush.prepare(stills.back, reef.width, reef.height) is some(pen) { scenery.draw_backdrop(pen) }
+  if brush.prepare(stills.front, reef.width, reef.height) is some(pen) {
+    for rock in reef.rocks { cover.draw_rock(pen, rock) }
+    scenery.draw_corals(pen)
+  }
+
+  stills
+}
+
+pub fn Stills.fit(self, canvas: HTMLCanvasElement) -> Bool { @back.width == canvas.width }
+
 // `seconds` only moves things that don't affect the game, such as the seagrass.
-pub fn draw(pen: Pen, today: Shift, seconds: F64) {
-  scenery.draw_backdrop(pen, seconds)
+pub fn draw(pen: Pen, stills: Stills, today: Shift, seconds: F64) {
+  stamp(pen, stills.back)
+  scenery.draw_plankton(pen, seconds)
   for swimmer in today.swimmers.sorted_by(swimmer => swimmer.pose.scale) {
     draw_swimmer(pen, today, swimmer, seconds)
   }
 
-  for rock in reef.rocks { cover.draw_rock(pen, rock) }
+  stamp(pen, stills.front)
   for shoal in reef.shoals(today.tide(), today.seconds()) { cover.draw_shoal(pen, shoal, seconds) }
-  scenery.draw_foreground(pen, seconds)
+  scenery.draw_swaying(pen, seconds)
   draw_dusk(pen, F64(today.ticks) / F64(ticks_per_day))
   if today.exposure() is some(incident) { sightlines.draw(pen, incident) }
   for swimmer in today.swimmers { signs.draw_name_tag(pen, today, swimmer) }
   cleaner.draw_wrasse(pen, pose_of(today.wrasse, seconds))
   for cue in today.cues { signs.draw_cue(pen, cue) }
+}
+
+fn stamp(pen: Pen, still: HTMLCanvasElement) {
+  pen.save()
+  pen.reset_transform()
+  pen.draw_image(still, 0, 0)
+  pen.restore()
 }
 
 fn draw_swimmer(pen: Pen, today: Shift, swimmer: Swimmer, seconds: F64) {

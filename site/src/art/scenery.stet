@@ -4,26 +4,31 @@ import math { pi }
 import ../play/reef { Vector, at, height, width }
 import ./brush { Pen, curve, disc, line, oval, scatter, shape, toward }
 
-pub fn draw_backdrop(pen: Pen, seconds: F64) {
+pub fn draw_backdrop(pen: Pen) {
   pen.fill_style =
     brush.top_to_bottom(pen, 0.0, height, ["#35b6cf", "#1283ad", "#0b5686", "#0b4269"])
   pen.fill_rect(0, 0, width, height)
   draw_ridge(pen, 450.0, 1, "#0a5180")
-  draw_sunbeams(pen, seconds)
+  draw_sunbeams(pen)
   draw_ridge(pen, 575.0, 2, "#083d66")
-  draw_plankton(pen, seconds)
   draw_sand(pen)
-  draw_station(pen, seconds)
+  draw_station(pen)
 }
 
-pub fn draw_foreground(pen: Pen, seconds: F64) {
-  for i, x in [20.0, 228.0, 450.0, 850.0, 1085.0, 1262.0] { draw_seagrass(pen, x, i, seconds) }
+pub fn draw_corals(pen: Pen) {
   draw_branch(pen, at(90.0, 728.0), -1.5, 34.0, "#f0788f")
   draw_branch(pen, at(420.0, 730.0), -1.3, 27.0, "#f7a85c")
   draw_branch(pen, at(885.0, 730.0), -1.8, 30.0, "#b58cf0")
   draw_branch(pen, at(1205.0, 730.0), -1.6, 33.0, "#f7a85c")
+}
+
+// The things that move with the current.
+pub fn draw_swaying(pen: Pen, seconds: F64) {
+  for i, x in [20.0, 228.0, 450.0, 850.0, 1085.0, 1262.0] { draw_seagrass(pen, x, i, seconds) }
   draw_anemone(pen, at(175.0, 716.0), seconds, "#4fc9ae", "#d5fff0")
-  draw_anemone(pen, at(1120.0, 718.0), seconds + 2.0, "#e06aa6", "#ffd9ee")
+  draw_anemone(pen, at(510.0, 706.0), seconds + 1.0, "#a57be8", "#efe0ff")
+  draw_anemone(pen, at(782.0, 706.0), seconds + 2.0, "#4fc9ae", "#d5fff0")
+  draw_anemone(pen, at(1120.0, 718.0), seconds + 3.0, "#e06aa6", "#ffd9ee")
 }
 
 // A far wall of the reef, with corals along its top.
@@ -44,10 +49,10 @@ fn draw_ridge(pen: Pen, level: F64, salt: Int, color: Str) {
   }
 }
 
-fn draw_sunbeams(pen: Pen, seconds: F64) {
+fn draw_sunbeams(pen: Pen) {
   pen.fill_style = brush.top_to_bottom(pen, 0.0, 640.0, ["#eaffff2b", "#eaffff0d", "#eaffff00"])
   for i in 0..8 {
-    x = 90.0 + 160.0 * F64(i) + 40.0 * (seconds * 0.2 + F64(i) * 1.9).sin()
+    x = 90.0 + 160.0 * F64(i) + 40.0 * (F64(i) * 1.9).sin()
     spread = 25.0 + 60.0 * scatter(i, 3)
     foot = x + (x - 900.0) * 0.35
     brush.trace_through(pen, [
@@ -60,7 +65,7 @@ fn draw_sunbeams(pen: Pen, seconds: F64) {
   }
 }
 
-fn draw_plankton(pen: Pen, seconds: F64) {
+pub fn draw_plankton(pen: Pen, seconds: F64) {
   for i in 0..45 {
     x = (scatter(i, 4) * width + seconds * (4.0 + 8.0 * scatter(i, 5))).floor_mod(width)
     y = scatter(i, 6) * height + 12.0 * (seconds * 0.5 + F64(i)).sin()
@@ -79,7 +84,7 @@ fn draw_sand(pen: Pen) {
 }
 
 // The brain coral that marks the station.
-fn draw_station(pen: Pen, seconds: F64) {
+fn draw_station(pen: Pen) {
   foot = at(reef.station.x, 700.0)
   brush.glow(pen, reef.station, 330.0, "#b8fbff", 52)
   oval(pen, foot, at(175.0, 14.0), "#06304a55")
@@ -91,9 +96,6 @@ fn draw_station(pen: Pen, seconds: F64) {
     groove = curve(70, t => foot + toward(-pi * t) * (radii + 3.5 * (t * F64(fold) * 11.0).sin()))
     line(pen, groove, "#8a3f6066", 4.0)
   }
-
-  draw_anemone(pen, foot + at(-140.0, 4.0), seconds, "#a57be8", "#efe0ff")
-  draw_anemone(pen, foot + at(142.0, 6.0), seconds + 1.0, "#4fc9ae", "#d5fff0")
 }
 
 fn draw_branch(pen: Pen, root: Vector, angle: F64, length: F64, color: Str, forks: Int = 3) {

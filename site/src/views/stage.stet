@@ -9,10 +9,12 @@ import ./gauges { Gauges }
 import ./title { Title }
 
 fn animate(canvas: HTMLCanvasElement) {
+  var stills = scene.Stills()
   loop {
     now = await Window.next_frame()
     pen = brush.prepare(canvas, reef.width, reef.height) else return
-    scene.draw(pen, game.today, now / 1000.0)
+    if not stills.fit(canvas) { stills = scene.Stills() }
+    scene.draw(pen, stills, game.today, now / 1000.0)
   }
 }
 
