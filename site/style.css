@@ -8,8 +8,8 @@
   --card: light-dark(white, #0b2a42);
   --popover: light-dark(white, #0b2a42);
   --border: light-dark(white, #1e4562);
-  --muted: light-dark(white, #10344f);
-  --accent: light-dark(white, #164262);
+  --muted: light-dark(white, #0d2e47);
+  --accent: light-dark(white, #113853);
   --muted-foreground: light-dark(black, #a3bfd2);
   --font-heading: "Iowan Old Style", "Palatino Linotype", Georgia, serif;
   --glass: #061c2edb;

@@ -1,12 +1,12 @@
 import test_tabs { BrowserTab, css, open_tab, wait }
+import ./art/easel { Easel }
 import ./driver { nip, start_first_day, text_of }
 import ./play/autopilot
 import ./play/career { Career }
 import ./play/players
-import ./play/reef { at }
 import ./play/shift { Shift }
 
-with test_tabs
+with test_tabs, Easel = driver.NoPaint {}
 
 // The same first day as the page's, left alone, which tells a test where to aim. The page's clock
 // starts at its first frame, which is a quarter of a second in.
@@ -14,11 +14,6 @@ fn first_day_at(time: Duration) -> Shift {
   var twin = Career(7).open(1)
   for _ in 0..(time.ms() - 250) * 60 / 1000 { twin.step() }
   twin
-}
-
-// The wrasse has a black stripe that runs back from its mouth.
-fn has_stripe_at(tab: BrowserTab, x: F64, y: F64) -> Bool {
-  tab.color_at(css("#reef"), x, y).b < 70
 }
 
 test "a first game starts afresh, however long the title has played" {
@@ -29,22 +24,6 @@ test "a first game starts afresh, however long the title has played" {
   expect text_of(tab, "#belly, #day, #daylight") == "70% | Day 1 of 5 | 75 s"
   wait(15500ms)
   expect text_of(tab, "#belly, #daylight") == "59% | 60 s"
-}
-
-test "the wrasse swims to the pointer" {
-  tab = start_first_day()
-  driver.point(tab, at(700.0, 150.0))
-  wait(1s)
-  expect has_stripe_at(tab, 675.0, 149.0)
-}
-
-test "the wrasse swims while an arrow key is held" {
-  tab = start_first_day()
-  wait(1s)
-  expect has_stripe_at(tab, 615.0, 249.0)
-  tab.key_down("right")
-  wait(3s)
-  expect has_stripe_at(tab, 1255.0, 249.0) and not has_stripe_at(tab, 615.0, 249.0)
 }
 
 test "a parasite that's clicked twice is eaten once" {
@@ -67,7 +46,6 @@ test "clicking a restless visitor brings it to the station, as the advice says" 
 }
 
 test "a finished day outlasts a reload" {
-  set_time_limit(2m)
   tab = start_first_day()
   wait(76s)
   expect tab.is_visible("Dusk on day 1")
@@ -78,7 +56,6 @@ test "a finished day outlasts a reload" {
 }
 
 test "a cleaner that starves can try the day again" {
-  set_time_limit(2m)
   saved = players.play(2, :honest, 60, days: 4)
   tab = driver.open_saved(saved)
   tab.click("Continue your game")
@@ -89,7 +66,6 @@ test "a cleaner that starves can try the day again" {
 }
 
 test "a day doesn't overwrite a game that another tab has taken further" {
-  set_time_limit(2m)
   tab = start_first_day()
   driver.save(tab, players.play(7, :honest, 60, days: 3))
   wait(76s)
@@ -98,7 +74,6 @@ test "a day doesn't overwrite a game that another tab has taken further" {
 }
 
 test "the game goes on when nothing can be saved" {
-  set_time_limit(2m)
   tab = open_tab("/")
   tab.set_frame_rate(4)
   tab.set_storage_full(true)

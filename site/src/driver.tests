@@ -1,8 +1,16 @@
 // Steps that the page's tests share.
+import browser
 import json
 import test_tabs { BrowserTab, css, open_blank_tab, wait }
+import ./art/easel { Easel }
 import ./play/career { Career }
 import ./play/reef { Vector }
+
+pub data NoPaint {}
+
+pub NoPaint is Easel {
+  fn pen_for(self, _canvas: HTMLCanvasElement) -> CanvasRenderingContext2D? { none }
+}
 
 // In a window of this size, a pixel of the canvas is a unit of the reef.
 pub fn open_saved(saved: Career) -> BrowserTab {

@@ -2,6 +2,7 @@
 import browser
 import math { tau }
 import ../play/reef { Vector, at }
+import ./easel { Easel }
 
 pub type Pen = CanvasRenderingContext2D
 
@@ -14,7 +15,7 @@ pub fn prepare(canvas: HTMLCanvasElement, width: F64, height: F64) -> Pen? {
     canvas.height = (height * density).round().to_int_clamped(1, 4096)
   }
 
-  pen = try canvas.get_context("2d")
+  pen = try Easel.pen_for(canvas)
   pen.set_transform(density, 0, 0, density, 0, 0)
   pen.line_cap = :round
   pen.line_join = :round
