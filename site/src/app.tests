@@ -82,3 +82,36 @@ test "the game goes on when nothing can be saved" {
   tab.click("Start day 2")
   expect text_of(tab, "#belly, #day") == "15% | Day 2 of 5"
 }
+
+test "nothing happens while the game is paused" {
+  tab = start_first_day()
+  wait(3500ms)
+  expect text_of(tab, "#belly, #daylight") == "68% | 72 s"
+  tab.press("p")
+  wait(30s)
+  expect text_of(tab, ".help li").contains("Stealing a bite: −8 if felt, −5 if seen")
+  tab.press("p")
+  expect text_of(tab, "#belly, #daylight") == "68% | 72 s"
+  wait(2s)
+  expect text_of(tab, "#daylight") == "70 s"
+}
+
+test "leaving the tab pauses the game, as the button does" {
+  tab = start_first_day()
+  tab.click("Pause")
+  tab.click("Resume")
+  expect not tab.is_visible("Resume")
+  tab.hide()
+  tab.show()
+  expect tab.is_visible("Resume")
+}
+
+test "Space nips where the wrasse is, and a grouper bites back" {
+  tab = start_first_day()
+  driver.point(tab, autopilot.places_of(first_day_at(6s), :slime)[0])
+  wait(6s)
+  expect text_of(tab, "#belly") == "66%"
+  tab.press("space")
+  wait(250ms)
+  expect text_of(tab, "#belly, #advice") == "76% | Groupers and eels bite back."
+}

@@ -1,8 +1,24 @@
 // Turns the pointer and the held keys into orders for the wrasse.
+import widgets/shortcuts { Command }
 import ./game
 import ./play/reef { Vector, at }
 
+pub type Action = pause
+
+pub const commands: List<Command<Action>> = [
+  Command { id: Action.pause, label: "Pause or resume", keys: "p" },
+]
+
+var listener = shortcuts.Listener()
 var held_keys = Set<Text>()
+
+// A key that's let go in a dialog or in another window is never reported.
+task release_keys {
+  restart on game.phase
+
+  @held_keys = Set<Text>()
+  steer()
+}
 
 pub fn point(event: PointerEvent) { game.order(:follow(place_of(event))) }
 
@@ -21,7 +37,14 @@ table direction_of(code: Str) -> Vector? {
   else                   => none
 }
 
+fn run(action: Action) {
+  match action {
+    :pause => if game.phase == :paused { game.resume() } else { game.pause() }
+  }
+}
+
 pub fn key_down(event: KeyEvent) {
+  if not event.repeat and @listener.press(event, commands) is some(chosen) { return run(chosen) }
   if game.phase != :playing or event.ctrl or event.meta or event.alt { return }
   if event.key == " " {
     event.prevent_default()

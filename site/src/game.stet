@@ -56,6 +56,21 @@ fn save_new_game() {
 
 pub fn show_evening() { @phase = :evening }
 
+pub fn pause() {
+  if @phase == :playing { @phase = :paused }
+}
+
+pub fn resume() {
+  if @phase == :paused { @phase = :playing }
+}
+
+task pause_when_away {
+  loop {
+    await Window.wait_for(["blur", "visibilitychange"])
+    pause()
+  }
+}
+
 pub fn order(wish: Order) {
   if @phase == :playing { @today.order(wish) }
 }

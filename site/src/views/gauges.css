@@ -1,7 +1,7 @@
 /* The reef can be nipped through these. */
 .gauges, .remarks { pointer-events: none; user-select: none; font-size: max(0.75rem, 1.25cqw) }
 
-.gauges { grid-area: top; display: flex; gap: 0.6em; padding: 0.7em }
+.gauges { grid-area: top; display: flex; gap: 0.6em; padding: 0.7em 6.8rem 0.7em 0.7em }
 
 .gauge {
   flex: 0 1 12em;

@@ -6,7 +6,9 @@ import ../controls
 import ../game
 import ../play/reef
 import ./gauges { Gauges }
+import ./help { Help }
 import ./title { Title }
+import ./toolbar { Toolbar }
 
 fn animate(canvas: HTMLCanvasElement) {
   var stills = scene.Stills()
@@ -30,6 +32,12 @@ pub view Stage() {
       on.pointerdown={controls.press(event)}
       on.mount={await animate(element)}
     ></canvas>
-    if game.phase == :title { <Title/> } else { <Gauges/> }
+    if game.phase == :title {
+      <Title/>
+    } else {
+      <Gauges/>
+      <Toolbar/>
+    }
+    if game.phase == :paused { <Help/> }
   </div>
 }

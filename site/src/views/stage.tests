@@ -27,3 +27,14 @@ test "the wrasse swims while an arrow key is held" {
   wait(3s)
   expect has_stripe_at(tab, 1255.0, 249.0) and not has_stripe_at(tab, 615.0, 249.0)
 }
+
+test "a key that's let go during a pause doesn't stay held" {
+  set_time_limit(2m)
+  tab = start_first_day()
+  tab.key_down("right")
+  tab.click("Pause")
+  tab.key_up("right")
+  tab.click("Resume")
+  wait(2s)
+  expect has_stripe_at(tab, 615.0, 249.0)
+}
