@@ -48,6 +48,7 @@ test "clicking a restless visitor brings it to the station, as the advice says" 
 test "a finished day outlasts a reload" {
   tab = start_first_day()
   wait(76s)
+  tab.press("space")
   expect tab.is_visible("Dusk on day 1")
   tab.reload()
   tab.click("Continue your game")

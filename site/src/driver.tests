@@ -5,6 +5,8 @@ import test_tabs { BrowserTab, css, open_blank_tab, wait }
 import ./art/easel { Easel }
 import ./play/career { Career }
 import ./play/reef { Vector }
+import ./rules/chronicle { Visit }
+import ./rules/samples { incident }
 
 pub data NoPaint {}
 
@@ -44,3 +46,28 @@ pub fn nip(tab: BrowserTab, place: Vector) {
 }
 
 pub fn text_of(tab: BrowserTab, selector: Str) -> Text { tab.texts(css(selector)).join(" | ") }
+
+// Trust comes to 3 for Gus, −7 for Pia, −5 for Dot, −4 for Morag and −2 for Zip.
+pub fn open_second_evening() -> BrowserTab {
+  incidents = [
+    incident(:cleaned, :gus, seen_by: [:pia], hidden_from: [:dot]),
+    incident(:bit, :pia, seen_by: [:morag], hidden_from: [:gus, :dot], day: 2),
+    incident(:bit, :dot, hidden_from: [:gus], day: 2),
+    incident(:cleaned, :dot, seen_by: [:morag], day: 2),
+  ]
+  visits = [
+    Visit { fish: :zip, day: 1, brought: 5, picked: 0, bites: 0, ending: :gave_up },
+    Visit { fish: :gus, day: 1, brought: 5, picked: 5, bites: 0, ending: :spotless },
+    Visit { fish: :pia, day: 2, brought: 5, picked: 2, bites: 1, ending: :bolted },
+    Visit { fish: :dot, day: 2, brought: 5, picked: 5, bites: 1, ending: :spotless },
+    Visit { fish: :gus, day: 2, brought: 6, picked: 0, bites: 0, ending: :closed },
+  ]
+  var saved = Career { ..Career(7), days: 2 }
+  saved.chronicle.add_incident(incident(:ignored, :zip))
+  for next in incidents { saved.chronicle.add_incident(next) }
+  for visit in visits { saved.chronicle.add_visit(visit) }
+
+  tab = open_saved(saved)
+  tab.click("Continue your game")
+  tab
+}

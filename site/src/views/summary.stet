@@ -1,0 +1,76 @@
+// How the day went, and what comes next.
+import widgets/dialog
+import ../game
+import ../play/career { Career, points_per_regular }
+import ../play/report
+import ../rules/tide { Tide }
+
+action confirm_start_over() {
+  skip if running
+
+  detail = "The reef will forget you, and this game will be lost."
+  if await dialog.confirm(
+    "Start a new game?",
+    detail: detail,
+    accept: "Start over",
+    is_destructive: true,
+  ) {
+    game.start_over()
+  }
+}
+
+pub view Summary(progress: Career) {
+  <header class="summary">
+    if progress.has_starved() {
+      <Heading title="You starved on day {progress.days}">
+        "Quicker picking might have saved you. So might a bite that nobody else could see."
+      </Heading>
+      <button class="ghost" on.click={confirm_start_over()}>"New game"</button>
+      <button class="primary" on.click={game.start_day()}>"Try day {progress.days} again"</button>
+    } else if progress.next_day() is some(day) {
+      <Heading title="Dusk on day {progress.days}">
+        <strong>"Tomorrow: {Tide.on(day).title.lower_ascii()}. "</strong>
+        "{tide.forecast(Tide.on(day))} You'll burn {Tide.on(day).hunger}% of a belly."
+      </Heading>
+      <button class="ghost" on.click={confirm_start_over()}>"New game"</button>
+      <button class="primary" on.click={game.start_day()}>"Start day {day}"</button>
+    } else {
+      verdict = report.verdict(progress)
+      <Heading title={verdict.title}>
+        "{verdict.detail} "
+        <strong>"You scored {progress.score()}: "</strong>
+        "{progress.food_eaten()} for food, and {points_per_regular} for each fish that would return. "
+        "Your best is {max(game.best_score, progress.score())}."
+      </Heading>
+      <button class="primary" on.click={game.start_over()}>"Play again"</button>
+    }
+  </header>
+  <Figures progress={progress}/>
+  <dialog.ConfirmDialog/>
+}
+
+// The focus comes here and not to a button, so that a late nip with Space can't start the next day.
+view Heading(title: Str, children: view()) {
+  <hgroup>
+    <h1 tabindex="-1" autofocus>{title}</h1>
+    <p>children()</p>
+  </hgroup>
+}
+
+view Figures(progress: Career) {
+  live is_over = progress.next_day() is none
+  live tally = report.tally(progress, if @is_over { 1 } else { progress.days })
+  live period = if @is_over { "in all" } else { "today" }
+
+  <dl class="figures">
+    <div><dt>"Belly"</dt><dd>"{progress.belly.percent()}%"</dd></div>
+    <div><dt>"Parasites {@period}"</dt><dd>{@tally.parasites}</dd></div>
+    <div><dt>"Left spotless"</dt><dd>"{@tally.spotless} of {@tally.clients}"</dd></div>
+    <div><dt>"Bites {@period}"</dt><dd>{@tally.bites}</dd></div>
+    <div><dt>"Bites witnessed"</dt><dd>{@tally.bites_seen}</dd></div>
+    <div>
+      <dt>"Would return"</dt>
+      <dd>"{progress.regulars().size} of {progress.acquaintances().size}"</dd>
+    </div>
+  </dl>
+}
