@@ -10,7 +10,15 @@ with Easel = BrowserEasel {}
 
 view Page() {
   <main class="dark" on.keydown={controls.key_down(event)} on.keyup={controls.key_up(event)}>
-    if game.phase == :evening { <Evening progress={game.progress}/> } else { <Stage/> }
+    if game.phase == :evening {
+      // Another tab may change the game, and the key then starts this screen afresh.
+      <Evening
+        key={(game.progress.seed, game.progress.chronicle.incidents.size)}
+        progress={game.progress}
+      />
+    } else {
+      <Stage/>
+    }
     <toasts.ToastList/>
     <tooltips.Tooltips/>
   </main>

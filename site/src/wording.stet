@@ -1,6 +1,7 @@
 // How the page puts things into words.
 import ./play/shift { Shift }
 import ./rules/fish { Fish }
+import ./rules/incident { Deed }
 
 pub fn signed(number: Int) -> Text {
   if number > 0 { "+{number}" } else if number < 0 { "−{-number}" } else { "0" }
@@ -11,6 +12,16 @@ pub fn names(group: [Fish]) -> Text {
   last = group.last() else return "nobody"
   others = group[..group.size - 1].map(fish => fish.title).join(", ")
   if others.is_empty() { "{last.title}" } else { "{others} and {last.title}" }
+}
+
+// This follows "You", as in "You bit Gus".
+pub fn deed(done: Deed, client: Str) -> Text {
+  match done {
+    :cleaned => "picked {client} clean"
+    :bit => "bit {client}"
+    :rushed => "sent {client} off early"
+    :ignored => "kept {client} waiting too long"
+  }
 }
 
 pub fn audience(today: Shift) -> Text? {

@@ -7,3 +7,10 @@
   margin-inline: auto;
   padding: 1.1rem 1rem 2rem;
 }
+
+.spread { display: grid; grid-template-columns: minmax(0, 1fr); gap: 0.9rem }
+aside { padding: 0.7rem 0.9rem; border-radius: 0.9rem; background: var(--card) }
+
+@media (min-width: 60rem) {
+  .spread { grid-template-columns: minmax(0, 5fr) minmax(0, 3fr) }
+}

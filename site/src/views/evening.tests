@@ -1,6 +1,7 @@
-import test_tabs { BrowserTab }
+import test_tabs { wait }
 import ../art/easel { Easel }
 import ../driver { text_of }
+import ../play/career { Career }
 import ../play/players
 
 with test_tabs, Easel = driver.NoPaint {}
@@ -32,4 +33,38 @@ test "the last evening gives a verdict and a score" {
   expect text_of(tab, ".summary p").contains("You scored 706: 466 for food")
   tab.click("Play again")
   expect text_of(tab, "#belly, #day") == "70% | Day 1 of 5"
+}
+
+test "going back to a moment shows who knew of it, and the trust as it then stood" {
+  tab = driver.open_second_evening()
+  expect text_of(tab, "#when, #deed") == "Day 2 · moment 5 of 5 | You picked Dot clean"
+  expect tab.is_disabled("Later")
+  tab.type("Moment", "3")
+  expect text_of(tab, "#deed, .account li")
+    == "You bit Pia | Pia felt it: −8. | Morag saw it: −5. | Gus and Dot had no clear view."
+  expect text_of(tab, ".home").starts_with("Gus +3 | Pia −7 | Dot 0 | Morag −5 | Zip −2")
+  tab.click("Later")
+  expect text_of(tab, ".account li")
+    == "Dot felt it: −8. | Nobody else saw it. | Gus had no clear view."
+}
+
+test "a replay runs from the first moment to the last, unless the player steps in" {
+  tab = driver.open_second_evening()
+  tab.click("Replay")
+  expect text_of(tab, "#deed") == "You kept Zip waiting too long"
+  tab.click("Later")
+  wait(10s)
+  expect text_of(tab, "#when") == "Day 1 · moment 2 of 5"
+  tab.click("Replay")
+  wait(10s)
+  expect text_of(tab, "#when") == "Day 2 · moment 5 of 5" and tab.is_visible("Replay")
+}
+
+test "the evening follows a new game that another tab starts" {
+  tab = driver.open_second_evening()
+  driver.save(tab, Career(8))
+  expect text_of(tab, "h1") == "A new game"
+  expect tab.is_visible("Nothing has happened yet that a fish would remember.")
+  tab.click("Start day 1")
+  expect text_of(tab, "#day") == "Day 1 of 5"
 }

@@ -37,3 +37,13 @@ test "choosing a fish hides the others' threads, until it's chosen again" {
   tab.click("Gus +3")
   expect felt_by(tab, :pia) == "red"
 }
+
+test "a flashback gives an open eye to a witness, and not to a fish behind a rock" {
+  set_time_limit(2m)
+  tab = driver.open_second_evening()
+  tab.type("Moment", "3")
+  scale = tab.bounding_box(css("#flashback")).width / reef.width
+  expect tab.color_at(css("#flashback"), 200.0 * scale, 113.0 * scale).r > 230
+  expect tab.color_at(css("#flashback"), 1100.0 * scale, 473.0 * scale).r < 60
+  expect felt_by(tab, :pia) == "red" and felt_by(tab, :dot) == "water"
+}

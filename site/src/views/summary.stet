@@ -28,7 +28,7 @@ pub view Summary(progress: Career) {
       <button class="ghost" on.click={confirm_start_over()}>"New game"</button>
       <button class="primary" on.click={game.start_day()}>"Try day {progress.days} again"</button>
     } else if progress.next_day() is some(day) {
-      <Heading title="Dusk on day {progress.days}">
+      <Heading title={if day == 1 { "A new game" } else { "Dusk on day {progress.days}" }}>
         <strong>"Tomorrow: {Tide.on(day).title.lower_ascii()}. "</strong>
         "{tide.forecast(Tide.on(day))} You'll burn {Tide.on(day).hunger}% of a belly."
       </Heading>
