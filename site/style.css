@@ -10,6 +10,7 @@
   --border: light-dark(white, #1e4562);
   --muted: light-dark(white, #0d2e47);
   --accent: light-dark(white, #113853);
+  --secondary: light-dark(white, #113853);
   --muted-foreground: light-dark(black, #a3bfd2);
   --font-heading: "Iowan Old Style", "Palatino Linotype", Georgia, serif;
   --glass: #061c2edb;

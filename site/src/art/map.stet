@@ -31,7 +31,7 @@ pub fn draw(pen: Pen, residents: [Fish], incidents: [Incident], chosen: Fish?) {
       0.42
     }
 
-    draw_thread(pen, thread, strand, is_latest)
+    draw_thread(pen, thread, route_of(thread, strand), is_latest)
   }
 
   pen.global_alpha = 1
@@ -66,15 +66,7 @@ fn draw_waters(pen: Pen) {
   pen.fill_text("The open blue", 900, 36)
 }
 
-// `strand` counts the earlier threads between the same two places, so that they can fan out.
-fn draw_thread(pen: Pen, thread: Thread, strand: Int, is_latest: Bool) {
-  route = if thread.was_felt() {
-    side = if strand % 2 == 0 { -1.0 } else { 1.0 }
-    arch(chart.station, home_of(thread.fish), side * 11.0 * F64((strand + 1) / 2))
-  } else {
-    arch(home_of(thread.client), home_of(thread.fish), 26.0 + 12.0 * F64(strand))
-  }
-
+fn draw_thread(pen: Pen, thread: Thread, route: [Vector], is_latest: Bool) {
   color = tones.of_impression(thread.impression)
   width = 1.1 + 0.6 * F64(thread.impression.abs())
   if is_latest { line(pen, route, "#ffffff30", width + 9.0) }
@@ -96,6 +88,21 @@ fn draw_thread(pen: Pen, thread: Thread, strand: Int, is_latest: Bool) {
   if is_latest {
     brush.write(pen, wording.signed(thread.impression), route[route.size * 3 / 4], 22, color)
   }
+}
+
+// `strand` counts the earlier threads between the same two places, so that they can fan out.
+fn route_of(thread: Thread, strand: Int) -> List<Vector> {
+  to = home_of(thread.fish)
+  if thread.was_felt() {
+    side = if strand % 2 == 0 { -1.0 } else { 1.0 }
+    return arch(chart.station, to, side * 11.0 * F64((strand + 1) / 2))
+  }
+
+  // It curves through the open water between the station and the ring of homes.
+  from = home_of(thread.client)
+  inward = (chart.station - from).dot((to - from).normalize_or_zero().perpendicular())
+  clearance = max(inward.abs() * 0.7, 90.0).copysign(inward)
+  arch(from, to, inward - clearance + 5.0 + 9.0 * F64(strand))
 }
 
 // A curve from the rim of one home to the rim of another, which bows sideways by `bow`.
