@@ -1,7 +1,8 @@
 // How the page puts things into words.
 import ./play/shift { Shift }
+import ./rules/chronicle { Visit }
 import ./rules/fish { Fish }
-import ./rules/incident { Deed }
+import ./rules/incident { Deed, Incident }
 
 pub fn signed(number: Int) -> Text {
   if number > 0 { "+{number}" } else if number < 0 { "−{-number}" } else { "0" }
@@ -22,6 +23,19 @@ pub fn deed(done: Deed, client: Str) -> Text {
     :rushed => "sent {client} off early"
     :ignored => "kept {client} waiting too long"
   }
+}
+
+pub fn memory(fish: Fish, incident: Incident) -> Text {
+  if incident.client == fish {
+    return "Day {incident.day}: You {deed(incident.deed, "me")}."
+  }
+
+  "Day {incident.day}: I saw how you {deed(incident.deed, incident.client.title)}."
+}
+
+pub fn visit(paid: Visit) -> Text {
+  bites = if paid.bites == 0 { "" } else { ", {paid.bites.with_noun("bite", "bites")}" }
+  "Day {paid.day}: {paid.picked} of {paid.brought} parasites picked{bites}. {paid.ending.label}."
 }
 
 pub fn audience(today: Shift) -> Text? {

@@ -1,13 +1,34 @@
 // The screen between two days, and after the last.
+import widgets/tabs
 import ../play/career { Career }
 import ../rules/fish { Fish }
+import ./dossier { Dossier }
 import ./map { ReefMap }
 import ./moments { Moments }
+import ./roster { Roster }
 import ./summary { Summary }
 
+table Panel | label: Str {
+  moments   | "Who saw what"
+  fish      | "One fish's story"
+}
+
 pub view Evening(progress: Career) {
+  var panel = Panel.moments
   var chosen: Fish? = none
   var shown: Int = progress.chronicle.incidents.size
+
+  // A fish's story runs up to the present, so the map goes there too.
+  fn choose(fish: Fish?) {
+    @chosen = fish
+    @panel = if fish is none { :moments } else { :fish }
+    if fish is not none { @shown = progress.chronicle.incidents.size }
+  }
+
+  fn recall(moment: Size) {
+    @shown = moment + 1
+    @panel = :moments
+  }
 
   <div class="evening">
     <Summary progress={progress}/>
@@ -15,11 +36,30 @@ pub view Evening(progress: Career) {
       <ReefMap
         residents={progress.acquaintances()}
         incidents={progress.chronicle.incidents[..@shown]}
-        chosen={edit @chosen}
+        chosen={@chosen}
+        on.choose={choose(value)}
       />
       <aside>
-        <Moments incidents={progress.chronicle.incidents} shown={edit @shown}/>
+        <tabs.Tabs
+          id="panels"
+          aria-label="Details"
+          items={Panel.all}
+          selected={@panel}
+          on.select={@panel = value}
+        >
+          view label(choice) { {choice.label} }
+        </tabs.Tabs>
+        <tabs.Panel id="panels" class="panel">
+          if @panel == :moments {
+            <Moments incidents={progress.chronicle.incidents} shown={edit @shown}/>
+          } else if @chosen is some(fish) {
+            <Dossier fish={fish} past={progress.chronicle} on.recall={recall(value)}/>
+          } else {
+            <p class="empty">"Choose a fish on the map to see its visits and what it remembers."</p>
+          }
+        </tabs.Panel>
       </aside>
     </div>
+    <Roster progress={progress}/>
   </div>
 }

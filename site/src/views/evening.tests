@@ -1,4 +1,4 @@
-import test_tabs { wait }
+import test_tabs { BrowserTab, css, wait }
 import ../art/easel { Easel }
 import ../driver { text_of }
 import ../play/career { Career }
@@ -67,4 +67,33 @@ test "the evening follows a new game that another tab starts" {
   expect tab.is_visible("Nothing has happened yet that a fish would remember.")
   tab.click("Start day 1")
   expect text_of(tab, "#day") == "Day 1 of 5"
+}
+
+test "a fish's story lists its own visits, and only what it felt or saw" {
+  tab = driver.open_second_evening()
+  tab.click("Gus +3")
+  expect text_of(tab, "#who, #stance") == "Gus, a local grouper | Curious"
+  expect text_of(tab, ".visits li")
+    == "Day 1: 5 of 5 parasites picked. Left spotless. | Day 2: 0 of 6 parasites picked. Station closed."
+  expect text_of(tab, ".memories span") == "Day 1: You picked me clean."
+
+  tab.click("Pia −7")
+  expect text_of(tab, ".visits li") == "Day 2: 2 of 5 parasites picked, 1 bite. Bolted."
+  expect text_of(tab, ".memories button > *")
+    == "Day 1: I saw how you picked Gus clean. | +1 | → +1 | Day 2: You bit me. | −8 | → −7"
+  tab.click(css(".memories li:last-child button"))
+  expect text_of(tab, "#deed") == "You bit Pia"
+}
+
+test "tomorrow's line has the keenest first, and says who will stay away" {
+  tab = driver.open_second_evening()
+  expect column_of(tab, 1) == "Gus Humbug Rio Bertha Sunny Slink Opal Zip Morag Pia Dot"
+  expect column_of(tab, 2) == "1 2 3 4 5 6 7 8 9 Stays away Stays away"
+  expect column_of(tab, 4).ends_with("Curious New here New here Wary Wary Shuns you Shuns you")
+  expect column_of(tab, 5) == "+3 0 0 0 0 0 0 −2 −4 −7 −5"
+  expect column_of(tab, 6) == "2 0 0 0 0 0 0 1 0 1 1"
+}
+
+fn column_of(tab: BrowserTab, number: Int) -> Text {
+  tab.texts(css("tbody tr > :nth-child({number})")).join(" ")
 }

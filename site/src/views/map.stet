@@ -10,14 +10,19 @@ import ../rules/incident { Incident }
 import ../rules/opinion { Opinion }
 import ../wording
 
-pub view ReefMap(residents: List<Fish>, incidents: List<Incident>, edit chosen: Fish?) {
+pub view ReefMap(
+  residents: List<Fish>,
+  incidents: List<Incident>,
+  chosen: Fish?,
+  on.choose: Fish?,
+) {
   task paint {
-    restart on residents, incidents, @chosen
+    restart on residents, incidents, chosen
 
     await next_draw()
     canvas = document.element("canvas#map")
     pen = brush.prepare(canvas, chart.width, chart.height) else return
-    drawing.draw(pen, residents, incidents, @chosen)
+    drawing.draw(pen, residents, incidents, chosen)
   }
 
   <figure>
@@ -36,8 +41,8 @@ pub view ReefMap(residents: List<Fish>, incidents: List<Incident>, edit chosen: 
             class="plain home"
             style.left="{chart.home_of(fish).x * 100.0 / chart.width}%"
             style.top="{chart.home_of(fish).y * 100.0 / chart.height}%"
-            aria-pressed={@chosen == fish}
-            on.click={@chosen = if @chosen == fish { none } else { fish }}
+            aria-pressed={chosen == fish}
+            on.click={on.choose(if chosen == fish { none } else { fish })}
           >
             <span>
               "{fish.title} "
