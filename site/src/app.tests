@@ -116,3 +116,27 @@ test "Space nips where the wrasse is, and a grouper bites back" {
   wait(250ms)
   expect text_of(tab, "#belly, #advice") == "76% | Groupers and eels bite back."
 }
+
+test "on a phone, every screen fits and a tap picks a parasite" {
+  tab = test_tabs.open_blank_tab()
+  tab.add_touch_screen()
+  tab.resize(390, 800)
+  tab.set_frame_rate(4)
+  tab.visit("/")
+  driver.save(tab, Career(7))
+  expect not tab.overflows_horizontally(css("html"))
+  tab.tap("Open the station")
+  wait(3s)
+  spot = autopilot.places_of(first_day_at(3s), :parasite)[0] * (390.0 / 1280.0)
+  tab.finger_down(css("#reef"), spot.x, spot.y)
+  tab.finger_up()
+  wait(500ms)
+  expect text_of(tab, "#belly") == "70%" and not tab.overflows_horizontally(css("html"))
+
+  driver.save(tab, players.play(2, :sly, 60))
+  tab.reload()
+  tab.tap("Continue your game")
+  tab.tap(css(".home:nth-of-type(11)"))
+  expect text_of(tab, "#who") == "Opal, a visiting parrotfish"
+  expect not tab.overflows_horizontally(css("html"))
+}

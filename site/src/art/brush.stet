@@ -8,7 +8,7 @@ pub type Pen = CanvasRenderingContext2D
 
 // Gives the canvas enough pixels for this screen, and returns a pen that draws in the given units.
 pub fn prepare(canvas: HTMLCanvasElement, width: F64, height: F64) -> Pen? {
-  density = (F64(Window.size().0) * window.device_pixel_ratio / width).clamp(0.5, 2.0)
+  density = (F64(Window.size().0) * window.device_pixel_ratio / width).clamp(1.0, 2.0)
   pixels = (width * density).round().to_int_clamped(1, 4096)
   if canvas.width != pixels {
     canvas.width = pixels

@@ -14,7 +14,7 @@ pub view Dossier(fish: Fish, past: Chronicle, on.recall: Size) {
   <h2 id="who">"{fish.title}, a {fish.kind()}"</h2>
   <p id="stance" style.color={tones.of_opinion(@stance)}>{@stance.label}</p>
   <h3>"Visits"</h3>
-  if @visits.is_empty() { <p class="muted">"The line has been too long to join."</p> }
+  if @visits.is_empty() { <p class="muted">"None yet."</p> }
   <ul class="visits">
     for i, visit in @visits key i { <li>{wording.visit(visit)}</li> }
   </ul>

@@ -22,3 +22,10 @@ figcaption span { display: inline-flex; align-items: center; gap: 0.35rem }
 .felt { width: 1.5rem; border-top: 3px solid }
 .seen { width: 1.5rem; border-top: 2px dashed }
 .stance { width: 0.85rem; height: 0.85rem; border: 3px solid; border-radius: 50% }
+.gained { color: var(--good) }
+.lost { color: var(--bad) }
+
+/* On a small map, the zoom buttons need a strip of their own. */
+@container (max-width: 36rem) {
+  .chart { margin-bottom: 2.8rem }
+}

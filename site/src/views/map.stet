@@ -59,7 +59,9 @@ pub view ReefMap(
 view Legend() {
   <figcaption>
     <span><i class="felt"></i>"Felt it"</span>
-    <span><i class="seen"></i>"Saw it done to another"</span>
+    <span><i class="seen"></i>"Saw it"</span>
+    <span class="gained"><i class="felt"></i>"Trust gained"</span>
+    <span class="lost"><i class="felt"></i>"Lost"</span>
     for stance in Opinion.all {
       <span>
         <i class="stance" style.border-color={tones.of_opinion(stance)}></i>{stance.label}

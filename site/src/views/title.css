@@ -30,7 +30,7 @@ h1 { font-size: max(1.9rem, 5.4cqw); line-height: 1.1; color: white }
   line-height: 1.35;
 }
 
-.briefing p { margin: 0 }
+.briefing p { margin: 0; align-self: start }
 strong { display: block; font-size: 1.12em }
 .parasite { color: #ff8fab }
 .slime { color: #ffd23f }
