@@ -140,3 +140,13 @@ test "on a phone, every screen fits and a tap picks a parasite" {
   expect text_of(tab, "#who") == "Opal, a visiting parrotfish"
   expect not tab.overflows_horizontally(css("html"))
 }
+
+test "muting outlasts a reload" {
+  tab = start_first_day()
+  tab.click("Mute")
+  tab.reload()
+  tab.click("Open the station")
+  expect tab.attribute("Mute", "aria-pressed") == "true"
+  tab.press("m")
+  expect tab.attribute("Mute", "aria-pressed") == "false"
+}

@@ -2,11 +2,13 @@
 import widgets/shortcuts { Command }
 import ./game
 import ./play/reef { Vector, at }
+import ./sound
 
-pub type Action = pause
+pub type Action = pause | mute
 
 pub const commands: List<Command<Action>> = [
   Command { id: Action.pause, label: "Pause or resume", keys: "p" },
+  Command { id: Action.mute, label: "Turn the sound off or on", keys: "m" },
 ]
 
 var listener = shortcuts.Listener()
@@ -40,6 +42,7 @@ table direction_of(code: Str) -> Vector? {
 fn run(action: Action) {
   match action {
     :pause => if game.phase == :paused { game.resume() } else { game.pause() }
+    :mute => sound.toggle()
   }
 }
 

@@ -7,6 +7,7 @@ import ./play/career { Career }
 import ./play/shift { Shift }
 import ./play/wrasse { Order }
 import ./rules/tide { ticks_per_second }
+import ./sound
 
 const step_ms = 1000.0 / F64(ticks_per_second)
 
@@ -104,6 +105,10 @@ fn demonstrate() {
 
 fn play() {
   @today.step()
+  for cue in @today.cues {
+    if cue.age == 0 { sound.play(cue.event) }
+  }
+
   if not @today.is_over() { return }
   evening = @morning.after(@today)
   if evening.has_starved() { @fatal_day = evening } else { save_day(evening) }
