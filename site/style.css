@@ -11,6 +11,7 @@
   --muted: light-dark(white, #0d2e47);
   --accent: light-dark(white, #113853);
   --secondary: light-dark(white, #113853);
+  --input: light-dark(gray, #6f93ab);
   --muted-foreground: light-dark(black, #a3bfd2);
   --font-heading: "Iowan Old Style", "Palatino Linotype", Georgia, serif;
   --glass: #061c2edb;

@@ -1,7 +1,7 @@
 // One day at the station, which moves on a tick at a time. It knows nothing about the page.
 import random { Rng }
 import ../rules/belly { Belly, Food }
-import ../rules/chronicle { Chronicle, Ending }
+import ../rules/chronicle { Chronicle, Ending, continues }
 import ../rules/fish { Fish }
 import ../rules/incident { Deed, Incident, Onlooker }
 import ../rules/opinion { Opinion }
@@ -36,6 +36,8 @@ pub type Shift {
   quarry: Quarry? = none,
   rng: Rng,
 }
+  // Whatever the player does, a day only adds to the history that it began with.
+  claim every method { continues(old @chronicle, @chronicle) }
 
 pub fn Shift.new(day: Day, take chronicle: Chronicle, belly: Belly, seed: Int) -> Shift {
   expected = schedule.arrivals(day, chronicle.incidents)
