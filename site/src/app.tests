@@ -1,22 +1,14 @@
 import test_tabs { BrowserTab, css, open_tab, wait }
 import ./art/easel { Easel }
-import ./driver { nip, start_first_day, text_of }
+import ./driver { first_day_at, nip, start_first_day, text_of }
 import ./play/autopilot
 import ./play/career { Career }
 import ./play/players
-import ./play/shift { Shift }
 
 with test_tabs, Easel = driver.NoPaint {}
 
-// The same first day as the page's, left alone, which tells a test where to aim. The page's clock
-// starts at its first frame, which is a quarter of a second in.
-fn first_day_at(time: Duration) -> Shift {
-  var twin = Career(7).open(1)
-  for _ in 0..(time.ms() - 250) * 60 / 1000 { twin.step() }
-  twin
-}
-
 test "a first game starts afresh, however long the title has played" {
+  set_time_limit(2m)
   tab = open_tab("/")
   tab.set_frame_rate(4)
   wait(4s)
@@ -75,6 +67,7 @@ test "a day doesn't overwrite a game that another tab has taken further" {
 }
 
 test "the game goes on when nothing can be saved" {
+  set_time_limit(2m)
   tab = open_tab("/")
   tab.set_frame_rate(4)
   tab.set_storage_full(true)
@@ -118,6 +111,7 @@ test "Space nips where the wrasse is, and a grouper bites back" {
 }
 
 test "on a phone, every screen fits and a tap picks a parasite" {
+  set_time_limit(2m)
   tab = test_tabs.open_blank_tab()
   tab.add_touch_screen()
   tab.resize(390, 800)
@@ -142,11 +136,42 @@ test "on a phone, every screen fits and a tap picks a parasite" {
 }
 
 test "muting outlasts a reload" {
-  tab = start_first_day()
+  tab = open_tab("/")
+  tab.click("Open the station")
   tab.click("Mute")
   tab.reload()
   tab.click("Open the station")
   expect tab.attribute("Mute", "aria-pressed") == "true"
   tab.press("m")
   expect tab.attribute("Mute", "aria-pressed") == "false"
+}
+
+test "a bite is held against the cleaner by just those who were said to see it" {
+  set_time_limit(2m)
+  tab = start_first_day()
+  tab.click("Mute")  // This turns the sound back on, so that it's played too.
+  wait(5500ms)
+  nip(tab, autopilot.places_of(first_day_at(5500ms), :parasite)[0])
+  slime = autopilot.places_of(first_day_at(6500ms), :slime).min_by(place => place.x)
+    else panic("there's no slime")
+  driver.point(tab, slime)
+  wait(500ms)
+
+  // Pia and Dot are in open water, and Morag is behind the rocks.
+  expect text_of(tab, "#audience") == "Pia and Dot can see you."
+  nip(tab, slime)
+  wait(70s)
+  tab.reload()
+  tab.click("Continue your game")
+  tab.type("Moment", "1")
+  expect text_of(tab, ".account li")
+    == "Gus felt it: −8. | Pia and Dot saw it: −5. | Morag had no clear view."
+  tab.click(css(".home:first-of-type"))
+  expect text_of(tab, "#stance, .visits li")
+    == "Shuns you | Day 1: 1 of 5 parasites picked, 1 bite. Station closed."
+}
+
+test "no run of clicks, keys and reloads breaks the page" {
+  set_time_limit(2m)
+  driver.open_second_evening().run_random_steps(80)
 }

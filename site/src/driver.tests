@@ -5,6 +5,7 @@ import test_tabs { BrowserTab, css, open_blank_tab, wait }
 import ./art/easel { Easel }
 import ./play/career { Career }
 import ./play/reef { Vector }
+import ./play/shift { Shift }
 import ./rules/chronicle { Visit }
 import ./rules/samples { incident }
 
@@ -21,6 +22,9 @@ pub fn open_saved(saved: Career) -> BrowserTab {
   tab.set_frame_rate(4)
   tab.visit("/")
   save(tab, saved)
+
+  // Sound needs a real browser, which is much slower than the simulated one.
+  tab.press("m")
   tab
 }
 
@@ -33,6 +37,13 @@ pub fn start_first_day() -> BrowserTab {
   tab = open_saved(Career(7))
   tab.click("Open the station")
   tab
+}
+
+// The same first day as the page's, left alone, which tells a test where to aim.
+pub fn first_day_at(time: Duration) -> Shift {
+  var twin = Career(7).open(1)
+  for _ in 0..time.ms() * 60 / 1000 { twin.step() }
+  twin
 }
 
 pub fn point(tab: BrowserTab, place: Vector) { tab.point_at(css("#reef"), place.x, place.y) }

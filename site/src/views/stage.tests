@@ -1,7 +1,8 @@
 // These tests look at the picture itself.
-import test_tabs { BrowserTab, css, wait }
-import ../driver { start_first_day }
-import ../play/reef { at }
+import test_tabs { BrowserTab, TestColor, css, wait }
+import ../driver { first_day_at, start_first_day }
+import ../play/autopilot
+import ../play/reef { Vector, at }
 
 with test_tabs
 
@@ -37,4 +38,34 @@ test "a key that's let go during a pause doesn't stay held" {
   tab.click("Resume")
   wait(2s)
   expect has_stripe_at(tab, 615.0, 249.0)
+}
+
+fn color_of(tab: BrowserTab, place: Vector) -> TestColor {
+  tab.color_at(css("#reef"), place.x, place.y)
+}
+
+fn parasites_drawn(tab: BrowserTab, time: Duration) -> List<Bool> {
+  places = autopilot.places_of(first_day_at(time), :parasite)
+  places.map(place => color_of(tab, place) == TestColor { r: 242, g: 37, b: 95, a: 255 })
+}
+
+test "each parasite is drawn where it can be nipped, until it's eaten" {
+  set_time_limit(2m)
+  tab = start_first_day()
+  wait(3s)
+  expect parasites_drawn(tab, 3s) == [true, true, true, true, true]
+  driver.nip(tab, autopilot.places_of(first_day_at(3s), :parasite)[1])
+  driver.point(tab, at(640.0, 100.0))
+  wait(1500ms)
+  expect parasites_drawn(tab, 5s) == [true, false, true, true, true]
+}
+
+test "only a fish that can see the wrasse has a bright eye over it" {
+  set_time_limit(2m)
+  tab = start_first_day()
+  driver.point(tab, at(628.0, 335.0))
+  wait(6500ms)
+  waiting = first_day_at(6500ms).swimmers.filter(swimmer => swimmer.errand != :served)
+  watching = waiting.filter(swimmer => color_of(tab, swimmer.eye() - at(0.0, 54.0)).r > 200)
+  expect watching.map(swimmer => swimmer.fish.title).join(" ") == "Pia Dot"
 }
