@@ -1,9 +1,9 @@
 // The state of the game, and the clock that moves it on.
-import json { Json }
 import storage
 import widgets/toasts
 import ./play/autopilot
 import ./play/career { Career }
+import ./play/save { Save }
 import ./play/shift { Shift }
 import ./play/wrasse { Order }
 import ./rules/tide { ticks_per_second }
@@ -16,9 +16,7 @@ const longest_frame_ms = 250.0
 
 pub type Phase = title | playing | paused | evening
 
-data Saved is Json { career: Career? = none, best_score: Int = 0 }
-
-live saved = storage.slot("cleaning-station", Saved {})
+live saved = storage.slot("cleaning-station", Save {})
 
 pub var phase = Phase.title
 
@@ -115,15 +113,9 @@ fn play() {
   show_evening()
 }
 
-// If another tab has moved the game on since this morning, saving would rewrite its history.
 fn save_day(evening: Career) {
   before = copy @morning
-  is_saved = @saved.change(it => {
-    if it.career is some(latest) and latest != before { return false }
-    it.career = copy evening
-    if evening.next_day() is none { it.best_score = max(it.best_score, evening.score()) }
-    true
-  })
+  is_saved = @saved.change(it => it.add_day(before, evening))
 
   if not is_saved {
     toasts.show("The game moved on in another tab, so this day doesn't count.")
