@@ -153,3 +153,28 @@ test "a new visitor that sees a bite leaves the line, and a local that sees it s
   expect shift.chronicle.visits.map(it => (it.fish, it.ending)) == [(Fish.pia, Ending.put_off)]
   expect shift.opinion_of(:dot) == :shunning and clients(shift).has(:dot)
 }
+
+test "a fish looks from its eye, and only once that's in the picture" {
+  var shift = first_day()
+  run(edit shift, 1)
+  shift.step()
+  expect clients(shift) == [Fish.gus, :pia] and shift.onlookers(:gus).is_empty()
+
+  // Pia waits on the left and faces right, so the eye is well ahead of the middle of the body.
+  run(edit shift, 3)
+  ahead = reef.place_of(shift.onlookers(:gus)[0].eye) - shift.swimmers[1].pose.center
+  expect 45.0 < ahead.x < 60.0
+}
+
+test "a passing shoal hides the station for a while from a berth that no rock covers" {
+  var shift = first_day()
+  run(edit shift, 4)
+  shift.swimmers[2].errand = :waiting(0)
+  var views = Set<Bool>()
+  for _ in 0..10 {
+    run(edit shift, 2)
+    views.add(shift.imagine(:bit, :gus, reef.station).was_seen_by(:dot))
+  }
+
+  expect views.has(true) and views.has(false)
+}

@@ -69,3 +69,13 @@ test "only a fish that can see the wrasse has a bright eye over it" {
   watching = waiting.filter(swimmer => color_of(tab, swimmer.eye() - at(0.0, 54.0)).r > 200)
   expect watching.map(swimmer => swimmer.fish.title).join(" ") == "Pia Dot"
 }
+
+test "a visitor's patience runs down from the right" {
+  set_time_limit(2m)
+  tab = start_first_day()
+  wait(4s)
+
+  // Pia has waited for three of nine seconds, so the bar ends 17 to the right of its middle.
+  bar = first_day_at(4s).swimmers[1].pose.center + at(0.0, 101.0)
+  expect color_of(tab, bar + at(10.0, 0.0)).r == 255 and color_of(tab, bar + at(28.0, 0.0)).r < 60
+}
