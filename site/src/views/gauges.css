@@ -18,12 +18,35 @@
 
 .belly { flex-basis: 21em; --fill: var(--good) }
 .belly.low { --fill: var(--bad); outline: 2px solid var(--bad) }
-.bar { grid-column: span 2; height: 0.55em; border-radius: 1em; background: #ffffff24; overflow: hidden }
+
+.bar {
+  grid-column: span 2;
+  height: 0.55em;
+  border-radius: 1em;
+  background: #ffffff24;
+  overflow: hidden;
+}
+
 .bar div { height: 100%; border-radius: 1em; background: var(--fill); transition: width 150ms }
 
-.remarks { grid-area: bottom; display: grid; align-content: start; gap: 0.3em; padding: 0.7em; text-align: center }
+.remarks {
+  grid-area: bottom;
+  display: grid;
+  align-content: start;
+  gap: 0.3em;
+  padding: 0.7em;
+  text-align: center;
+}
+
 .remarks p { margin: 0 }
-.remarks span { display: inline-block; padding: 0.35em 1em; border-radius: 1em; background: var(--glass) }
+
+.remarks span {
+  display: inline-block;
+  padding: 0.35em 1em;
+  border-radius: 1em;
+  background: var(--glass);
+}
+
 #advice span { background: #ffe08a; color: #2b1d00 }
 .turn { display: none }
 

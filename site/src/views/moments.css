@@ -1,7 +1,14 @@
 canvas { border-radius: 0.6rem }
 
 /* There's a tick for each incident, and a bite's is taller. */
-.ticks { display: flex; justify-content: space-between; align-items: end; height: 1.1rem; margin: 0.6rem 6px 0 }
+.ticks {
+  display: flex;
+  justify-content: space-between;
+  align-items: end;
+  height: 1.1rem;
+  margin: 0.6rem 6px 0;
+}
+
 .ticks i { flex: 0 1 4px; height: 50%; border-radius: 2px }
 .ticks .bite { height: 100% }
 .ticks .later { opacity: 0.3 }
