@@ -9,8 +9,8 @@
   --popover: light-dark(white, #0b2a42);
   --border: light-dark(white, #1e4562);
   --muted: light-dark(white, #0d2e47);
-  --accent: light-dark(white, #113853);
-  --secondary: light-dark(white, #113853);
+  --accent: light-dark(white, #0e314b);
+  --secondary: light-dark(white, #0e314b);
   --input: light-dark(gray, #6f93ab);
   --muted-foreground: light-dark(black, #a3bfd2);
   --font-heading: "Iowan Old Style", "Palatino Linotype", Georgia, serif;

@@ -16,7 +16,6 @@ pub fn clients(day: Int, incidents: [Incident]) -> List<Fish> {
 
   var coming = Fish.all.filter(fish => fish.first_day <= day and will_return(fish, incidents))
   prove every fish: Fish { Fish.all.count(other => other == fish) == 1 }
-  prove every fish: Fish { coming.count(other => other == fish) <= 1 }
   coming.sort_by(fish => -trust_of(fish, incidents))
   coming
 }

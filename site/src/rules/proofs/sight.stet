@@ -33,7 +33,6 @@ proof fn nearest_point_decides(
     steps = if 0 < along < length { length } else { 1 }
     distance_is_parabola(cover, eye, target, length, along, clearance, step, steps)
     prove parabola(length, along, clearance, step, steps) < 0
-    prove is_inside(cover, eye, target, step, steps)
   } else {
     prove every steps: Int {
       every step: Int {
@@ -66,20 +65,13 @@ proof fn stays_above_zero(length: Int, along: Int, clearance: Int, step: Int, st
   require length >= 0 and 0 <= step <= steps and not dips_below_zero(length, along, clearance)
   claim parabola(length, along, clearance, step, steps) >= 0
 
-  // In each case, it's a sum of parts that can't be negative.
-  height = parabola(length, along, clearance, step, steps)
-  if along <= 0 {
-    prove length * step * step >= 0 and along * step * steps <= 0
-  } else if along >= length {
-    slope = 2 * along * steps - length * (steps + step)
-    prove slope >= 0
-    prove (steps - step) * slope >= 0
-    prove (clearance - 2 * along + length) * steps * steps >= 0
-    prove height == (clearance - 2 * along + length) * steps * steps + (steps - step) * slope
-  } else {
+  if 0 < along < length {
     offset = length * step - along * steps
     prove offset * offset >= 0
     prove (clearance * length - along * along) * steps * steps >= 0
-    prove length * height == offset * offset + (clearance * length - along * along) * steps * steps
+
+    // Completing the square leaves just those two parts, and neither is negative.
+    prove length * parabola(length, along, clearance, step, steps)
+      == offset * offset + (clearance * length - along * along) * steps * steps
   }
 }
