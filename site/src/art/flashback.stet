@@ -31,13 +31,10 @@ pub fn draw(pen: Pen, incident: Incident) {
 
   sightlines.draw(pen, incident, weight: 2.4)
   for onlooker in incident.onlookers {
-    brush.write(
-      pen,
-      onlooker.fish.title,
-      onlooker_pose(onlooker).center + at(0.0, 68.0),
-      38,
-      "#ffffff",
-    )
+    // A fish may be half out of the picture, but its name is kept inside.
+    below = onlooker_pose(onlooker).center + at(0.0, 68.0)
+    label = at(below.x.clamp(95.0, reef.width - 95.0), below.y)
+    brush.write(pen, onlooker.fish.title, label, 38, "#ffffff")
   }
 
   if incident.deed is :cleaned | :bit {

@@ -97,3 +97,12 @@ test "tomorrow's line has the keenest first, and says who will stay away" {
 fn column_of(tab: BrowserTab, number: Int) -> Text {
   tab.texts(css("tbody tr > :nth-child({number})")).join(" ")
 }
+
+test "a cleaner that starves for want of clients is told so" {
+  tab = driver.open_saved(players.play(2, :greedy, 60, days: 1))
+  tab.click("Continue your game")
+  tab.click("Start day 2")
+  wait(70s)
+  expect text_of(tab, "h1") == "You starved on day 2"
+  expect text_of(tab, ".summary p").starts_with("Too few fish still trust you.")
+}

@@ -23,7 +23,11 @@ pub view Summary(progress: Career) {
   <header class="summary">
     if progress.has_starved() {
       <Heading title="You starved on day {progress.days}">
-        "Quicker picking might have saved you. So might a bite that nobody else could see."
+        if progress.regulars().size * 2 < progress.acquaintances().size {
+          "Too few fish still trust you. The map shows how you lost them."
+        } else {
+          "Quicker picking might have saved you. So might a bite that nobody else could see."
+        }
       </Heading>
       <button class="ghost" on.click={confirm_start_over()}>"New game"</button>
       <button class="primary" on.click={game.start_day()}>"Try day {progress.days} again"</button>
