@@ -1,4 +1,5 @@
 import ../rules/samples
+import ../wording
 
 fn run(edit shift: Shift, seconds: Int) {
   for _ in 0..seconds * ticks_per_second { shift.step() }
@@ -177,4 +178,55 @@ test "a passing shoal hides the station for a while from a berth that no rock co
   }
 
   expect views.has(true) and views.has(false)
+}
+
+// In the first seconds of a day, the station can be seen from one of these and not from the other.
+const open_berth = 2
+const hidden_berth = 5
+
+// Zip is at the station on day 2, and Bertha, Sunny and `last` wait in that order. Only `last` has
+// lost any trust. The rest of the reef has been bitten, and stays away.
+fn second_day(last: Fish, trust: Int, berth: Size) -> Shift {
+  group: List<Fish> = [:zip, :bertha, :sunny, last]
+  var chronicle = Chronicle()
+  for fish in Fish.all.filter(it => it.first_day == 1 and not group.has(it)) {
+    chronicle.add_incident(samples.incident(:bit, fish))
+  }
+
+  for _ in trust..0 {
+    chronicle.add_incident(samples.incident(:rushed, :rio, seen_by: [last]))
+  }
+
+  var shift = Shift(2, chronicle, Belly(), 7)
+  run(edit shift, 4)
+  for (fish, place) in [(Fish.bertha, Size(4)), (Fish.sunny, Size(0)), (last, berth)] {
+    shift.swimmers[index_of(shift, fish)].errand = :waiting(place)
+  }
+
+  run(edit shift, 2)
+  expect clients(shift) == group and served_fish(shift) == :zip and trust_of(shift, last) == trust
+  shift
+}
+
+fn index_of(shift: Shift, fish: Fish) -> Size {
+  shift.swimmers.find_where(it => it.fish == fish) else panic("it isn't here")
+}
+
+fn served_fish(shift: Shift) -> Fish? { shift.swimmers[try shift.served()].fish }
+
+fn trust_of(shift: Shift, fish: Fish) -> Int { opinion.trust_of(fish, shift.chronicle.incidents) }
+
+// What the fish's story would list at dusk, if nothing more were nipped.
+fn story_at_dusk(take shift: Shift, fish: Fish) -> Text {
+  run(edit shift, 75)
+  shift.chronicle.visits_of(fish).map(wording.visit).join(" | ")
+}
+
+test "a called visitor that comes to shun the cleaner leaves, and the next in line is served" {
+  var shift = second_day(:pia, -4, open_berth)
+  call_forward(edit shift, :pia)
+  expect story_at_dusk(shift, :pia) == "Day 2: 0 of 4 parasites picked. Left in disgust."
+  expect story_at_dusk(shift, :zip) == "Day 2: 0 of 5 parasites picked. Sent off early."
+  expect trust_of(shift, :pia) == -5 and served_fish(shift) == :bertha
+  expect clients(shift) == [Fish.bertha, :sunny]
 }
