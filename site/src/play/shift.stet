@@ -4,6 +4,7 @@ import ../rules/belly { Belly, Food }
 import ../rules/chronicle { Chronicle, Ending, continues }
 import ../rules/fish { Fish }
 import ../rules/incident { Deed, Incident, Onlooker }
+import ../rules/line
 import ../rules/opinion { Opinion }
 import ../rules/sight { Cover }
 import ../rules/tide { Day, Tide, ticks_per_day, ticks_per_second }
@@ -38,8 +39,26 @@ pub type Shift {
 }
   // Whatever the player does, a day only adds to the history that it began with.
   claim every method { continues(old @chronicle, @chronicle) }
+  // A fish's history gains a visit just when it stops being a client. Since that visit stays, the
+  // fish can't become a client again.
+  claim every method {
+    every fish: Fish { @visits_by_dusk(fish) == (old self).visits_by_dusk(fish) }
+  }
+
+// Counts a fish's visits that have ended, that are under way, and that are still to come today.
+spec fn Shift.visits_by_dusk(self, fish: Fish) -> Int {
+  @chronicle.visits.count(visit => visit.fish == fish)
+    + @swimmers.count(swimmer => swimmer.fish == fish and swimmer.is_client())
+    + @expected.count(arrival => arrival.is_visit_by(fish))
+}
 
 pub fn Shift.new(day: Day, take chronicle: Chronicle, belly: Belly, seed: Int) -> Shift {
+  // The day holds one visit for each fish in its line, and none for any other.
+  claim every fish: Fish {
+    result.visits_by_dusk(fish) - result.chronicle.visits.count(visit => visit.fish == fish)
+      == if line.clients(day, result.chronicle.incidents).has(fish) { 1 } else { 0 }
+  }
+
   expected = schedule.arrivals(day, chronicle.incidents)
   Shift { day, chronicle, belly, expected, rng: random.stream(seed, day) }
 }
@@ -112,6 +131,9 @@ pub fn Shift.step(edit self) {
 }
 
 fn Shift.tick(edit self) {
+  // The end of the day leaves no visit unrecorded.
+  claim if @is_over() and not (old self).is_over() { @swimmers.all(it => not it.is_client()) }
+
   if @is_over() { return }
   @admit_next()
   @serve_next()
@@ -136,6 +158,8 @@ fn Shift.nip(edit self, place: Vector) {
 }
 
 fn Shift.eat(edit self, index: Size, morsel: Size, place: Vector) {
+  proved require index < @swimmers.size and @swimmers[index].errand == :served
+
   food = @swimmers[index].skin.feed(morsel, edit @belly) else return
   @cues.push(Cue { event: :ate(food), place })
   if food == :slime { return @answer_bite(index, place) }
@@ -147,6 +171,8 @@ fn Shift.eat(edit self, index: Size, morsel: Size, place: Vector) {
 }
 
 fn Shift.answer_bite(edit self, index: Size, place: Vector) {
+  proved require index < @swimmers.size and @swimmers[index].errand == :served
+
   fish = @swimmers[index].fish
   @record(:bit, fish, place)
   @swimmers[index].velocity.y += 900.0
@@ -161,6 +187,8 @@ fn Shift.answer_bite(edit self, index: Size, place: Vector) {
 // Brings a waiting fish to the station at once. A local who is there goes back to wait with what's
 // left of its parasites, but a visitor takes offense and leaves.
 fn Shift.call(edit self, index: Size) {
+  proved require index < @swimmers.size and @swimmers[index].errand is :waiting(_)
+
   if @served() is some(current) {
     if @swimmers[current].fish.is_local() {
       @swimmers[current].errand = @swimmers[index].errand
@@ -202,6 +230,8 @@ fn Shift.let_impatient_go(edit self) {
 
 // Nobody blames the cleaner for the sunset, so these visits end with no incident.
 fn Shift.close(edit self) {
+  claim @swimmers.all(it => not it.is_client())
+
   for index in 0..@swimmers.size {
     if @swimmers[index].is_client() { @end_visit(index, :closed) }
   }
@@ -220,6 +250,8 @@ pub fn Shift.imagine(self, deed: Deed, client: Fish, place: Vector) -> Incident 
 }
 
 fn Shift.record(edit self, deed: Deed, client: Fish, place: Vector) {
+  claim only_the_disgusted_left(old @swimmers, self, client)
+
   incident = @imagine(deed, client, place)
   for swimmer in @swimmers {
     if not incident.is_known_to(swimmer.fish) { continue }
@@ -233,6 +265,8 @@ fn Shift.record(edit self, deed: Deed, client: Fish, place: Vector) {
 
 // A visitor that has seen enough of how `client` is treated doesn't stay for its own turn.
 fn Shift.let_disgusted_go(edit self, client: Fish) {
+  claim only_the_disgusted_left(old @swimmers, self, client)
+
   for index in 0..@swimmers.size {
     fish = @swimmers[index].fish
     if fish == client or fish.is_local() or @swimmers[index].errand is not :waiting(_) { continue }
@@ -240,7 +274,19 @@ fn Shift.let_disgusted_go(edit self, client: Fish) {
   }
 }
 
+// Each waiting visitor that looked on, and now shuns the cleaner, is leaving. Everyone else carries
+// on, including a visitor that's at the station.
+spec fn only_the_disgusted_left(before: [Swimmer], now: Shift, client: Fish) -> Bool {
+  now.swimmers.size == before.size and every i, swimmer in before {
+    is_in_line = swimmer.fish != client and swimmer.errand is :waiting(_)
+    is_disgusted = not swimmer.fish.is_local() and now.opinion_of(swimmer.fish) == :shunning
+    now.swimmers[i].errand == if is_in_line and is_disgusted { :leaving } else { swimmer.errand }
+  }
+}
+
 fn Shift.end_visit(edit self, index: Size, ending: Ending) {
+  proved require index < @swimmers.size and @swimmers[index].is_client()
+
   @chronicle.add_visit(@swimmers[index].visit(@day, ending))
   @swimmers[index].errand = :leaving
 }

@@ -230,3 +230,54 @@ test "a called visitor that comes to shun the cleaner leaves, and the next in li
   expect trust_of(shift, :pia) == -5 and served_fish(shift) == :bertha
   expect clients(shift) == [Fish.bertha, :sunny]
 }
+
+// Nips a fish or a morsel, whatever that fish is doing. Slime is rarer, since it empties the line.
+fn nip_at_random(edit shift: Shift, edit rng: Rng) {
+  if shift.is_quiet() { return }
+  if rng.below(3) == 0 {
+    return shift.order(:nip_at(shift.swimmers[rng.below(shift.swimmers.size)].pose.center))
+  }
+
+  food = if rng.below(12) == 0 { Food.slime } else { Food.parasite }
+  closest = shift.swimmers.max_by(swimmer => swimmer.pose.scale) else return
+  morsel = closest.skin.morsels.first_where(it => it.food == food and not it.is_eaten) else return
+  shift.order(:nip_at(closest.place_of(morsel)))
+}
+
+// Each fish begins within two points of shunning the cleaner.
+fn tense_day(day: Day, edit rng: Rng) -> Shift {
+  var chronicle = Chronicle()
+  for fish in Fish.all {
+    for _ in 0..2 { chronicle.add_incident(samples.incident(:ignored, fish)) }
+  }
+
+  witnesses = Fish.all.filter(_ => rng.below(2) == 0)
+  chronicle.add_incident(samples.incident(:cleaned, :zip, seen_by: witnesses))
+  Shift(day, chronicle, Belly(), rng.below(1000))
+}
+
+test "whatever is nipped, a client has one true visit, and then never waits or is served" (
+  seed: u16,
+  day: Day,
+) {
+  var rng = random.new(seed)
+  var shift = tense_day(day, edit rng), came = Set<Fish>()
+  while not shift.is_over() {
+    if rng.below(25) == 0 { nip_at_random(edit shift, edit rng) }
+    shift.step()
+    for fish in clients(shift) { came.add(fish) }
+    for swimmer in shift.swimmers {
+      skin = swimmer.skin
+      told =
+        shift.chronicle.visits_of(swimmer.fish).map(it => (it.day, it.brought, it.picked, it.bites))
+      if came.has(swimmer.fish) and not swimmer.is_client() {
+        expect told
+          == [(Int(shift.day), skin.brought(:parasite), skin.eaten(:parasite), skin.eaten(:slime))]
+      } else {
+        expect told.is_empty()
+      }
+    }
+  }
+
+  expect clients(shift).is_empty() and shift.chronicle.visits.size == came.size
+}
