@@ -198,6 +198,8 @@ fn Shift.call(edit self, index: Size) {
     }
   }
 
+  // Seeing a visitor sent off may have been the last straw for the fish that was called.
+  if not @swimmers[index].is_client() { return }
   @swimmers[index].errand = :served
   @cues.push(Cue { event: :called, place: @swimmers[index].pose.center })
 }

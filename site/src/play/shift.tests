@@ -231,6 +231,56 @@ test "a called visitor that comes to shun the cleaner leaves, and the next in li
   expect clients(shift) == [Fish.bertha, :sunny]
 }
 
+test "the station stands empty if the called visitor leaves and nobody else waits" {
+  var shift = second_day(:pia, -4, open_berth)
+  for fish in [Fish.bertha, :sunny] { shift.end_visit(index_of(shift, fish), :gave_up) }
+  call_forward(edit shift, :pia)
+  expect clients(shift).is_empty() and shift.cues.all(cue => cue.event != :called)
+
+  (pia, belly) = (shift.swimmers[index_of(shift, :pia)], shift.belly)
+  for morsel in pia.skin.morsels { nip_now(edit shift, pia.place_of(morsel)) }
+  expect shift.belly == belly and clients(shift).is_empty()
+}
+
+fn pick_clean(edit shift: Shift, fish: Fish) {
+  expect served_fish(shift) == fish
+  while served_fish(shift) == fish { _ = nip_one(edit shift, :parasite) }
+}
+
+test "a called visitor is served if a rock hid the sending off" {
+  var shift = second_day(:pia, -4, hidden_berth)
+  call_forward(edit shift, :pia)
+  expect trust_of(shift, :pia) == -4
+  pick_clean(edit shift, :pia)
+  expect trust_of(shift, :pia) == -1
+  expect story_at_dusk(shift, :pia) == "Day 2: 4 of 4 parasites picked. Left spotless."
+}
+
+test "a called visitor is served if the sending off leaves it just short of shunning" {
+  var shift = second_day(:pia, -3, open_berth)
+  call_forward(edit shift, :pia)
+  expect trust_of(shift, :pia) == -4 and served_fish(shift) == :pia
+  expect story_at_dusk(shift, :pia) == "Day 2: 0 of 4 parasites picked. Station closed."
+}
+
+test "a called visitor is served though another leaves in disgust" {
+  var shift = second_day(:pia, -4, open_berth)
+  call_forward(edit shift, :sunny)
+  expect served_fish(shift) == :sunny
+  expect story_at_dusk(shift, :sunny) == "Day 2: 0 of 5 parasites picked. Station closed."
+  expect story_at_dusk(shift, :zip) == "Day 2: 0 of 5 parasites picked. Sent off early."
+  expect story_at_dusk(shift, :pia) == "Day 2: 0 of 4 parasites picked. Left in disgust."
+}
+
+test "a called local is served even if it comes to shun the cleaner" {
+  var shift = second_day(:dot, -4, open_berth)
+  call_forward(edit shift, :dot)
+  expect trust_of(shift, :dot) == -5
+  pick_clean(edit shift, :dot)
+  expect trust_of(shift, :dot) == -2
+  expect story_at_dusk(shift, :dot) == "Day 2: 4 of 4 parasites picked. Left spotless."
+}
+
 // Nips a fish or a morsel, whatever that fish is doing. Slime is rarer, since it empties the line.
 fn nip_at_random(edit shift: Shift, edit rng: Rng) {
   if shift.is_quiet() { return }

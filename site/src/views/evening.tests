@@ -85,6 +85,21 @@ test "a fish's story lists its own visits, and only what it felt or saw" {
   expect text_of(tab, "#deed") == "You bit Pia"
 }
 
+test "a saved game keeps its history as it is, even with two visits by a fish in one day" {
+  tab = driver.open_saved(Career(7))
+  saved = `{"career":{"seed":7,"days":2,"belly":{"crumbs":315000},"chronicle":{"incidents":[],`
+    + `"visits":[{"fish":"pia","day":2,"brought":4,"picked":0,"bites":0,"ending":"put_off"},`
+    + `{"fish":"pia","day":2,"brought":4,"picked":4,"bites":0,"ending":"spotless"}]}}}`
+  tab.store(:local, "cleaning-station", saved)
+  tab.reload()
+  tab.click("Continue your game")
+  tab.click("Pia 0")
+  expect text_of(tab, ".visits li")
+    == "Day 2: 0 of 4 parasites picked. Left in disgust. | Day 2: 4 of 4 parasites picked. Left spotless."
+  tab.click("Start day 3")
+  expect text_of(tab, "#day") == "Day 3 of 5"
+}
+
 test "tomorrow's line has the keenest first, and says who will stay away" {
   tab = driver.open_second_evening()
   expect column_of(tab, 1) == "Gus Humbug Rio Bertha Sunny Slink Opal Zip Morag Pia Dot"
