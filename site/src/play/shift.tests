@@ -281,6 +281,41 @@ test "a called local is served even if it comes to shun the cleaner" {
   expect story_at_dusk(shift, :dot) == "Day 2: 4 of 4 parasites picked. Left spotless."
 }
 
+fn would_come_tomorrow(shift: Shift, fish: Fish) -> Bool {
+  line.clients(shift.day + 1, shift.chronicle.incidents).has(fish)
+}
+
+test "a visitor at the station doesn't leave over what it sees, and can be won back" {
+  var shift = second_day(:pia, -4, hidden_berth)
+  call_forward(edit shift, :pia)
+  while clients(shift).has(:sunny) { shift.step() }
+  expect trust_of(shift, :pia) == -5
+  pick_clean(edit shift, :pia)
+  run(edit shift, 75)
+  expect trust_of(shift, :pia) == -2 and would_come_tomorrow(shift, :pia)
+  expect story_at_dusk(shift, :sunny) == "Day 2: 0 of 5 parasites picked. Gave up waiting."
+}
+
+test "a visitor that has left in disgust is won back by a cleaning that it sees on its way out" {
+  var shift = second_day(:pia, -4, open_berth)
+  call_forward(edit shift, :pia)
+  pick_clean(edit shift, :bertha)
+  expect trust_of(shift, :pia) == -4 and not clients(shift).has(:pia)
+  run(edit shift, 75)
+  expect story_at_dusk(shift, :pia) == "Day 2: 0 of 4 parasites picked. Left in disgust."
+  expect would_come_tomorrow(shift, :pia)
+}
+
+test "a visitor that still shuns the cleaner once it's out of the picture is gone for good" {
+  var shift = second_day(:pia, -4, open_berth)
+  call_forward(edit shift, :pia)
+  while reef.is_in_view(shift.swimmers[index_of(shift, :pia)].eye()) { shift.step() }
+  pick_clean(edit shift, :bertha)
+  run(edit shift, 75)
+  expect trust_of(shift, :pia) == -5
+  expect schedule.arrivals(3, shift.chronicle.incidents).all(arrival => arrival.fish != :pia)
+}
+
 // Nips a fish or a morsel, whatever that fish is doing. Slime is rarer, since it empties the line.
 fn nip_at_random(edit shift: Shift, edit rng: Rng) {
   if shift.is_quiet() { return }
