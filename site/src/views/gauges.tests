@@ -1,0 +1,34 @@
+// These tests look at where the gauges and remarks lie over the reef.
+import test_tabs { BoundingBox, BrowserTab, css, wait }
+import ../art/easel { Easel }
+import ../driver { first_day_at, text_of }
+import ../play/reef { at }
+import ../play/swimmer { Swimmer }
+
+with test_tabs, Easel = driver.NoPaint {}
+
+// Where a fish's name and the opinion under it are in the window.
+fn name_tag(tab: BrowserTab, swimmer: Swimmer) -> BoundingBox {
+  canvas = tab.bounding_box(css("#reef"))
+  zoom = canvas.width / reef.width
+  corner = (swimmer.pose.center + at(-75.0, 160.0 * swimmer.pose.scale - 12.0)) * zoom
+  BoundingBox {
+    x: canvas.x + corner.x,
+    y: canvas.y + corner.y,
+    width: 150.0 * zoom,
+    height: 42.0 * zoom,
+  }
+}
+
+test "on a sideways phone, the advice leaves the client's opinion in view" {
+  set_time_limit(2m)
+  tab = driver.start_first_day()
+  tab.resize(800, 390)
+  wait(7s)
+  for frame in 0..=8 {
+    expect text_of(tab, "#advice") == "Pia won't wait long. Nip a waiting fish to serve it first."
+    gus = first_day_at(7s + 250ms * frame).swimmers[0]
+    expect not tab.bounding_box(css("#advice span")).overlaps(name_tag(tab, gus))
+    wait(250ms)
+  }
+}
