@@ -2,6 +2,7 @@
 import test_tabs { BoundingBox, BrowserTab, css, wait }
 import ../art/easel { Easel }
 import ../driver { first_day_at, text_of }
+import ../play/career { Career }
 import ../play/reef { at }
 import ../play/swimmer { Swimmer }
 
@@ -31,4 +32,29 @@ test "on a sideways phone, the advice leaves the client's opinion in view" {
     expect not tab.bounding_box(css("#advice span")).overlaps(name_tag(tab, gus))
     wait(250ms)
   }
+}
+
+// Clients sway furthest on day 2, and its first advice lasts for more than a whole sway.
+test "in any window, what lies over the reef covers neither a client's name tag nor itself" {
+  set_time_limit(2m)
+  (width, height) = each((568, 280), (667, 375), (932, 430), (980, 700), (1920, 1080), (390, 800))
+  saved = Career { ..Career(7), days: 1 }
+  tab = driver.open_saved(saved)
+  tab.click("Continue your game")
+  tab.click("Start day 2")
+  tab.resize(width, height)
+
+  var twin = saved.open(2), advised = 0s
+  for _ in 0..20 {
+    wait(500ms)
+    for _ in 0..30 { twin.step() }
+    if tab.is_visible(css("#advice span")) { advised += 500ms }
+    overlays = tab.bounding_boxes(css(".gauge, .toolbar button, .remarks span"))
+    tags = twin.swimmers.filter(it => it.is_client()).map(it => name_tag(tab, it))
+    for i, overlay in overlays {
+      expect (tags + overlays[..i]).filter(other => overlay.overlaps(other)).is_empty()
+    }
+  }
+
+  expect advised >= 4s
 }
