@@ -55,3 +55,14 @@
   .remarks { height: 10rem; font-size: 0.9rem }
   .turn { display: block; order: -1 }
 }
+
+/* On a small reef there's room for just one remark under the client's name, so the advice goes
+   between the gauges and the buttons. */
+@media (orientation: landscape) {
+  @container (width < 60rem) {
+    .gauges { align-self: start; width: 50%; padding-right: 0.6em }
+    .remarks { display: contents }
+    #advice { grid-area: top; margin: 0.7em 6.3rem 0 50%; line-height: 1.25 }
+    #audience { grid-area: bottom; margin: 0.5em }
+  }
+}

@@ -1,5 +1,5 @@
 // These tests look at where the gauges and remarks lie over the reef.
-import test_tabs { BoundingBox, BrowserTab, css, wait }
+import test_tabs { BoundingBox, css, wait }
 import ../art/easel { Easel }
 import ../driver { first_day_at, text_of }
 import ../play/career { Career }
@@ -9,8 +9,7 @@ import ../play/swimmer { Swimmer }
 with test_tabs, Easel = driver.NoPaint {}
 
 // Where a fish's name and the opinion under it are in the window.
-fn name_tag(tab: BrowserTab, swimmer: Swimmer) -> BoundingBox {
-  canvas = tab.bounding_box(css("#reef"))
+fn name_tag(canvas: BoundingBox, swimmer: Swimmer) -> BoundingBox {
   zoom = canvas.width / reef.width
   corner = (swimmer.pose.center + at(-75.0, 160.0 * swimmer.pose.scale - 12.0)) * zoom
   BoundingBox {
@@ -25,11 +24,12 @@ test "on a sideways phone, the advice leaves the client's opinion in view" {
   set_time_limit(2m)
   tab = driver.start_first_day()
   tab.resize(800, 390)
+  canvas = tab.bounding_box(css("#reef"))
   wait(7s)
   for frame in 0..=8 {
     expect text_of(tab, "#advice") == "Pia won't wait long. Nip a waiting fish to serve it first."
     gus = first_day_at(7s + 250ms * frame).swimmers[0]
-    expect not tab.bounding_box(css("#advice span")).overlaps(name_tag(tab, gus))
+    expect not tab.bounding_box(css("#advice span")).overlaps(name_tag(canvas, gus))
     wait(250ms)
   }
 }
@@ -43,6 +43,7 @@ test "in any window, what lies over the reef covers neither a client's name tag 
   tab.click("Continue your game")
   tab.click("Start day 2")
   tab.resize(width, height)
+  canvas = tab.bounding_box(css("#reef"))
 
   var twin = saved.open(2), advised = 0s
   for _ in 0..20 {
@@ -50,7 +51,7 @@ test "in any window, what lies over the reef covers neither a client's name tag 
     for _ in 0..30 { twin.step() }
     if tab.is_visible(css("#advice span")) { advised += 500ms }
     overlays = tab.bounding_boxes(css(".gauge, .toolbar button, .remarks span"))
-    tags = twin.swimmers.filter(it => it.is_client()).map(it => name_tag(tab, it))
+    tags = twin.swimmers.filter(it => it.is_client()).map(it => name_tag(canvas, it))
     for i, overlay in overlays {
       expect (tags + overlays[..i]).filter(other => overlay.overlaps(other)).is_empty()
     }
