@@ -121,3 +121,13 @@ test "a cleaner that starves for want of clients is told so" {
   expect text_of(tab, "h1") == "You starved on day 2"
   expect text_of(tab, ".summary p").starts_with("Too few fish still trust you.")
 }
+
+test "on an upright phone, all twelve fish of tomorrow's line fit on one screen" {
+  set_time_limit(2m)
+  tab = driver.open_saved(players.play(2, :honest, 60, days: 3))
+  tab.click("Continue your game")
+  tab.resize(390, 800)
+  expect tab.count(css("tbody tr")) == 12
+  expect tab.bounding_box(css(".roster")).height <= 800.0
+  expect not tab.overflows_horizontally(css("html"))
+}
