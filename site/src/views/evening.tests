@@ -3,6 +3,7 @@ import ../art/easel { Easel }
 import ../driver { text_of }
 import ../play/career { Career }
 import ../play/players
+import ../rules/samples
 
 with test_tabs, Easel = driver.NoPaint {}
 
@@ -130,4 +131,28 @@ test "on an upright phone, all twelve fish of tomorrow's line fit on one screen"
   expect tab.count(css("tbody tr")) == 12
   expect tab.bounding_box(css(".roster")).height <= 800.0
   expect not tab.overflows_horizontally(css("html"))
+}
+
+test "in any upright window, each fish's name, place, opinion and trust can be seen at once" {
+  set_time_limit(2m)
+
+  // Humbug's row is as wide as any can be.
+  var saved = Career { ..Career(7), days: 3 }
+  for _ in 0..2 {
+    saved.chronicle.add_incident(samples.incident(:bit, :humbug))
+  }
+
+  tab = driver.open_saved(saved)
+  tab.click("Continue your game")
+  for (width, height) in [(320, 568), (360, 640), (390, 800), (600, 900), (660, 900), (820, 1100)] {
+    tab.resize(width, height)
+    (table, roster) = (tab.bounding_box(css("table")), tab.bounding_box(css(".roster")))
+    expect table.height <= F64(height) and table.x + table.width <= roster.x + roster.width
+    expect not tab.overflows_horizontally(css(".roster :has(> table)"))
+    expect not tab.overflows_horizontally(css("html"))
+    expect column_of(tab, 1) == "Gus Pia Dot Morag Zip Rio Bertha Sunny Slink Opal Mabel Humbug"
+    expect column_of(tab, 2) == "1 2 3 4 5 6 7 8 9 10 11 Stays away"
+    expect column_of(tab, 4) == "{"Curious ".repeat(10)}New here Shuns you"
+    expect column_of(tab, 5) == "0 0 0 0 0 0 0 0 0 0 0 −16"
+  }
 }
