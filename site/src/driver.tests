@@ -16,8 +16,9 @@ pub NoPaint is Easel {
 }
 
 // In a window of this size, a pixel of the canvas is a unit of the reef.
-pub fn open_saved(saved: Career) -> BrowserTab {
+pub fn open_saved(saved: Career, has_touch: Bool = false) -> BrowserTab {
   tab = open_blank_tab()
+  if has_touch { tab.add_touch_screen() }
   tab.resize(1280, 720)
   tab.set_frame_rate(4)
   tab.visit("/")

@@ -125,7 +125,7 @@ test "a cleaner that starves for want of clients is told so" {
 
 test "on an upright phone, all twelve fish of tomorrow's line fit on one screen" {
   set_time_limit(2m)
-  tab = driver.open_saved(players.play(2, :honest, 60, days: 3))
+  tab = driver.open_saved(players.play(2, :honest, 60, days: 3), has_touch: each(false, true))
   tab.click("Continue your game")
   tab.resize(390, 800)
   expect tab.count(css("tbody tr")) == 12
@@ -133,16 +133,21 @@ test "on an upright phone, all twelve fish of tomorrow's line fit on one screen"
   expect not tab.overflows_horizontally(css("html"))
 }
 
+fn column_under(tab: BrowserTab, heading: Str) -> Text {
+  index = tab.texts(css("thead th")).find_where(it => it.starts_with(heading))
+  column_of(tab, (index else panic("there's no such column")) + 1)
+}
+
 test "in any upright window, each fish's name, place, opinion and trust can be seen at once" {
   set_time_limit(2m)
 
-  // Humbug's row is as wide as any can be.
+  // Humbug's row is as wide as any can be, and a touch screen makes every row larger.
   var saved = Career { ..Career(7), days: 3 }
   for _ in 0..2 {
     saved.chronicle.add_incident(samples.incident(:bit, :humbug))
   }
 
-  tab = driver.open_saved(saved)
+  tab = driver.open_saved(saved, has_touch: each(false, true))
   tab.click("Continue your game")
   for (width, height) in [(320, 568), (360, 640), (390, 800), (600, 900), (660, 900), (820, 1100)] {
     tab.resize(width, height)
@@ -150,9 +155,10 @@ test "in any upright window, each fish's name, place, opinion and trust can be s
     expect table.height <= F64(height) and table.x + table.width <= roster.x + roster.width
     expect not tab.overflows_horizontally(css(".roster :has(> table)"))
     expect not tab.overflows_horizontally(css("html"))
-    expect column_of(tab, 1) == "Gus Pia Dot Morag Zip Rio Bertha Sunny Slink Opal Mabel Humbug"
-    expect column_of(tab, 2) == "1 2 3 4 5 6 7 8 9 10 11 Stays away"
-    expect column_of(tab, 4) == "{"Curious ".repeat(10)}New here Shuns you"
-    expect column_of(tab, 5) == "0 0 0 0 0 0 0 0 0 0 0 −16"
+    expect column_under(tab, "Fish")
+      == "Gus Pia Dot Morag Zip Rio Bertha Sunny Slink Opal Mabel Humbug"
+    expect column_under(tab, "Place") == "1 2 3 4 5 6 7 8 9 10 11 Stays away"
+    expect column_under(tab, "Opinion") == "{"Curious ".repeat(10)}New here Shuns you"
+    expect column_under(tab, "Trust") == "0 0 0 0 0 0 0 0 0 0 0 −16"
   }
 }

@@ -1,5 +1,6 @@
 // The line that the reef's opinions would form tomorrow.
 import fields
+import viewport
 import extra/data_table { column }
 import ../art/tones
 import ../play/career { Career }
@@ -48,21 +49,23 @@ pub view Roster(progress: Career) {
     "Tomorrow's line"
   }
 
+  // On a phone each fish keeps to one line, so two of the columns have to go.
+  live is_narrow = viewport.width < 700
   live columns = [
     column("name", "Fish"),
-    column("place", "Place in line"),
-    column("kind", "Kind"),
+    column("place", if @is_narrow { "Place" } else { "Place in line" }),
+    column("kind", "Kind", hidden: @is_narrow),
     column("opinion", "Opinion", sortable: false),
     column("trust", "Trust", numeric: true),
-    column("visits", "Visits", numeric: true),
+    column("visits", "Visits", hidden: @is_narrow, numeric: true),
   ]
   live table =
     data_table.table(entries(progress), entry => entry.name, @columns, default_sort: "place")
 
-  <section class="roster">
+  <section class="roster" class.compact={@is_narrow}>
     <h2>{@title}</h2>
     <p class="muted">"The keenest come first, and bring the most parasites."</p>
-    <data_table.Table table={@table} label={@title}>
+    <data_table.Table table={@table} label={@title} cards={false}>
       view cell(entry, field) {
         match field {
           "place" => if entry.is_coming { "{entry.place}" } else { "Stays away" }
