@@ -44,6 +44,10 @@ pub type Shift {
   claim every method {
     every fish: Fish { @visits_by_dusk(fish) == (old self).visits_by_dusk(fish) }
   }
+  // Nor can a fish that has arrived go back to being expected.
+  claim every method {
+    every arrival in @expected { (old @expected).has(arrival) }
+  }
 
 // Counts a fish's visits that have ended, that are under way, and that are still to come today.
 spec fn Shift.visits_by_dusk(self, fish: Fish) -> Int {
