@@ -2,7 +2,8 @@
 // are worked out from this, so they can't drift from it.
 import json { Json }
 import ./fish { Fish }
-import ./incident { Incident }
+import ./incident { Incident, had_clear_view }
+import ./opinion { trust_of }
 
 pub table Ending | label: Str {
   spotless       | "Left spotless"
@@ -67,6 +68,25 @@ pub fn Chronicle.visits_of(self, fish: Fish) -> List<Visit> {
 }
 
 pub fn Chronicle.memories_of(self, fish: Fish) -> List<Memory> {
+  // A fish remembers each deed that it felt or saw, once and in order, and no other.
+  claim every moment, incident in @incidents {
+    result.any(memory => memory.moment == moment)
+      == (incident.client == fish or had_clear_view(incident, fish))
+  }
+
+  claim every i in 1..result.size { result[i - 1].moment < result[i].moment }
+
+  // Each memory has that deed's impression, and the trust that the map shows for that moment.
+  claim every memory in result {
+    memory.moment < @incidents.size
+      and memory.impression == @incidents[memory.moment].impression_on(fish)
+      and memory.trust_after == trust_of(fish, @incidents[..=memory.moment])
+  }
+
+  // They add up to the trust by which the fish decides, and the last of them ends on it.
+  claim result.sum(memory => memory.impression) == trust_of(fish, @incidents)
+  claim (result.last()?.trust_after else 0) == trust_of(fish, @incidents)
+
   var memories = List<Memory>(), trust = 0
   for moment, incident in @incidents {
     if not incident.is_known_to(fish) { continue }

@@ -57,7 +57,13 @@ pub fn Incident.impression_on(self, fish: Fish) -> Impression {
   if fish == @client { @deed.felt } else if @was_seen_by(fish) { @deed.seen } else { 0 }
 }
 
-pub fn Incident.witnesses(self) -> List<Fish> { Fish.all.filter(fish => @was_seen_by(fish)) }
+pub fn Incident.witnesses(self) -> List<Fish> {
+  claim every fish: Fish {
+    result.has(fish) == (fish != @client and had_clear_view(self, fish))
+  }
+
+  Fish.all.filter(fish => @was_seen_by(fish))
+}
 
 // Those who were there, but had something in the way.
 pub fn Incident.unaware(self) -> List<Fish> {
