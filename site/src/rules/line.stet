@@ -27,5 +27,8 @@ pub fn passers_by(incidents: [Incident]) -> List<Fish> {
     result.has(fish) == (fish.is_local() and not will_return(fish, incidents))
   }
 
+  claim every fish: Fish { result.count(other => other == fish) <= 1 }
+
+  prove every fish: Fish { Fish.all.count(other => other == fish) == 1 }
   Fish.all.filter(fish => fish.is_local() and not will_return(fish, incidents))
 }

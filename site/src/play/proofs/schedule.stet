@@ -1,0 +1,28 @@
+// The proof that sorting the passers-by in among the clients disturbs neither.
+part of schedule
+
+// No two clients are due at the same tick, so there's only one order that a sort can leave them in.
+proof fn sorting_keeps_the_line(planned: [Arrival], visits: [Arrival], passes: [Arrival]) {
+  require is_permutation(planned, visits + passes) and is_in_time_order(planned)
+  require visits.all(it => not it.is_passing) and passes.all(it => it.is_passing)
+  require every i in 1..visits.size { visits[i - 1].tick < visits[i].tick }
+  claim clients_among(planned) == visits.map(it => it.fish)
+
+  permutation_filter(planned, visits + passes, it => not it.is_passing)
+  filter_join(visits, passes, it => not it.is_passing)
+  filter_all(visits, it => not it.is_passing)
+  filter_none(passes, it => not it.is_passing)
+  permutation_sorted(planned.filter(it => not it.is_passing), visits, (a, b) => a.tick < b.tick)
+}
+
+proof fn sorting_keeps_each_fish(planned: [Arrival], visits: [Arrival], passes: [Arrival]) {
+  require is_permutation(planned, visits + passes)
+  require visits.all(it => not it.is_passing) and passes.all(it => it.is_passing)
+  claim every fish: Fish {
+    as_client = visits.map(it => it.fish).count(it => it == fish)
+    as_passer = passes.map(it => it.fish).count(it => it == fish)
+    planned.count(it => it.is_visit_by(fish)) == as_client
+      and planned.count(it => it.fish == fish and it.is_passing) == as_passer
+      and planned.count(it => it.fish == fish) == as_client + as_passer
+  }
+}
