@@ -9,7 +9,7 @@ import ../rules/opinion { Opinion }
 import ../rules/sight { Cover }
 import ../rules/tide { Day, Tide, ticks_per_day, ticks_per_second }
 import ./reef { Vector }
-import ./schedule { Arrival }
+import ./schedule { Arrival, clients_among, is_in_time_order }
 import ./swimmer { Swimmer }
 import ./wrasse { Order, Wrasse }
 
@@ -48,6 +48,19 @@ pub type Shift {
   claim every method {
     every arrival in @expected { (old @expected).has(arrival) }
   }
+  // Clients come only from the front of the line, so none arrives before one that's ahead of it.
+  claim every method {
+    is_tail_of(clients_among(@expected), clients_among(old @expected))
+  }
+  claim is_in_time_order(@expected)
+  // No fish is in two places at once.
+  claim every fish: Fish {
+    @swimmers.count(it => it.fish == fish) + @expected.count(it => it.fish == fish) <= 1
+  }
+
+spec fn is_tail_of(rest: [Fish], whole: [Fish]) -> Bool {
+  rest.size <= whole.size and rest == whole[whole.size - rest.size..]
+}
 
 // Counts a fish's visits that have ended, that are under way, and that are still to come today.
 spec fn Shift.visits_by_dusk(self, fish: Fish) -> Int {
@@ -62,6 +75,8 @@ pub fn Shift.new(day: Day, take chronicle: Chronicle, belly: Belly, seed: Int) -
     result.visits_by_dusk(fish) - result.chronicle.visits.count(visit => visit.fish == fish)
       == if line.clients(day, result.chronicle.incidents).has(fish) { 1 } else { 0 }
   }
+
+  claim clients_among(result.expected) == line.clients(day, result.chronicle.incidents)
 
   expected = schedule.arrivals(day, chronicle.incidents)
   Shift { day, chronicle, belly, expected, rng: random.stream(seed, day) }
@@ -138,6 +153,10 @@ fn Shift.tick(edit self) {
   // The end of the day leaves no visit unrecorded.
   claim if @is_over() and not (old self).is_over() { @swimmers.all(it => not it.is_client()) }
 
+  // One fish comes at each tick at which one can.
+  spec is_one_due = not (old self).is_over() and (old self).can_admit()
+  claim @expected.size == old @expected.size - if is_one_due { 1 } else { 0 }
+
   if @is_over() { return }
   @admit_next()
   @serve_next()
@@ -210,17 +229,39 @@ fn Shift.call(edit self, index: Size) {
 
 // A client that finds every berth taken hangs back, out of sight, until one is free.
 fn Shift.admit_next(edit self) {
+  // A fish that's due does swim in, unless it needs a berth and there's none. It joins the back.
+  claim @swimmers.size == old @swimmers.size + if (old self).can_admit() { 1 } else { 0 }
+  claim (old @swimmers).is_prefix_of(@swimmers)
+
   berths = List.filled_by(reef.berths.size, berth => Size(berth))
   free = berths.filter(berth => @swimmers.all(swimmer => swimmer.errand != :waiting(berth)))
   next = @expected.find_where(it => it.tick <= @ticks and (it.is_passing or not free.is_empty()))
-  arrival = @expected.remove(next else return)
+  position = next else return
+  proof schedule.removing_leaves_the_rest(@expected, position)
+  arrival = @expected.remove(position)
   if arrival.is_passing { return @swimmers.push(Swimmer.passer_by(arrival.fish)) }
 
   berth = free[@rng.below(free.size)]
   @swimmers.push(Swimmer.client(arrival.fish, @opinion_of(arrival.fish), @tide(), berth, edit @rng))
 }
 
+spec fn Shift.can_admit(self) -> Bool {
+  has_room = any berth in 0..reef.berths.size {
+    every swimmer in @swimmers { swimmer.errand != :waiting(berth) }
+  }
+
+  any arrival in @expected { arrival.tick <= @ticks and (arrival.is_passing or has_room) }
+}
+
 fn Shift.serve_next(edit self) {
+  // An empty station goes to the waiting fish that arrived first, and nobody else moves.
+  claim @swimmers.size == old @swimmers.size and every i, swimmer in old @swimmers {
+    is_next = swimmer.is_client()
+      and (old @swimmers).all(it => it.errand != :served)
+      and (old @swimmers)[..i].all(it => not it.is_client())
+    @swimmers[i].errand == if is_next { :served } else { swimmer.errand }
+  }
+
   if @served() is not none { return }
   first = @swimmers.find_where(swimmer => swimmer.errand is :waiting(_)) else return
   @swimmers[first].errand = :served

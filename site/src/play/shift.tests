@@ -87,6 +87,23 @@ test "the last parasite ends the visit, and the next in line comes forward" {
   expect shift.served() == 1
 }
 
+test "a client hangs back while every berth is taken, and keeps its place in the line" {
+  locals = Fish.all.filter(fish => fish.is_local())
+  var chronicle = Chronicle(), belly = Belly()
+  chronicle.add_incident(samples.incident(:cleaned, :gus, seen_by: locals))
+  for _ in 0..3 { belly.fill(:slime) }
+  var shift = Shift(4, chronicle, belly, 7)
+
+  // Everyone is due by now, but the seven locals fill the station and its six berths.
+  run(edit shift, 55)
+  expect clients(shift) == locals
+  expect story_at_dusk(shift, :pia) == ""
+
+  pick_clean(edit shift, :gus)
+  run(edit shift, 1)
+  expect clients(shift) == locals[1..] + [Fish.pia]
+}
+
 test "a grouper dazes the cleaner for one bite, and bolts at the second" {
   var shift = first_day()
   run(edit shift, 5)

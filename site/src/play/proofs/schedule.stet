@@ -1,4 +1,4 @@
-// The proof that sorting the passers-by in among the clients disturbs neither.
+// The proofs that the passers-by don't disturb the order of the line.
 part of schedule
 
 // No two clients are due at the same tick, so there's only one order that a sort can leave them in.
@@ -25,4 +25,13 @@ proof fn sorting_keeps_each_fish(planned: [Arrival], visits: [Arrival], passes: 
       and planned.count(it => it.fish == fish and it.is_passing) == as_passer
       and planned.count(it => it.fish == fish) == as_client + as_passer
   }
+}
+
+// Taking out a passer-by leaves the line alone, and taking out the first client leaves its tail.
+pub proof fn removing_leaves_the_rest(planned: [Arrival], at: Size) {
+  require at < planned.size
+  require planned[at].is_passing or planned[..at].all(it => it.is_passing)
+  claim clients_among(planned)
+    == (if planned[at].is_passing { [] } else { [planned[at].fish] })
+      + clients_among(planned[..at] + planned[at + 1..])
 }
