@@ -3,10 +3,15 @@ import widgets/tooltips
 import ./art/easel { BrowserEasel, Easel }
 import ./controls
 import ./game
+import ./play/shift { Shift }
+import ./rules/chronicle { Chronicle }
 import ./views/evening { Evening }
 import ./views/stage { Stage }
 
 with Easel = BrowserEasel {}
+
+// Nothing on the page can go round the claims of the function that records a deed.
+claim never uses Chronicle.add_incident except [Shift.record]
 
 view Page() {
   <main class="dark" on.keydown={controls.key_down(event)} on.keyup={controls.key_up(event)}>

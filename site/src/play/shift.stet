@@ -57,6 +57,21 @@ pub type Shift {
   claim every fish: Fish {
     @swimmers.count(it => it.fish == fish) + @expected.count(it => it.fish == fish) <= 1
   }
+  // Each deed is recorded once, against the fish that it was done to, and none is made up. Each of
+  // the exceptions does half of that job.
+  claim every method except [record, end_visit, answer_bite] {
+    every fish: Fish {
+      every deed: Deed { @unrecorded(deed, fish) == (old self).unrecorded(deed, fish) }
+    }
+  }
+
+// How many more times the fish's visits show this deed than the incidents do.
+spec fn Shift.unrecorded(self, deed: Deed, fish: Fish) -> Int {
+  fresh_bites = @swimmers.sum(it => if deed == :bit and it.fish == fish and it.is_client() { Int(it.skin.eaten(:slime)) } else { 0 })
+  @chronicle.visits.sum(visit => if visit.fish == fish { visit.times_done(deed) } else { 0 })
+    + fresh_bites
+    - @chronicle.incidents.count(it => it.deed == deed and it.client == fish)
+}
 
 spec fn is_tail_of(rest: [Fish], whole: [Fish]) -> Bool {
   rest.size <= whole.size and rest == whole[whole.size - rest.size..]
@@ -171,6 +186,8 @@ fn Shift.tick(edit self) {
 }
 
 fn Shift.nip(edit self, place: Vector) {
+  proved require identical(place, @wrasse.position)
+
   if @served() is some(index) and @quarry is some(quarry) and @swimmers[index].fish == quarry.fish {
     @eat(index, quarry.morsel, place)
   } else if @swimmers.find_where(swimmer => swimmer.is_called_at(place)) is some(index) {
@@ -182,6 +199,7 @@ fn Shift.nip(edit self, place: Vector) {
 
 fn Shift.eat(edit self, index: Size, morsel: Size, place: Vector) {
   proved require index < @swimmers.size and @swimmers[index].errand == :served
+  proved require identical(place, @wrasse.position)
 
   food = @swimmers[index].skin.feed(morsel, edit @belly) else return
   @cues.push(Cue { event: :ate(food), place })
@@ -195,6 +213,8 @@ fn Shift.eat(edit self, index: Size, morsel: Size, place: Vector) {
 
 fn Shift.answer_bite(edit self, index: Size, place: Vector) {
   proved require index < @swimmers.size and @swimmers[index].errand == :served
+  proved require identical(place, @wrasse.position)
+  claim accounted_for(old self, self, :bit, old @swimmers[index].fish)
 
   fish = @swimmers[index].fish
   @record(:bit, fish, place)
@@ -286,6 +306,8 @@ fn Shift.close(edit self) {
 
 // The incident that there would be if this were done now.
 pub fn Shift.imagine(self, deed: Deed, client: Fish, place: Vector) -> Incident {
+  claim @is_true_account(result, deed, client, place)
+
   Incident {
     day: @day,
     deed,
@@ -296,7 +318,40 @@ pub fn Shift.imagine(self, deed: Deed, client: Fish, place: Vector) -> Incident 
   }
 }
 
+// The incident has every eye that's in the picture, but for the client's, and every rock and shoal.
+spec fn Shift.is_true_account(self, incident: Incident, deed: Deed, client: Fish, place: Vector) -> Bool {
+  watching = @swimmers.filter(it => it.fish != client and reef.is_in_view(it.eye()))
+  incident.day == @day
+    and incident.deed == deed
+    and incident.client == client
+    and incident.place == reef.point_of(place)
+    and incident.onlookers == watching.map(it => Onlooker { fish: it.fish, eye: reef.point_of(it.eye()) })
+    and incident.covers == reef.shoals(@tide(), @seconds()) + reef.rocks
+}
+
+// The record has gained this one deed, with the reef as it stood before.
+spec fn recorded_just(before: Shift, now: Shift, deed: Deed, client: Fish, place: Vector) -> Bool {
+  now.chronicle.incidents.size == before.chronicle.incidents.size + 1
+    and before.is_true_account(now.chronicle.incidents[before.chronicle.incidents.size], deed, client, place)
+}
+
+spec fn accounted_for(before: Shift, now: Shift, done: Deed, client: Fish) -> Bool {
+  every fish: Fish {
+    every deed: Deed {
+      now.unrecorded(deed, fish) == before.unrecorded(deed, fish) - Int(fish == client and deed == done)
+    }
+  }
+}
+
 fn Shift.record(edit self, deed: Deed, client: Fish, place: Vector) {
+  // A nip is judged where the wrasse's mouth is, and any other deed where its client is.
+  proved require any swimmer in @swimmers {
+    scene = if deed is :bit | :cleaned { @wrasse.position } else { swimmer.pose.center }
+    swimmer.fish == client and swimmer.is_client() and identical(place, scene)
+  }
+
+  claim recorded_just(old self, self, deed, client, place)
+  claim accounted_for(old self, self, deed, client)
   claim only_the_disgusted_left(old @swimmers, self, client)
 
   incident = @imagine(deed, client, place)
@@ -327,12 +382,21 @@ spec fn only_the_disgusted_left(before: [Swimmer], now: Shift, client: Fish) -> 
   now.swimmers.size == before.size and every i, swimmer in before {
     is_in_line = swimmer.fish != client and swimmer.errand is :waiting(_)
     is_disgusted = not swimmer.fish.is_local() and now.opinion_of(swimmer.fish) == :shunning
-    now.swimmers[i].errand == if is_in_line and is_disgusted { :leaving } else { swimmer.errand }
+    now.swimmers[i].fish == swimmer.fish and now.swimmers[i].errand == if is_in_line and is_disgusted { :leaving } else { swimmer.errand }
   }
 }
 
 fn Shift.end_visit(edit self, index: Size, ending: Ending) {
   proved require index < @swimmers.size and @swimmers[index].is_client()
+
+  spec visit = (old @swimmers[index]).visit(old @day, ending)
+  claim @chronicle.visits == old @chronicle.visits + [visit]
+  claim every fish: Fish {
+    every deed: Deed {
+      is_shown = fish == visit.fish and ending.shows(deed)
+      @unrecorded(deed, fish) == (old self).unrecorded(deed, fish) + Int(is_shown)
+    }
+  }
 
   @chronicle.add_visit(@swimmers[index].visit(@day, ending))
   @swimmers[index].errand = :leaving

@@ -2,7 +2,7 @@
 // are worked out from this, so they can't drift from it.
 import json { Json }
 import ./fish { Fish }
-import ./incident { Incident, had_clear_view }
+import ./incident { Deed, Incident, had_clear_view }
 import ./opinion { trust_of }
 
 pub table Ending | label: Str {
@@ -16,6 +16,11 @@ pub table Ending | label: Str {
 
 pub Ending is Json
 
+// Three of the endings are deeds of the cleaner's.
+pub spec fn Ending.shows(self, deed: Deed) -> Bool {
+  (self, deed) is (:spotless, :cleaned) | (:sent_off, :rushed) | (:gave_up, :ignored)
+}
+
 pub data Visit is Json {
   fish: Fish,
   day: Int,
@@ -23,6 +28,10 @@ pub data Visit is Json {
   picked: Size,
   bites: Size,
   ending: Ending,
+}
+
+pub spec fn Visit.times_done(self, deed: Deed) -> Int {
+  if deed == :bit { @bites } else { Int(@ending.shows(deed)) }
 }
 
 // An incident as one fish knows it. `moment` is its position in the chronicle.

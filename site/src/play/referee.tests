@@ -1,0 +1,129 @@
+// A referee that watches whole days from outside. From what it sees before and after each step, it
+// works out what should have been recorded. It shares none of the day's helpers or claims.
+import random { Rng }
+import ../rules/belly { Belly, Food }
+import ../rules/chronicle { Chronicle }
+import ../rules/fish { Fish }
+import ../rules/incident { Deed, Incident, Onlooker }
+import ../rules/samples
+import ../rules/sight { Point }
+import ../rules/tide { Day }
+import ./reef { Vector }
+import ./shift { Shift }
+import ./swimmer { Swimmer }
+
+fn eaten(swimmer: Swimmer, food: Food) -> Size {
+  swimmer.skin.morsels.count(morsel => morsel.food == food and morsel.is_eaten)
+}
+
+fn is_clean(swimmer: Swimmer) -> Bool {
+  swimmer.skin.morsels.all(morsel => morsel.food == :slime or morsel.is_eaten)
+}
+
+// Each fish that was near both before a step and after it, as it was and as it is.
+fn changes(before: Shift, after: Shift) -> List<(Swimmer, Swimmer)> {
+  before.swimmers.filter_map(
+    was => (was, try after.swimmers.first_where(it => it.fish == was.fish))
+  )
+}
+
+fn nearest_point(place: Vector) -> Point {
+  Point { x: (place.x + 0.5).to_int_clamped(0, 2000), y: (place.y + 0.5).to_int_clamped(0, 2000) }
+}
+
+fn witnessed(scene: Shift, deed: Deed, client: Fish, place: Vector) -> Incident {
+  var onlookers = List<Onlooker>()
+  for other in scene.swimmers {
+    eye = other.eye()
+    if other.fish == client or eye.x < 0.0 or eye.x > 1280.0 or eye.y < 0.0 or eye.y > 720.0 {
+      continue
+    }
+
+    onlookers.push(Onlooker { fish: other.fish, eye: nearest_point(eye) })
+  }
+
+  covers = reef.shoals(scene.tide(), F64(scene.ticks) / 60.0) + reef.rocks
+  expect covers.size == 14 + [2, 2, 2, 3, 1][scene.day - 1]
+  Incident { day: scene.day, deed, client, place: nearest_point(place), onlookers, covers }
+}
+
+// A nip lands before the fish move, and patience runs out after they have.
+fn check_deeds(before: Shift, after: Shift) {
+  var nipped = List<Incident>(), ignored = List<Incident>()
+  for (was, now) in changes(before, after) {
+    if eaten(now, :slime) > eaten(was, :slime) {
+      nipped.push(witnessed(before, :bit, now.fish, after.wrasse.position))
+    } else if is_clean(now) and not is_clean(was) {
+      nipped.push(witnessed(before, :cleaned, now.fish, after.wrasse.position))
+    } else if was.errand == :served and now.errand == :leaving and was_called(before, after) {
+      nipped.push(witnessed(before, :rushed, now.fish, was.pose.center))
+    } else if now.waited > was.waited and now.waited == now.patience {
+      ignored.push(witnessed(after, :ignored, now.fish, now.pose.center))
+    }
+  }
+
+  // Of two that run out of patience together, the second may leave in disgust over the first.
+  ignored.retain(it => after.chronicle.visits_of(it.client).last()?.ending != :put_off)
+  expect after.chronicle.incidents[before.chronicle.incidents.size..] == nipped + ignored
+}
+
+// A fish that's sent off has begun to shrink by the end of the step. One that dusk ends hasn't.
+fn was_called(before: Shift, after: Shift) -> Bool {
+  changes(before, after)
+    .any(((was, now)) => was.errand == :served and now.pose.scale < was.pose.scale)
+}
+
+// Nips a fish, or a morsel that may have gone. Slime is rarer, since it empties the line.
+fn nip_anything(edit today: Shift, edit rng: Rng) {
+  if today.is_quiet() { return }
+  anyone = today.swimmers[rng.below(today.swimmers.size)]
+  if rng.below(5) == 0 { return today.order(:nip_at(copy anyone.pose.center)) }
+
+  closest = today.swimmers.max_by(swimmer => swimmer.pose.scale) else return
+  food = if rng.below(10) == 0 { Food.slime } else { Food.parasite }
+  morsels = closest.skin.morsels.filter(morsel => morsel.food == food)
+  if morsels.is_empty() { return }
+  today.order(:nip_at(closest.place_of(morsels[rng.below(morsels.size)])))
+}
+
+// The reef begins with every kind of opinion.
+fn mixed_day(day: Day, edit rng: Rng) -> Shift {
+  var chronicle = Chronicle(), belly = Belly()
+  for fish in Fish.all {
+    deed = if rng.below(2) == 0 { Deed.cleaned } else { Deed.ignored }
+    for _ in 0..rng.below(5) { chronicle.add_incident(samples.incident(deed, fish, day: 0)) }
+  }
+
+  for _ in 0..rng.below(4) { belly.fill(:slime) }
+  Shift(day, chronicle, belly, rng.below(1000))
+}
+
+fn referee(day: Day, seed: Int) -> Shift {
+  var rng = random.new(seed)
+  var today = mixed_day(day, edit rng)
+  pace = 15 + rng.below(60)
+  while not today.is_over() {
+    if rng.below(pace) == 0 { nip_anything(edit today, edit rng) }
+    before = copy today
+    today.step()
+    check_deeds(before, today)
+  }
+
+  today
+}
+
+test "whatever is nipped, the record is what a referee would have written" (day: Day, seed: u16) {
+  set_time_limit(2m)
+  expect referee(day, seed).is_over()
+}
+
+test "the referee's days have every kind of deed" {
+  set_time_limit(2m)
+  days = List.filled_by(10, seed => referee(1 + seed % 5, seed))
+  incidents = days.flat_map(day => day.chronicle.incidents.filter(it => it.day > 0))
+  for deed in Deed.all {
+    expect incidents.any(
+      it => it.deed == deed and it.witnesses().size > 0 and it.unaware().size > 0
+    )
+  }
+}
