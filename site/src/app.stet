@@ -10,8 +10,9 @@ import ./views/stage { Stage }
 
 with Easel = BrowserEasel {}
 
-// Nothing on the page can go round the claims of the function that records a deed.
+// Nothing on the page can go round the claims of the functions that record a deed and a visit.
 claim never uses Chronicle.add_incident except [Shift.record]
+claim never uses Chronicle.add_visit except [Shift.end_visit]
 
 view Page() {
   <main class="dark" on.keydown={controls.key_down(event)} on.keyup={controls.key_up(event)}>

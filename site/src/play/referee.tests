@@ -2,7 +2,7 @@
 // works out what should have been recorded. It shares none of the day's helpers or claims.
 import random { Rng }
 import ../rules/belly { Belly, Food }
-import ../rules/chronicle { Chronicle }
+import ../rules/chronicle { Chronicle, Ending, Visit }
 import ../rules/fish { Fish }
 import ../rules/incident { Deed, Incident, Onlooker }
 import ../rules/samples
@@ -73,6 +73,39 @@ fn was_called(before: Shift, after: Shift) -> Bool {
     .any(((was, now)) => was.errand == :served and now.pose.scale < was.pose.scale)
 }
 
+fn check_visits(before: Shift, after: Shift) {
+  var ended = Set<Visit>()
+  for (was, now) in changes(before, after) {
+    if now.errand != :leaving or was.errand == :leaving { continue }
+    ended.add(Visit {
+      fish: now.fish,
+      day: before.day,
+      brought: now.skin.morsels.count(morsel => morsel.food == :parasite),
+      picked: eaten(now, :parasite),
+      bites: eaten(now, :slime),
+      ending: ending_of(now, before, after),
+    })
+  }
+
+  added = after.chronicle.visits[before.chronicle.visits.size..]
+  expect added.size == ended.size and Set.of(added) == ended
+}
+
+fn ending_of(client: Swimmer, before: Shift, after: Shift) -> Ending {
+  deeds = after.chronicle.incidents[before.chronicle.incidents.size..]
+  suffered = deeds.last_where(it => it.client == client.fish)?.deed
+  if suffered == :cleaned { return :spotless }
+  if suffered == :rushed { return :sent_off }
+  if suffered == :ignored { return :gave_up }
+  if eaten(client, :slime) == (if client.fish.is_local() { 2 } else { 1 }) { return :bolted }
+
+  was_waiting = before.swimmers.any(it => it.fish == client.fish and it.errand is :waiting(_))
+  is_disgusted = not client.fish.is_local() and after.opinion_of(client.fish) == :shunning
+  if was_waiting and is_disgusted { return :put_off }
+  expect after.ticks == 4500 or after.belly.percent() == 0
+  :closed
+}
+
 // Nips a fish, or a morsel that may have gone. Slime is rarer, since it empties the line.
 fn nip_anything(edit today: Shift, edit rng: Rng) {
   if today.is_quiet() { return }
@@ -107,6 +140,7 @@ fn referee(day: Day, seed: Int) -> Shift {
     before = copy today
     today.step()
     check_deeds(before, today)
+    check_visits(before, today)
   }
 
   today
@@ -117,10 +151,14 @@ test "whatever is nipped, the record is what a referee would have written" (day:
   expect referee(day, seed).is_over()
 }
 
-test "the referee's days have every kind of deed" {
+test "the referee's days have every kind of deed and of ending" {
   set_time_limit(2m)
   days = List.filled_by(10, seed => referee(1 + seed % 5, seed))
   incidents = days.flat_map(day => day.chronicle.incidents.filter(it => it.day > 0))
+  for ending in Ending.all {
+    expect days.any(day => day.chronicle.visits.any(visit => visit.ending == ending))
+  }
+
   for deed in Deed.all {
     expect incidents.any(
       it => it.deed == deed and it.witnesses().size > 0 and it.unaware().size > 0

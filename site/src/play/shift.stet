@@ -1,7 +1,7 @@
 // One day at the station, which moves on a tick at a time. It knows nothing about the page.
 import random { Rng }
 import ../rules/belly { Belly, Food }
-import ../rules/chronicle { Chronicle, Ending, continues }
+import ../rules/chronicle { Chronicle, Ending, adds_sound_visits, bites_to_bolt, continues }
 import ../rules/fish { Fish }
 import ../rules/incident { Deed, Incident, Onlooker }
 import ../rules/line
@@ -10,7 +10,7 @@ import ../rules/sight { Cover }
 import ../rules/tide { Day, Tide, ticks_per_day, ticks_per_second }
 import ./reef { Vector }
 import ./schedule { Arrival, clients_among, is_in_time_order }
-import ./swimmer { Swimmer }
+import ./swimmer { Errand, Swimmer }
 import ./wrasse { Order, Wrasse }
 
 // While no fish is near, this many ticks pass at each step.
@@ -57,6 +57,9 @@ pub type Shift {
   claim every fish: Fish {
     @swimmers.count(it => it.fish == fish) + @expected.count(it => it.fish == fish) <= 1
   }
+  claim every i, one in @swimmers {
+    every j, other in @swimmers { i == j or one.fish != other.fish }
+  }
   // Each deed is recorded once, against the fish that it was done to, and none is made up. Each of
   // the exceptions does half of that job.
   claim every method except [record, end_visit, answer_bite] {
@@ -64,10 +67,39 @@ pub type Shift {
       every deed: Deed { @unrecorded(deed, fish) == (old self).unrecorded(deed, fish) }
     }
   }
+  // No client stays once it's clean or has had enough, so each new visit's ending fits its figures.
+  // The exceptions are also called between a bite and its answer.
+  claim every method except [end_visit, answer_bite] {
+    if (old self).is_settled() {
+      @is_settled() and adds_sound_visits(old @chronicle, @chronicle, @day)
+    }
+  }
+  claim every method { @day == old @day }
+  // Locals wait all day.
+  claim every swimmer in @swimmers {
+    if swimmer.fish.is_local() { swimmer.patience is none }
+  }
+
+pub spec fn Shift.is_settled(self) -> Bool {
+  every swimmer in @swimmers {
+    if swimmer.is_client() { swimmer.is_unfinished() }
+  }
+}
+
+spec fn Shift.is_settled_but_for(self, fish: Fish) -> Bool {
+  every swimmer in @swimmers {
+    if swimmer.is_client() and swimmer.fish != fish { swimmer.is_unfinished() }
+  }
+}
 
 // How many more times the fish's visits show this deed than the incidents do.
 spec fn Shift.unrecorded(self, deed: Deed, fish: Fish) -> Int {
-  fresh_bites = @swimmers.sum(it => if deed == :bit and it.fish == fish and it.is_client() { Int(it.skin.eaten(:slime)) } else { 0 })
+  fresh_bites = @swimmers.sum(it => if deed == :bit and it.fish == fish and it.is_client() {
+    Int(it.skin.eaten(:slime))
+  } else {
+    0
+  })
+
   @chronicle.visits.sum(visit => if visit.fish == fish { visit.times_done(deed) } else { 0 })
     + fresh_bites
     - @chronicle.incidents.count(it => it.deed == deed and it.client == fish)
@@ -91,6 +123,7 @@ pub fn Shift.new(day: Day, take chronicle: Chronicle, belly: Belly, seed: Int) -
       == if line.clients(day, result.chronicle.incidents).has(fish) { 1 } else { 0 }
   }
 
+  claim result.is_settled()
   claim clients_among(result.expected) == line.clients(day, result.chronicle.incidents)
 
   expected = schedule.arrivals(day, chronicle.incidents)
@@ -214,7 +247,14 @@ fn Shift.eat(edit self, index: Size, morsel: Size, place: Vector) {
 fn Shift.answer_bite(edit self, index: Size, place: Vector) {
   proved require index < @swimmers.size and @swimmers[index].errand == :served
   proved require identical(place, @wrasse.position)
-  claim accounted_for(old self, self, :bit, old @swimmers[index].fish)
+
+  spec bitten = old @swimmers[index]
+  claim accounted_for(old self, self, :bit, bitten.fish)
+  spec was_unfinished =
+    not bitten.is_clean() and bitten.skin.eaten(:slime) <= bites_to_bolt(bitten.fish)
+  claim if was_unfinished and (old self).is_settled_but_for(bitten.fish) {
+    @is_settled() and adds_sound_visits(old @chronicle, @chronicle, @day)
+  }
 
   fish = @swimmers[index].fish
   @record(:bit, fish, place)
@@ -297,6 +337,7 @@ fn Shift.let_impatient_go(edit self) {
 
 // Nobody blames the cleaner for the sunset, so these visits end with no incident.
 fn Shift.close(edit self) {
+  proved require @is_over()
   claim @swimmers.all(it => not it.is_client())
 
   for index in 0..@swimmers.size {
@@ -319,26 +360,39 @@ pub fn Shift.imagine(self, deed: Deed, client: Fish, place: Vector) -> Incident 
 }
 
 // The incident has every eye that's in the picture, but for the client's, and every rock and shoal.
-spec fn Shift.is_true_account(self, incident: Incident, deed: Deed, client: Fish, place: Vector) -> Bool {
+spec fn Shift.is_true_account(
+  self,
+  incident: Incident,
+  deed: Deed,
+  client: Fish,
+  place: Vector,
+) -> Bool {
   watching = @swimmers.filter(it => it.fish != client and reef.is_in_view(it.eye()))
   incident.day == @day
     and incident.deed == deed
     and incident.client == client
     and incident.place == reef.point_of(place)
-    and incident.onlookers == watching.map(it => Onlooker { fish: it.fish, eye: reef.point_of(it.eye()) })
+    and incident.onlookers
+      == watching.map(it => Onlooker { fish: it.fish, eye: reef.point_of(it.eye()) })
     and incident.covers == reef.shoals(@tide(), @seconds()) + reef.rocks
 }
 
 // The record has gained this one deed, with the reef as it stood before.
 spec fn recorded_just(before: Shift, now: Shift, deed: Deed, client: Fish, place: Vector) -> Bool {
   now.chronicle.incidents.size == before.chronicle.incidents.size + 1
-    and before.is_true_account(now.chronicle.incidents[before.chronicle.incidents.size], deed, client, place)
+    and before.is_true_account(
+      now.chronicle.incidents[before.chronicle.incidents.size],
+      deed,
+      client,
+      place,
+    )
 }
 
 spec fn accounted_for(before: Shift, now: Shift, done: Deed, client: Fish) -> Bool {
   every fish: Fish {
     every deed: Deed {
-      now.unrecorded(deed, fish) == before.unrecorded(deed, fish) - Int(fish == client and deed == done)
+      now.unrecorded(deed, fish)
+        == before.unrecorded(deed, fish) - Int(fish == client and deed == done)
     }
   }
 }
@@ -352,6 +406,10 @@ fn Shift.record(edit self, deed: Deed, client: Fish, place: Vector) {
 
   claim recorded_just(old self, self, deed, client, place)
   claim accounted_for(old self, self, deed, client)
+  claim if (old self).is_settled_but_for(client) {
+    adds_sound_visits(old @chronicle, @chronicle, @day)
+  }
+
   claim only_the_disgusted_left(old @swimmers, self, client)
 
   incident = @imagine(deed, client, place)
@@ -367,6 +425,10 @@ fn Shift.record(edit self, deed: Deed, client: Fish, place: Vector) {
 
 // A visitor that has seen enough of how `client` is treated doesn't stay for its own turn.
 fn Shift.let_disgusted_go(edit self, client: Fish) {
+  claim if (old self).is_settled_but_for(client) {
+    adds_sound_visits(old @chronicle, @chronicle, @day)
+  }
+
   claim only_the_disgusted_left(old @swimmers, self, client)
 
   for index in 0..@swimmers.size {
@@ -382,15 +444,37 @@ spec fn only_the_disgusted_left(before: [Swimmer], now: Shift, client: Fish) -> 
   now.swimmers.size == before.size and every i, swimmer in before {
     is_in_line = swimmer.fish != client and swimmer.errand is :waiting(_)
     is_disgusted = not swimmer.fish.is_local() and now.opinion_of(swimmer.fish) == :shunning
-    now.swimmers[i].fish == swimmer.fish and now.swimmers[i].errand == if is_in_line and is_disgusted { :leaving } else { swimmer.errand }
+    errand = if is_in_line and is_disgusted { Errand.leaving } else { swimmer.errand }
+    identical(now.swimmers[i], Swimmer { ..swimmer, errand })
+  }
+}
+
+// What has to have happened for a client's visit to end this way.
+spec fn Shift.is_true_ending(self, client: Swimmer, ending: Ending) -> Bool {
+  is_served = client.errand == :served
+  match ending {
+    :spotless => is_served and client.is_clean()
+    :bolted => is_served and client.skin.eaten(:slime) >= bites_to_bolt(client.fish)
+    :sent_off => is_served and not client.fish.is_local()
+    :gave_up => not is_served and client.patience is some(limit) and client.waited >= limit
+    :put_off =>
+      not is_served and not client.fish.is_local() and @opinion_of(client.fish) == :shunning
+    :closed => @ticks >= ticks_per_day or @belly.is_empty()
   }
 }
 
 fn Shift.end_visit(edit self, index: Size, ending: Ending) {
   proved require index < @swimmers.size and @swimmers[index].is_client()
+  proved require @is_true_ending(@swimmers[index], ending)
 
   spec visit = (old @swimmers[index]).visit(old @day, ending)
   claim @chronicle.visits == old @chronicle.visits + [visit]
+  claim @chronicle.incidents == old @chronicle.incidents
+  claim identical(@swimmers, (old @swimmers).with_item_at(index, Swimmer {
+    ..old @swimmers[index],
+    errand: :leaving,
+  }))
+
   claim every fish: Fish {
     every deed: Deed {
       is_shown = fish == visit.fish and ending.shows(deed)

@@ -1,7 +1,7 @@
 // A fish while it's near the station: what it's there for, and how it moves.
 import random { Rng }
 import ../rules/belly { Food }
-import ../rules/chronicle { Ending, Visit }
+import ../rules/chronicle { Ending, Visit, bites_to_bolt }
 import ../rules/fish { Fish }
 import ../rules/opinion { Opinion }
 import ../rules/skin { Morsel, Skin }
@@ -41,6 +41,10 @@ pub fn Swimmer.client(
   berth: Size,
   edit rng: Rng,
 ) -> Swimmer {
+  // Every client brings some parasites, and nothing has been eaten from it yet.
+  claim result.skin.brought(:parasite) >= 2
+  claim every food: Food { result.skin.eaten(food) == 0 }
+
   var sites = List.filled_by(body.site_count, site => Size(site))
   rng.shuffle(edit sites)
   parasites = max(opinion.parasites - tide.scarcity, fewest_parasites)
@@ -127,7 +131,18 @@ pub fn Swimmer.has_had_enough(self) -> Bool {
   @skin.eaten(:slime) >= if @fish.is_local() { 2 } else { 1 }
 }
 
+pub spec fn Swimmer.is_clean(self) -> Bool { @skin.eaten(:parasite) == @skin.brought(:parasite) }
+
+pub spec fn Swimmer.is_unfinished(self) -> Bool {
+  @skin.eaten(:parasite) < @skin.brought(:parasite) and @skin.eaten(:slime) < bites_to_bolt(@fish)
+}
+
 pub fn Swimmer.visit(self, day: Int, ending: Ending) -> Visit {
+  claim result.fish == @fish and result.day == day and result.ending == ending
+  claim result.brought == @skin.morsels.count(it => it.food == :parasite)
+  claim result.picked == @skin.morsels.count(it => it.food == :parasite and it.is_eaten)
+  claim result.bites == @skin.morsels.count(it => it.food == :slime and it.is_eaten)
+
   Visit {
     fish: @fish,
     day,

@@ -34,6 +34,18 @@ pub spec fn Visit.times_done(self, deed: Deed) -> Int {
   if deed == :bit { @bites } else { Int(@ending.shows(deed)) }
 }
 
+pub spec fn bites_to_bolt(fish: Fish) -> Int { if fish.is_local() { 2 } else { 1 } }
+
+// A visit never contradicts itself. It ends spotless just when every parasite was picked, and
+// bolted just when there were enough bites. Otherwise a local stays until the station closes.
+pub spec fn Visit.is_sound(self) -> Bool {
+  @picked <= @brought
+    and @bites <= bites_to_bolt(@fish)
+    and (@ending == :spotless) == (@picked == @brought)
+    and (@ending == :bolted) == (@bites == bites_to_bolt(@fish))
+    and if @fish.is_local() { @ending is :spotless | :bolted | :closed }
+}
+
 // An incident as one fish knows it. `moment` is its position in the chronicle.
 pub data Memory { moment: Size, impression: Int, trust_after: Int }
 
@@ -51,6 +63,10 @@ pub spec fn continues(earlier: Chronicle, later: Chronicle) -> Bool {
     and earlier.incidents.size <= later.incidents.size
     and (every i, visit in earlier.visits { later.visits[i] == visit })
     and (every i, incident in earlier.incidents { later.incidents[i] == incident })
+}
+
+pub spec fn adds_sound_visits(earlier: Chronicle, later: Chronicle, day: Int) -> Bool {
+  every i, visit in later.visits { i < earlier.visits.size or (visit.day == day and visit.is_sound()) }
 }
 
 pub fn Chronicle.new() -> Chronicle { Chronicle {} }
