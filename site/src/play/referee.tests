@@ -7,7 +7,8 @@ import ../rules/fish { Fish }
 import ../rules/incident { Deed, Incident, Onlooker }
 import ../rules/samples
 import ../rules/sight { Point }
-import ../rules/tide { Day }
+import ../rules/skin { Morsel }
+import ../rules/tide { Day, Tide }
 import ./reef { Vector }
 import ./shift { Shift }
 import ./swimmer { Swimmer }
@@ -106,7 +107,26 @@ fn ending_of(client: Swimmer, before: Shift, after: Shift) -> Ending {
   :closed
 }
 
-// Nips a fish, or a morsel that may have gone. Slime is rarer, since it empties the line.
+// At most one morsel goes at a step, from the fish at the station, and right by the wrasse's mouth.
+fn check_meals(before: Shift, after: Shift) {
+  var belly = copy before.belly, meals = 0
+  for (was, now) in changes(before, after) {
+    expect now.skin.morsels.size == was.skin.morsels.size
+    for i, morsel in was.skin.morsels {
+      if now.skin.morsels[i] == morsel { continue }
+      expect now.skin.morsels[i] == Morsel { ..morsel, is_eaten: true } and was.errand == :served
+      expect (was.place_of(morsel) - after.wrasse.position).length() <= 28.0
+      belly.fill(morsel.food)
+      meals += 1
+    }
+  }
+
+  for _ in before.ticks..after.ticks { belly.burn_for_a_tick(Tide.on(before.day)) }
+  expect meals <= 1 and after.belly == belly
+}
+
+// Goes for a fish, or roughly for a morsel, even one that has gone. Slime is rarer, since it
+// empties the line.
 fn nip_anything(edit today: Shift, edit rng: Rng) {
   if today.is_quiet() { return }
   anyone = today.swimmers[rng.below(today.swimmers.size)]
@@ -116,7 +136,14 @@ fn nip_anything(edit today: Shift, edit rng: Rng) {
   food = if rng.below(10) == 0 { Food.slime } else { Food.parasite }
   morsels = closest.skin.morsels.filter(morsel => morsel.food == food)
   if morsels.is_empty() { return }
-  today.order(:nip_at(closest.place_of(morsels[rng.below(morsels.size)])))
+  wobble = reef.at(rng.float() - 0.5, rng.float() - 0.5) * 50.0
+  place = closest.place_of(morsels[rng.below(morsels.size)]) + wobble
+  today.order(match rng.below(8) {
+    0 => :follow(place)
+    1 => :head(wobble)
+    2 => :nip
+    else => :nip_at(place)
+  })
 }
 
 // The reef begins with every kind of opinion.
@@ -141,6 +168,7 @@ fn referee(day: Day, seed: Int) -> Shift {
     today.step()
     check_deeds(before, today)
     check_visits(before, today)
+    check_meals(before, today)
   }
 
   today

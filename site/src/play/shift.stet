@@ -7,6 +7,7 @@ import ../rules/incident { Deed, Incident, Onlooker }
 import ../rules/line
 import ../rules/opinion { Opinion }
 import ../rules/sight { Cover }
+import ../rules/skin { Morsel }
 import ../rules/tide { Day, Tide, ticks_per_day, ticks_per_second }
 import ./reef { Vector }
 import ./schedule { Arrival, clients_among, is_in_time_order }
@@ -75,6 +76,23 @@ pub type Shift {
     }
   }
   claim every method { @day == old @day }
+  // A fish keeps the skin that it came with, and nothing is eaten from it away from the station.
+  claim every method { keep_their_skins(old self, self) }
+  // A fish that has gone doesn't come back that day, so it can't bring a second skin.
+  claim every method {
+    every fish: Fish {
+      if (old self).is_away(fish) { @is_away(fish) }
+    }
+  }
+  // The belly gains no more than the worth of what's taken from the clients' skins.
+  claim every method {
+    @belly.percent() - (old @belly).percent() <= @food_taken() - (old self).food_taken()
+  }
+  // Only a nip takes anything.
+  claim every method except [step, nip, eat] {
+    skins_are_untouched(old self, self) and @food_taken() == (old self).food_taken()
+  }
+  claim every method except [step, nip, eat, tick] { @belly == old @belly }
   // Locals wait all day.
   claim every swimmer in @swimmers {
     if swimmer.fish.is_local() { swimmer.patience is none }
@@ -90,6 +108,37 @@ spec fn Shift.is_settled_but_for(self, fish: Fish) -> Bool {
   every swimmer in @swimmers {
     if swimmer.is_client() and swimmer.fish != fish { swimmer.is_unfinished() }
   }
+}
+
+// Each fish that's near has either just come, or has what's left of the skin that it had.
+spec fn keep_their_skins(before: Shift, after: Shift) -> Bool {
+  every now in after.swimmers {
+    before.expected.any(it => it.fish == now.fish) or any was in before.swimmers {
+      was.fish == now.fish
+        and (now.skin == was.skin or (was.errand == :served and now.skin.remains_of(was.skin)))
+    }
+  }
+}
+
+spec fn skins_are_untouched(before: Shift, after: Shift) -> Bool {
+  every now in after.swimmers {
+    before.expected.any(it => it.fish == now.fish)
+      or any was in before.swimmers { was.fish == now.fish and now.skin == was.skin }
+  }
+}
+
+// The fish isn't near, and isn't still to come today.
+pub spec fn Shift.is_away(self, fish: Fish) -> Bool {
+  @swimmers.all(it => it.fish != fish) and @expected.all(it => it.fish != fish)
+}
+
+spec fn Shift.food_taken(self) -> Int {
+  @chronicle.visits.sum(visit => 2 * visit.picked + 10 * visit.bites)
+    + @swimmers.sum(it => if it.is_client() {
+      2 * it.skin.eaten(:parasite) + 10 * it.skin.eaten(:slime)
+    } else {
+      0
+    })
 }
 
 // How many more times the fish's visits show this deed than the incidents do.
@@ -210,12 +259,15 @@ fn Shift.tick(edit self) {
   @serve_next()
   @ticks += 1
   @belly.burn_for_a_tick(@tide())
+  @move_swimmers()
+  @let_impatient_go()
+  if @is_over() { @close() }
+}
 
+fn Shift.move_swimmers(edit self) {
   (tide, seconds) = (@tide(), @seconds())
   for edit swimmer in @swimmers { swimmer.swim(tide, seconds) }
   @swimmers.retain(swimmer => not swimmer.has_gone())
-  @let_impatient_go()
-  if @is_over() { @close() }
 }
 
 fn Shift.nip(edit self, place: Vector) {
@@ -234,7 +286,20 @@ fn Shift.eat(edit self, index: Size, morsel: Size, place: Vector) {
   proved require index < @swimmers.size and @swimmers[index].errand == :served
   proved require identical(place, @wrasse.position)
 
+  // The morsel that was nipped goes into the belly, unless it has gone already.
+  claim if (old @swimmers[index].skin.morsels).get(morsel) is some(nipped) {
+    worth = if nipped.is_eaten { 0 } else { Int(nipped.food.worth) }
+    @belly.percent() == min((old @belly).percent() + worth, 100)
+      and @swimmers[index].skin.morsels
+        == (old @swimmers[index].skin.morsels).with_item_at(morsel, Morsel {
+          ..nipped,
+          is_eaten: true,
+        })
+  }
+
   food = @swimmers[index].skin.feed(morsel, edit @belly) else return
+  prove @food_taken() == (old self).food_taken() + food.worth
+  prove keep_their_skins(old self, self)
   @cues.push(Cue { event: :ate(food), place })
   if food == :slime { return @answer_bite(index, place) }
   if @swimmers[index].skin.parasites_left() > 0 { return }
@@ -242,6 +307,18 @@ fn Shift.eat(edit self, index: Size, morsel: Size, place: Vector) {
   @cues.push(Cue { event: :finished, place: @swimmers[index].pose.center })
   @record(:cleaned, @swimmers[index].fish, place)
   @end_visit(index, :spotless)
+  prove continues(old @chronicle, @chronicle)
+  prove @food_taken() == (old self).food_taken() + food.worth
+  prove keep_their_skins(old self, self)
+  prove every fish: Fish {
+    if (old self).is_away(fish) { @is_away(fish) }
+  }
+
+  prove if (old self).is_settled() { @is_settled() }
+  prove if (old self).is_settled() { adds_sound_visits(old @chronicle, @chronicle, @day) }
+  prove every fish: Fish {
+    every deed: Deed { @unrecorded(deed, fish) == (old self).unrecorded(deed, fish) }
+  }
 }
 
 fn Shift.answer_bite(edit self, index: Size, place: Vector) {

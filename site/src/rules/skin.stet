@@ -5,12 +5,14 @@ import ./belly { Belly, Food }
 pub data Morsel { food: Food, site: Size, is_eaten: Bool = false }
 
 pub type Skin { pub readonly morsels: List<Morsel> }
-  // No morsel is ever added, and one that has been eaten never comes back.
-  claim every method {
-    @morsels.size == old @morsels.size and every i, morsel in old @morsels {
-      if morsel.is_eaten { @morsels[i] == morsel }
-    }
+  claim every method { @remains_of(old self) }
+
+// No morsel has been added, moved or swapped, and none that had been eaten has come back.
+pub spec fn Skin.remains_of(self, earlier: Skin) -> Bool {
+  @morsels.size == earlier.morsels.size and every i, morsel in earlier.morsels {
+    @morsels[i] == morsel or @morsels[i] == Morsel { ..morsel, is_eaten: true }
   }
+}
 
 pub fn Skin.new(parasite_sites: [Size], slime_sites: [Size]) -> Skin {
   parasites = parasite_sites.map(site => Morsel { food: :parasite, site })

@@ -1,0 +1,45 @@
+import ../rules/belly { Belly }
+
+// The parasite is just behind the slime, in the same row.
+fn at_the_station() -> Swimmer {
+  Swimmer {
+    fish: :zip,
+    errand: :served,
+    pose: Pose { center: reef.station },
+    heading: 1.0,
+    skin: Skin([4], [6]),
+  }
+}
+
+fn food_at(client: Swimmer, place: Vector) -> Food? {
+  client.skin.morsels[try client.morsel_at(place)].food
+}
+
+test "a nip takes a parasite from 27 units away, but slime only from 21" {
+  client = at_the_station()
+  [parasite, slime] = client.skin.morsels.map(it => client.place_of(it)) else panic("it has two")
+  expect food_at(client, parasite - at(26.9, 0.0)) == :parasite
+  expect food_at(client, parasite - at(27.1, 0.0)) is none
+  expect food_at(client, slime + at(20.9, 0.0)) == :slime
+  expect food_at(client, slime + at(21.1, 0.0)) is none
+}
+
+test "a nip that's nearer the slime still takes a parasite that's in reach, until that has gone" {
+  var client = at_the_station(), belly = Belly()
+  place = client.place_of(client.skin.morsels[0]).mix(client.place_of(client.skin.morsels[1]), 0.6)
+  expect food_at(client, place) == :parasite
+  _ = client.skin.feed(0, edit belly)
+  expect food_at(client, place) == :slime
+}
+
+test "nothing can be nipped from a fish that's still on its way to the station, or has left it" {
+  near = at_the_station()
+  arriving = Swimmer { ..near, pose: Pose { ..near.pose, scale: 0.9 } }
+  for client in [
+    arriving,
+    Swimmer { ..near, errand: :leaving },
+    Swimmer { ..near, errand: :waiting(0) },
+  ] {
+    expect client.skin.morsels.all(morsel => client.morsel_at(client.place_of(morsel)) is none)
+  }
+}
