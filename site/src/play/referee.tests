@@ -32,15 +32,16 @@ fn nearest_point(place: Vector) -> Point {
   Point { x: (place.x + 0.5).to_int_clamped(0, 2000), y: (place.y + 0.5).to_int_clamped(0, 2000) }
 }
 
+fn is_looking(swimmer: Swimmer) -> Bool {
+  eye = swimmer.eye()
+  0.0 <= eye.x <= 1280.0 and 0.0 <= eye.y <= 720.0
+}
+
 fn witnessed(scene: Shift, deed: Deed, client: Fish, place: Vector) -> Incident {
   var onlookers = List<Onlooker>()
   for other in scene.swimmers {
-    eye = other.eye()
-    if other.fish == client or eye.x < 0.0 or eye.x > 1280.0 or eye.y < 0.0 or eye.y > 720.0 {
-      continue
-    }
-
-    onlookers.push(Onlooker { fish: other.fish, eye: nearest_point(eye) })
+    if other.fish == client or not is_looking(other) { continue }
+    onlookers.push(Onlooker { fish: other.fish, eye: nearest_point(other.eye()) })
   }
 
   covers = reef.shoals(scene.tide(), F64(scene.ticks) / 60.0) + reef.rocks
@@ -56,7 +57,7 @@ fn check_deeds(before: Shift, after: Shift) {
       nipped.push(witnessed(before, :bit, now.fish, after.wrasse.position))
     } else if is_clean(now) and not is_clean(was) {
       nipped.push(witnessed(before, :cleaned, now.fish, after.wrasse.position))
-    } else if was.errand == :served and now.errand == :leaving and was_called(before, after) {
+    } else if was_sent_off(was, now) {
       nipped.push(witnessed(before, :rushed, now.fish, was.pose.center))
     } else if now.waited > was.waited and now.waited == now.patience {
       ignored.push(witnessed(after, :ignored, now.fish, now.pose.center))
@@ -68,10 +69,11 @@ fn check_deeds(before: Shift, after: Shift) {
   expect after.chronicle.incidents[before.chronicle.incidents.size..] == nipped + ignored
 }
 
-// A fish that's sent off has begun to shrink by the end of the step. One that dusk ends hasn't.
-fn was_called(before: Shift, after: Shift) -> Bool {
-  changes(before, after)
-    .any(((was, now)) => was.errand == :served and now.pose.scale < was.pose.scale)
+// A fish that makes way has begun to shrink by the end of the step. One that dusk sends home
+// hasn't.
+fn was_sent_off(was: Swimmer, now: Swimmer) -> Bool {
+  made_way = was.errand == :served and now.pose.scale < was.pose.scale
+  made_way and not now.fish.is_local()
 }
 
 fn check_visits(before: Shift, after: Shift) {
@@ -100,9 +102,9 @@ fn ending_of(client: Swimmer, before: Shift, after: Shift) -> Ending {
   if suffered == :ignored { return :gave_up }
   if eaten(client, :slime) == (if client.fish.is_local() { 2 } else { 1 }) { return :bolted }
 
-  was_waiting = before.swimmers.any(it => it.fish == client.fish and it.errand is :waiting(_))
+  never_came_forward = client.pose.scale == swimmer.distant_scale
   is_disgusted = not client.fish.is_local() and after.opinion_of(client.fish) == :shunning
-  if was_waiting and is_disgusted { return :put_off }
+  if never_came_forward and is_disgusted { return :put_off }
   expect after.ticks == 4500 or after.belly.percent() == 0
   :closed
 }
@@ -123,6 +125,20 @@ fn check_meals(before: Shift, after: Shift) {
 
   for _ in before.ticks..after.ticks { belly.burn_for_a_tick(Tide.on(before.day)) }
   expect meals <= 1 and after.belly == belly
+}
+
+// No fish comes or goes within the picture, and one that has swum out of it stays out.
+fn check_comings_and_goings(before: Shift, after: Shift) {
+  // A quiet step is six ticks long, which is time for a newcomer to swim in.
+  if before.is_quiet() { return }
+  stayed = changes(before, after)
+  for swimmer in before.swimmers[..] + after.swimmers[..] {
+    expect stayed.any(it => it.0.fish == swimmer.fish) or not is_looking(swimmer)
+  }
+
+  for (was, now) in stayed {
+    if was.errand == :leaving and not is_looking(was) { expect not is_looking(now) }
+  }
 }
 
 // Goes for a fish, or roughly for a morsel, even one that has gone. Slime is rarer, since it
@@ -169,6 +185,7 @@ fn referee(day: Day, seed: Int) -> Shift {
     check_deeds(before, today)
     check_visits(before, today)
     check_meals(before, today)
+    check_comings_and_goings(before, today)
   }
 
   today
@@ -177,6 +194,10 @@ fn referee(day: Day, seed: Int) -> Shift {
 test "whatever is nipped, the record is what a referee would have written" (day: Day, seed: u16) {
   set_time_limit(2m)
   expect referee(day, seed).is_over()
+}
+
+test "a local that makes way on a day's last tick hasn't been sent off" {
+  expect referee(3, 124).chronicle.visits_of(:humbug).map(it => it.ending) == [Ending.closed]
 }
 
 test "the referee's days have every kind of deed and of ending" {

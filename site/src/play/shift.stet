@@ -84,6 +84,15 @@ pub type Shift {
       if (old self).is_away(fish) { @is_away(fish) }
     }
   }
+  // Nor does it learn anything, so its mind is made up.
+  claim every method {
+    every fish: Fish {
+      if (old self).is_away(fish) {
+        opinion.trust_of(fish, @chronicle.incidents)
+          == opinion.trust_of(fish, old @chronicle.incidents)
+      }
+    }
+  }
   // The belly gains no more than the worth of what's taken from the clients' skins.
   claim every method {
     @belly.percent() - (old @belly).percent() <= @food_taken() - (old self).food_taken()
@@ -170,6 +179,18 @@ pub fn Shift.new(day: Day, take chronicle: Chronicle, belly: Belly, seed: Int) -
   claim every fish: Fish {
     result.visits_by_dusk(fish) - result.chronicle.visits.count(visit => visit.fish == fish)
       == if line.clients(day, result.chronicle.incidents).has(fish) { 1 } else { 0 }
+  }
+
+  // Only the line and the locals that shun the station come near it. So a visitor that shuns it is
+  // away all day, and will shun it tomorrow too.
+  claim every fish: Fish {
+    is_coming = if opinion.will_return(fish, result.chronicle.incidents) {
+      fish.first_day <= day
+    } else {
+      fish.is_local()
+    }
+
+    result.is_away(fish) == not is_coming
   }
 
   claim result.is_settled()
@@ -425,6 +446,13 @@ fn Shift.close(edit self) {
 // The incident that there would be if this were done now.
 pub fn Shift.imagine(self, deed: Deed, client: Fish, place: Vector) -> Incident {
   claim @is_true_account(result, deed, client, place)
+
+  // A fish whose eye isn't in the picture learns nothing of what's done to another.
+  claim every fish: Fish {
+    if fish != client and result.is_known_to(fish) {
+      @swimmers.any(it => it.fish == fish and reef.is_in_view(it.eye()))
+    }
+  }
 
   Incident {
     day: @day,
