@@ -66,6 +66,37 @@ test "a day doesn't overwrite a game that another tab has taken further" {
   expect tab.is_visible("The game moved on in another tab, so this day doesn't count.")
 }
 
+test "a day doesn't overwrite another tab's game, even one that this tab hasn't heard of" {
+  other = each(players.play(7, :honest, 60, days: 1), Career(8))
+  tab = start_first_day()
+  driver.save(tab, other, is_heard: false)
+  wait(76s)
+  expect driver.saved_game(tab) == other
+  expect tab.is_visible("The game moved on in another tab, so this day doesn't count.")
+}
+
+test "opening the station doesn't erase a game that this tab hasn't heard of" {
+  set_time_limit(2m)
+  other = players.play(7, :honest, 60, days: 3)
+  tab = open_tab("/")
+  tab.press("m")
+  driver.save(tab, other, is_heard: false)
+  tab.click("Open the station")
+  expect driver.saved_game(tab) == other
+  expect tab.is_visible("Dusk on day 3")
+}
+
+test "playing again doesn't erase a game that this tab hasn't heard of" {
+  other = players.play(7, :honest, 60, days: 3)
+  tab = driver.open_saved(players.play(2, :honest, 60))
+  tab.click("Continue your game")
+  driver.save(tab, other, is_heard: false)
+  tab.click("Play again")
+  expect driver.saved_game(tab) == other
+  expect tab.is_visible("Dusk on day 3")
+  expect tab.is_visible("The game moved on in another tab, so no new one was started.")
+}
+
 test "the game goes on when nothing can be saved" {
   set_time_limit(2m)
   tab = open_tab("/")

@@ -5,6 +5,7 @@ import test_tabs { BrowserTab, css, open_blank_tab, wait }
 import ./art/easel { Easel }
 import ./play/career { Career }
 import ./play/reef { Vector }
+import ./play/save as saving { Save }
 import ./play/shift { Shift }
 import ./rules/chronicle { Visit }
 import ./rules/samples { incident }
@@ -29,9 +30,13 @@ pub fn open_saved(saved: Career, has_touch: Bool = false) -> BrowserTab {
   tab
 }
 
-// The page takes this for the work of another tab.
-pub fn save(tab: BrowserTab, saved: Career) {
-  tab.store(:local, "cleaning-station", "\{\"career\":{json.encode(saved)}}")
+// The page takes this for the work of another tab. One that was asleep wouldn't hear of it.
+pub fn save(tab: BrowserTab, saved: Career, is_heard: Bool = true) {
+  tab.store(:local, "cleaning-station", "\{\"career\":{json.encode(saved)}}", is_heard: is_heard)
+}
+
+pub fn saved_game(tab: BrowserTab) -> Career? {
+  (try json.try_decode<Save>(try tab.stored(:local, "cleaning-station"))).career
 }
 
 pub fn start_first_day() -> BrowserTab {

@@ -35,7 +35,10 @@ pub live best_score = @saved.value.best_score
 fn demonstration() -> Shift { Career(12).open(1) }
 
 pub fn start_day() {
-  if @saved.value.career is none { save_new_game() }
+  if @saved.value.career is none { start_over() } else { open_station() }
+}
+
+fn open_station() {
   @fatal_day = none
   @morning = @progress
   day = @morning.next_day() else return show_evening()
@@ -44,13 +47,15 @@ pub fn start_day() {
 }
 
 pub fn start_over() {
-  save_new_game()
-  start_day()
+  if save_new_game() { return open_station() }
+  toasts.show("The game moved on in another tab, so no new one was started.")
+  @fatal_day = none
+  show_evening()
 }
 
-fn save_new_game() {
-  fresh = Career(Random.below(1_000_000))
-  @saved.change(it => it.career = copy fresh)
+fn save_new_game() -> Bool {
+  (known, seed) = (copy @saved.value.career, Random.below(1_000_000))
+  @saved.change(it => it.start_game(known, seed))
 }
 
 pub fn show_evening() { @phase = :evening }

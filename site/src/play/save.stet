@@ -4,6 +4,17 @@ import ./career { Career }
 
 pub data Save is Json { career: Career? = none, best_score: Int = 0 }
 
+// `known` is the game that this tab takes to be saved. Returns false if another tab has saved a
+// different one, since the player can't have meant to give that up.
+pub fn Save.start_game(edit self, known: Career?, seed: Int) -> Bool {
+  claim result == (old @career is none or old @career == known)
+  claim self == if result { Save { ..old self, career: Career(seed) } } else { old self }
+
+  if @career is not none and @career != known { return false }
+  @career = Career(seed)
+  true
+}
+
 // Returns false if another tab has moved the game on since that morning, since saving the day would
 // then rewrite the history.
 pub fn Save.add_day(edit self, morning: Career, evening: Career) -> Bool {

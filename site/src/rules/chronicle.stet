@@ -34,7 +34,9 @@ pub spec fn Visit.times_done(self, deed: Deed) -> Int {
   if deed == :bit { @bites } else { Int(@ending.shows(deed)) }
 }
 
-pub spec fn bites_to_bolt(fish: Fish) -> Int { if fish.is_local() { 2 } else { 1 } }
+pub spec fn bites_to_bolt(fish: Fish) -> Int {
+  if fish.is_local() { 2 } else { 1 }
+}
 
 // A visit never contradicts itself. It ends spotless just when every parasite was picked, and
 // bolted just when there were enough bites. Otherwise a local stays until the station closes.
@@ -66,7 +68,9 @@ pub spec fn continues(earlier: Chronicle, later: Chronicle) -> Bool {
 }
 
 pub spec fn adds_sound_visits(earlier: Chronicle, later: Chronicle, day: Int) -> Bool {
-  every i, visit in later.visits { i < earlier.visits.size or (visit.day == day and visit.is_sound()) }
+  every i, visit in later.visits {
+    i < earlier.visits.size or (visit.day == day and visit.is_sound())
+  }
 }
 
 pub fn Chronicle.new() -> Chronicle { Chronicle {} }
