@@ -5,6 +5,7 @@ import ./controls
 import ./game
 import ./play/shift { Shift }
 import ./rules/chronicle { Chronicle }
+import ./sound
 import ./views/evening { Evening }
 import ./views/stage { Stage }
 
@@ -13,6 +14,9 @@ with Easel = BrowserEasel {}
 // Nothing on the page can go round the claims of the functions that record a deed and a visit.
 claim never uses Chronicle.add_incident except [Shift.record]
 claim never uses Chronicle.add_visit except [Shift.end_visit]
+
+// Nor can anything else write over the saved game.
+claim never uses Storage.set except [game.save_day, game.save_new_game, sound.toggle]
 
 view Page() {
   <main class="dark" on.keydown={controls.key_down(event)} on.keyup={controls.key_up(event)}>

@@ -48,12 +48,36 @@ test "a finished day outlasts a reload" {
   expect text_of(tab, "#belly, #day") == "15% | Day 2 of 5"
 }
 
+test "a later day is saved on top of the earlier ones, just as it was played" {
+  set_time_limit(2m)
+
+  // A full belly lasts the second day with no nips.
+  var morning = players.play(2, :honest, 60, days: 1)
+  for _ in 0..2 { morning.belly.fill(:slime) }
+  tab = driver.open_saved(morning)
+  tab.click("Continue your game")
+  tab.click("Start day 2")
+  wait(20s)
+  tab.reload()
+  expect driver.saved_game(tab) == morning
+
+  tab.click("Continue your game")
+  tab.click("Start day 2")
+  wait(76s)
+  var twin = morning.open(2)
+  while not twin.is_over() { twin.step() }
+  expect twin.chronicle.visits.size == 7 + 9
+  expect driver.saved_game(tab)
+    == Career { seed: 2, days: 2, belly: twin.belly, chronicle: twin.chronicle }
+}
+
 test "a cleaner that starves can try the day again" {
   saved = players.play(2, :honest, 60, days: 4)
   tab = driver.open_saved(saved)
   tab.click("Continue your game")
   tab.click("Start day 5")
   wait(25s)
+  expect driver.saved_game(tab) == saved
   tab.click("Try day 5 again")
   expect text_of(tab, "#belly, #day") == "{saved.belly.percent()}% | Day 5 of 5"
 }

@@ -1,10 +1,10 @@
 // The state of the game, and the clock that moves it on.
 import storage
 import widgets/toasts
+import ./play/attempt { Attempt }
 import ./play/autopilot
 import ./play/career { Career }
 import ./play/save { Save }
-import ./play/shift { Shift }
 import ./play/wrasse { Order }
 import ./rules/tide { ticks_per_second }
 import ./sound
@@ -16,23 +16,22 @@ const longest_frame_ms = 250.0
 
 pub type Phase = title | playing | paused | evening
 
-live saved = storage.slot("cleaning-station", Save {})
+live saved = storage.slot("cleaning-station", Save())
 
 pub var phase = Phase.title
 
 // Behind the title, this is a day that plays by itself.
-pub var today = demonstration()
-
-// The game as it stood when today began.
-var morning = Career(0)
+pub var attempt = demonstration()
 
 // A day on which the cleaner starved is shown but isn't saved, so that it can be tried again.
 var fatal_day: Career? = none
 
-pub live progress: Career = @fatal_day else @saved.value.career else @morning
+pub live progress: Career = @fatal_day else @saved.value.career else @attempt.morning
 pub live best_score = @saved.value.best_score
 
-fn demonstration() -> Shift { Career(12).open(1) }
+fn demonstration() -> Attempt {
+  Attempt.begin(Career(12)) else panic("a new game has a first day")
+}
 
 pub fn start_day() {
   if @saved.value.career is none { start_over() } else { open_station() }
@@ -40,9 +39,7 @@ pub fn start_day() {
 
 fn open_station() {
   @fatal_day = none
-  @morning = @progress
-  day = @morning.next_day() else return show_evening()
-  @today = @morning.open(day)
+  @attempt = Attempt.begin(@progress) else return show_evening()
   @phase = :playing
 }
 
@@ -76,7 +73,7 @@ task pause_when_away {
 }
 
 pub fn order(wish: Order) {
-  if @phase == :playing { @today.order(wish) }
+  if @phase == :playing { @attempt.order(wish) }
 }
 
 // The steps are all the same length, so the game is the same at any frame rate.
@@ -98,30 +95,34 @@ task keep_time {
 }
 
 fn demonstrate() {
-  if @today.ticks % 55 == 0 and autopilot.next_nip(@today) is some(place) {
-    @today.order(:nip_at(place))
+  if @attempt.today.ticks % 55 == 0 and autopilot.next_nip(@attempt.today) is some(place) {
+    @attempt.order(:nip_at(place))
   }
 
-  @today.step()
-  if @today.is_over() { @today = demonstration() }
+  @attempt.step()
+  if @attempt.today.is_over() { @attempt = demonstration() }
 }
 
 fn play() {
-  @today.step()
-  for cue in @today.cues {
+  @attempt.step()
+  for cue in @attempt.today.cues {
     if cue.age == 0 { sound.play(cue.event) }
   }
 
-  if not @today.is_over() { return }
-  evening = @morning.after(@today)
-  if evening.has_starved() { @fatal_day = evening } else { save_day(evening) }
+  if not @attempt.today.is_over() { return }
+  if @attempt.today.belly.is_empty() {
+    @fatal_day = @attempt.evening()
+  } else {
+    save_day(copy @attempt)
+  }
+
   show_evening()
 }
 
-fn save_day(evening: Career) {
-  before = copy @morning
-  is_saved = @saved.change(it => it.add_day(before, evening))
+fn save_day(finished: Attempt) {
+  proved require finished.today.is_over() and not finished.today.belly.is_empty()
 
+  is_saved = @saved.change(it => it.add_day(finished))
   if not is_saved {
     toasts.show("The game moved on in another tab, so this day doesn't count.")
   }

@@ -1,5 +1,6 @@
 // Players with different morals, who play whole games for the tests.
 import ../rules/opinion
+import ./attempt { Attempt }
 import ./autopilot
 import ./career { Career }
 import ./reef { Vector }
@@ -21,16 +22,20 @@ fn next_nip(today: Shift, habit: Habit) -> Vector? {
 }
 
 // The player nips once in every `pace` steps.
+pub fn play_day(game: Career, habit: Habit, pace: Int) -> Attempt {
+  var attempt = Attempt.begin(game) else panic("the game is over")
+  while not attempt.today.is_over() {
+    if next_nip(attempt.today, habit) is some(place) { attempt.order(:nip_at(place)) }
+    for _ in 0..pace { attempt.step() }
+  }
+
+  attempt
+}
+
 pub fn play(seed: Int, habit: Habit, pace: Int, days: Int = 5) -> Career {
   var game = Career(seed)
   while game.next_day() is some(day) and day <= days {
-    var today = game.open(day)
-    while not today.is_over() {
-      if next_nip(today, habit) is some(place) { today.order(:nip_at(place)) }
-      for _ in 0..pace { today.step() }
-    }
-
-    game = game.after(today)
+    game = play_day(game, habit, pace).evening()
   }
 
   game

@@ -1,8 +1,14 @@
 // What the browser keeps, which all of its tabs share.
 import json { Json }
+import ../rules/chronicle { continues }
+import ./attempt { Attempt }
 import ./career { Career }
 
-pub data Save is Json { career: Career? = none, best_score: Int = 0 }
+pub type Save { pub readonly career: Career? = none, pub readonly best_score: Int = 0 }
+
+pub Save is Json
+
+pub fn Save.new() -> Save { Save {} }
 
 // `known` is the game that this tab takes to be saved. Returns false if another tab has saved a
 // different one, since the player can't have meant to give that up.
@@ -17,8 +23,30 @@ pub fn Save.start_game(edit self, known: Career?, seed: Int) -> Bool {
 
 // Returns false if another tab has moved the game on since that morning, since saving the day would
 // then rewrite the history.
-pub fn Save.add_day(edit self, morning: Career, evening: Career) -> Bool {
-  if @career is some(latest) and latest != morning { return false }
+pub fn Save.add_day(edit self, attempt: Attempt) -> Bool {
+  // Nothing is kept of a day that was abandoned, or on which the cleaner starved.
+  proved require attempt.today.is_over() and not attempt.today.belly.is_empty()
+
+  claim result == (old @career is none or old @career == attempt.morning)
+  claim if not result { self == old self }
+  claim if result {
+    @career is some(now)
+      and now.seed == attempt.morning.seed
+      and now.belly == attempt.today.belly
+      and now.chronicle == attempt.today.chronicle
+  }
+
+  // Whichever tab played the day, all that was saved stays, and no day is repeated or skipped.
+  claim if old @career is some(was) {
+    @career is some(now)
+      and continues(was.chronicle, now.chronicle)
+      and now.days == was.days + Int(result)
+  }
+
+  claim @best_score >= old @best_score
+
+  if @career is some(latest) and latest != attempt.morning { return false }
+  evening = attempt.evening()
   @career = evening
   if evening.next_day() is none { @best_score = max(@best_score, evening.score()) }
   true

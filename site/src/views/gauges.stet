@@ -4,10 +4,10 @@ import ../rules/tide { last_day, ticks_per_day, ticks_per_second }
 import ../wording
 
 pub view Gauges() {
-  live belly = game.today.belly.percent()
-  live seconds_left = (ticks_per_day - game.today.ticks).ceil_div(ticks_per_second)
-  live audience = wording.audience(game.today)
-  live advice = wording.advice(game.today)
+  live belly = game.attempt.today.belly.percent()
+  live seconds_left = (ticks_per_day - game.attempt.today.ticks).ceil_div(ticks_per_second)
+  live audience = wording.audience(game.attempt.today)
+  live advice = wording.advice(game.attempt.today)
 
   <header class="gauges">
     <div class="gauge belly" class.low={@belly <= 25}>
@@ -16,7 +16,7 @@ pub view Gauges() {
       <div class="bar"><div style.width="{@belly}%"></div></div>
     </div>
     <div class="gauge">
-      <span id="day">"Day {game.today.day} of {last_day}"</span>
+      <span id="day">"Day {game.attempt.today.day} of {last_day}"</span>
       <b id="daylight">"{@seconds_left} s"</b>
       <div class="bar">
         <div style.width="{@seconds_left * ticks_per_second * 100 / ticks_per_day}%"></div>

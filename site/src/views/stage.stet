@@ -16,7 +16,7 @@ fn animate(canvas: HTMLCanvasElement) {
     now = await Window.next_frame()
     pen = brush.prepare(canvas, reef.width, reef.height) else return
     if not stills.fit(canvas) { stills = scene.Stills() }
-    scene.draw(pen, stills, game.today, now / 1000.0)
+    scene.draw(pen, stills, game.attempt.today, now / 1000.0)
   }
 }
 

@@ -1,0 +1,36 @@
+// One try at a game's next day. It keeps the day together with the game that it began from, so that
+// what's proved of each step holds from morning to dusk.
+import ../rules/chronicle { adds_sound_visits, continues }
+import ../rules/fish { Fish }
+import ../rules/opinion { will_return }
+import ./career { Career }
+import ./shift { Shift }
+import ./wrasse { Order }
+
+pub type Attempt { pub readonly morning: Career, pub readonly today: Shift }
+  claim every method { @morning == old @morning }
+  claim @today.day == @morning.days + 1
+  claim continues(@morning.chronicle, @today.chronicle)
+  claim @today.is_settled() and adds_sound_visits(@morning.chronicle, @today.chronicle, @today.day)
+  // A visitor that shunned the station in the morning is gone for good.
+  claim every fish: Fish {
+    if not fish.is_local() and not will_return(fish, @morning.chronicle.incidents) {
+      @today.is_away(fish) and not will_return(fish, @today.chronicle.incidents)
+    }
+  }
+
+// This is none once the game is over.
+pub fn Attempt.begin(morning: Career) -> Attempt? {
+  claim (result is none) == (morning.days == 5 or morning.belly.is_empty())
+  claim if result is some(attempt) {
+    attempt.morning == morning and attempt.today.belly == morning.belly
+  }
+
+  Attempt { morning, today: morning.open(try morning.next_day()) }
+}
+
+pub fn Attempt.order(edit self, order: Order) { @today.order(order) }
+
+pub fn Attempt.step(edit self) { @today.step() }
+
+pub fn Attempt.evening(self) -> Career { @morning.after(@today) }
