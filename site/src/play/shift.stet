@@ -14,6 +14,8 @@ import ./schedule { Arrival, clients_among, is_in_time_order }
 import ./swimmer { Errand, Swimmer }
 import ./wrasse { Order, Wrasse }
 
+part shift_terms
+
 // While no fish is near, this many ticks pass at each step.
 const quiet_pace = 6
 
@@ -54,7 +56,7 @@ pub type Shift {
     is_tail_of(clients_among(@expected), clients_among(old @expected))
   }
   claim is_in_time_order(@expected)
-  // No fish is in two places at once.
+  // No fish is in two places at once. The second claim is the form that the proofs use.
   claim every fish: Fish {
     @swimmers.count(it => it.fish == fish) + @expected.count(it => it.fish == fish) <= 1
   }
@@ -97,7 +99,7 @@ pub type Shift {
   claim every method {
     @belly.percent() - (old @belly).percent() <= @food_taken() - (old self).food_taken()
   }
-  // Only a nip takes anything.
+  // Only a nip takes anything, and only that and hunger change the belly.
   claim every method except [step, nip, eat] {
     skins_are_untouched(old self, self) and @food_taken() == (old self).food_taken()
   }
@@ -106,73 +108,6 @@ pub type Shift {
   claim every swimmer in @swimmers {
     if swimmer.fish.is_local() { swimmer.patience is none }
   }
-
-pub spec fn Shift.is_settled(self) -> Bool {
-  every swimmer in @swimmers {
-    if swimmer.is_client() { swimmer.is_unfinished() }
-  }
-}
-
-spec fn Shift.is_settled_but_for(self, fish: Fish) -> Bool {
-  every swimmer in @swimmers {
-    if swimmer.is_client() and swimmer.fish != fish { swimmer.is_unfinished() }
-  }
-}
-
-// Each fish that's near has either just come, or has what's left of the skin that it had.
-spec fn keep_their_skins(before: Shift, after: Shift) -> Bool {
-  every now in after.swimmers {
-    before.expected.any(it => it.fish == now.fish) or any was in before.swimmers {
-      was.fish == now.fish
-        and (now.skin == was.skin or (was.errand == :served and now.skin.remains_of(was.skin)))
-    }
-  }
-}
-
-spec fn skins_are_untouched(before: Shift, after: Shift) -> Bool {
-  every now in after.swimmers {
-    before.expected.any(it => it.fish == now.fish)
-      or any was in before.swimmers { was.fish == now.fish and now.skin == was.skin }
-  }
-}
-
-// The fish isn't near, and isn't still to come today.
-pub spec fn Shift.is_away(self, fish: Fish) -> Bool {
-  @swimmers.all(it => it.fish != fish) and @expected.all(it => it.fish != fish)
-}
-
-spec fn Shift.food_taken(self) -> Int {
-  @chronicle.visits.sum(visit => 2 * visit.picked + 10 * visit.bites)
-    + @swimmers.sum(it => if it.is_client() {
-      2 * it.skin.eaten(:parasite) + 10 * it.skin.eaten(:slime)
-    } else {
-      0
-    })
-}
-
-// How many more times the fish's visits show this deed than the incidents do.
-spec fn Shift.unrecorded(self, deed: Deed, fish: Fish) -> Int {
-  fresh_bites = @swimmers.sum(it => if deed == :bit and it.fish == fish and it.is_client() {
-    Int(it.skin.eaten(:slime))
-  } else {
-    0
-  })
-
-  @chronicle.visits.sum(visit => if visit.fish == fish { visit.times_done(deed) } else { 0 })
-    + fresh_bites
-    - @chronicle.incidents.count(it => it.deed == deed and it.client == fish)
-}
-
-spec fn is_tail_of(rest: [Fish], whole: [Fish]) -> Bool {
-  rest.size <= whole.size and rest == whole[whole.size - rest.size..]
-}
-
-// Counts a fish's visits that have ended, that are under way, and that are still to come today.
-spec fn Shift.visits_by_dusk(self, fish: Fish) -> Int {
-  @chronicle.visits.count(visit => visit.fish == fish)
-    + @swimmers.count(swimmer => swimmer.fish == fish and swimmer.is_client())
-    + @expected.count(arrival => arrival.is_visit_by(fish))
-}
 
 pub fn Shift.new(day: Day, take chronicle: Chronicle, belly: Belly, seed: Int) -> Shift {
   // The day holds one visit for each fish in its line, and none for any other.
@@ -403,14 +338,6 @@ fn Shift.admit_next(edit self) {
   @swimmers.push(Swimmer.client(arrival.fish, @opinion_of(arrival.fish), @tide(), berth, edit @rng))
 }
 
-spec fn Shift.can_admit(self) -> Bool {
-  has_room = any berth in 0..reef.berths.size {
-    every swimmer in @swimmers { swimmer.errand != :waiting(berth) }
-  }
-
-  any arrival in @expected { arrival.tick <= @ticks and (arrival.is_passing or has_room) }
-}
-
 fn Shift.serve_next(edit self) {
   // An empty station goes to the waiting fish that arrived first, and nobody else moves.
   claim @swimmers.size == old @swimmers.size and every i, swimmer in old @swimmers {
@@ -464,44 +391,6 @@ pub fn Shift.imagine(self, deed: Deed, client: Fish, place: Vector) -> Incident 
   }
 }
 
-// The incident has every eye that's in the picture, but for the client's, and every rock and shoal.
-spec fn Shift.is_true_account(
-  self,
-  incident: Incident,
-  deed: Deed,
-  client: Fish,
-  place: Vector,
-) -> Bool {
-  watching = @swimmers.filter(it => it.fish != client and reef.is_in_view(it.eye()))
-  incident.day == @day
-    and incident.deed == deed
-    and incident.client == client
-    and incident.place == reef.point_of(place)
-    and incident.onlookers
-      == watching.map(it => Onlooker { fish: it.fish, eye: reef.point_of(it.eye()) })
-    and incident.covers == reef.shoals(@tide(), @seconds()) + reef.rocks
-}
-
-// The record has gained this one deed, with the reef as it stood before.
-spec fn recorded_just(before: Shift, now: Shift, deed: Deed, client: Fish, place: Vector) -> Bool {
-  now.chronicle.incidents.size == before.chronicle.incidents.size + 1
-    and before.is_true_account(
-      now.chronicle.incidents[before.chronicle.incidents.size],
-      deed,
-      client,
-      place,
-    )
-}
-
-spec fn accounted_for(before: Shift, now: Shift, done: Deed, client: Fish) -> Bool {
-  every fish: Fish {
-    every deed: Deed {
-      now.unrecorded(deed, fish)
-        == before.unrecorded(deed, fish) - Int(fish == client and deed == done)
-    }
-  }
-}
-
 fn Shift.record(edit self, deed: Deed, client: Fish, place: Vector) {
   // A nip is judged where the wrasse's mouth is, and any other deed where its client is.
   proved require any swimmer in @swimmers {
@@ -540,31 +429,6 @@ fn Shift.let_disgusted_go(edit self, client: Fish) {
     fish = @swimmers[index].fish
     if fish == client or fish.is_local() or @swimmers[index].errand is not :waiting(_) { continue }
     if @opinion_of(fish) == :shunning { @end_visit(index, :put_off) }
-  }
-}
-
-// Each waiting visitor that looked on, and now shuns the cleaner, is leaving. Everyone else carries
-// on, including a visitor that's at the station.
-spec fn only_the_disgusted_left(before: [Swimmer], now: Shift, client: Fish) -> Bool {
-  now.swimmers.size == before.size and every i, swimmer in before {
-    is_in_line = swimmer.fish != client and swimmer.errand is :waiting(_)
-    is_disgusted = not swimmer.fish.is_local() and now.opinion_of(swimmer.fish) == :shunning
-    errand = if is_in_line and is_disgusted { Errand.leaving } else { swimmer.errand }
-    identical(now.swimmers[i], Swimmer { ..swimmer, errand })
-  }
-}
-
-// What has to have happened for a client's visit to end this way.
-spec fn Shift.is_true_ending(self, client: Swimmer, ending: Ending) -> Bool {
-  is_served = client.errand == :served
-  match ending {
-    :spotless => is_served and client.is_clean()
-    :bolted => is_served and client.skin.eaten(:slime) >= bites_to_bolt(client.fish)
-    :sent_off => is_served and not client.fish.is_local()
-    :gave_up => not is_served and client.patience is some(limit) and client.waited >= limit
-    :put_off =>
-      not is_served and not client.fish.is_local() and @opinion_of(client.fish) == :shunning
-    :closed => @ticks >= ticks_per_day or @belly.is_empty()
   }
 }
 
