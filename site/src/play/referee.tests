@@ -5,6 +5,7 @@ import ../rules/belly { Belly, Food }
 import ../rules/chronicle { Chronicle, Ending, Visit }
 import ../rules/fish { Fish }
 import ../rules/incident { Deed, Incident, Onlooker }
+import ../rules/line
 import ../rules/samples
 import ../rules/sight { Point }
 import ../rules/skin { Morsel }
@@ -141,6 +142,19 @@ fn check_comings_and_goings(before: Shift, after: Shift) {
   }
 }
 
+// `came` has the clients so far, in the order that they swam in. One fish is served at a time, and
+// none goes ahead of an earlier one unless the wrasse is there to call it.
+fn check_turns(before: Shift, after: Shift, edit came: List<Fish>) {
+  clients = after.swimmers.filter(it => it.errand is :waiting(_) | :served)
+  came.append(clients.map(it => it.fish).filter(fish => not came.has(fish)))
+  expect clients.count(it => it.errand == :served) == min(clients.size, 1)
+  for (was, now) in changes(before, after) {
+    if now.errand != :served or was.errand == :served { continue }
+    is_next = came.first_where(fish => clients.any(it => it.fish == fish)) == now.fish
+    expect is_next or (after.wrasse.position - was.pose.center).length() <= 115.0
+  }
+}
+
 // Goes for a fish, or roughly for a morsel, even one that has gone. Slime is rarer, since it
 // empties the line.
 fn nip_anything(edit today: Shift, edit rng: Rng) {
@@ -177,6 +191,8 @@ fn mixed_day(day: Day, edit rng: Rng) -> Shift {
 fn referee(day: Day, seed: Int) -> Shift {
   var rng = random.new(seed)
   var today = mixed_day(day, edit rng)
+  var came = List<Fish>()
+  queue = line.clients(day, today.chronicle.incidents)
   pace = 15 + rng.below(60)
   while not today.is_over() {
     if rng.below(pace) == 0 { nip_anything(edit today, edit rng) }
@@ -186,8 +202,10 @@ fn referee(day: Day, seed: Int) -> Shift {
     check_visits(before, today)
     check_meals(before, today)
     check_comings_and_goings(before, today)
+    check_turns(before, today, edit came)
   }
 
+  expect came == queue[..came.size]
   today
 }
 
