@@ -263,6 +263,8 @@ fn Shift.eat(edit self, index: Size, morsel: Size, place: Vector) {
   @cues.push(Cue { event: :finished, place: @swimmers[index].pose.center })
   @record(:cleaned, @swimmers[index].fish, place)
   @end_visit(index, :spotless)
+
+  // After three changes in a row, the prover needs to take the day's claims one at a time.
   prove continues(old @chronicle, @chronicle)
   prove @food_taken() == (old self).food_taken() + food.worth
   prove keep_their_skins(old self, self)

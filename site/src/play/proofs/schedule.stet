@@ -8,9 +8,7 @@ proof fn sorting_keeps_the_line(planned: [Arrival], visits: [Arrival], passes: [
   require every i in 1..visits.size { visits[i - 1].tick < visits[i].tick }
   claim clients_among(planned) == visits.map(it => it.fish)
 
-  permutation_filter(planned, visits + passes, it => not it.is_passing)
   filter_join(visits, passes, it => not it.is_passing)
-  filter_all(visits, it => not it.is_passing)
   filter_none(passes, it => not it.is_passing)
   permutation_sorted(planned.filter(it => not it.is_passing), visits, (a, b) => a.tick < b.tick)
 }

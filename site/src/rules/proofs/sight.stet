@@ -68,6 +68,8 @@ proof fn stays_above_zero(length: Int, along: Int, clearance: Int, step: Int, st
   if 0 < along < length {
     offset = length * step - along * steps
     prove offset * offset >= 0
+
+    // This part is how far the lowest point is above zero.
     prove (clearance * length - along * along) * steps * steps >= 0
 
     // Completing the square leaves just those two parts, and neither is negative.
