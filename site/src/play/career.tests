@@ -48,3 +48,9 @@ test "everyone who decides to come does come, if the line keeps moving" (seed: u
   expected = line.clients(3, chronicle.incidents.filter(it => it.day < 3))
   expect Set.of(chronicle.visits.filter(it => it.day == 3).map(it => it.fish)) == Set.of(expected)
 }
+
+test "a day is the same at each try, but differs from game to game" {
+  [first, again, other] = [2, 2, 3].map(seed => players.play(seed, :honest, 60, days: 1).chronicle)
+    else panic("there are three")
+  expect first == again and first != other
+}

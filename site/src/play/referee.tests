@@ -148,6 +148,7 @@ fn check_turns(before: Shift, after: Shift, edit came: List<Fish>) {
   clients = after.swimmers.filter(it => it.errand is :waiting(_) | :served)
   came.append(clients.map(it => it.fish).filter(fish => not came.has(fish)))
   expect clients.count(it => it.errand == :served) == min(clients.size, 1)
+  expect Set.of(clients.map(it => it.errand)).size == clients.size  // No two share a berth.
   for (was, now) in changes(before, after) {
     if now.errand != :served or was.errand == :served { continue }
     is_next = came.first_where(fish => clients.any(it => it.fish == fish)) == now.fish

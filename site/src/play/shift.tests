@@ -77,6 +77,16 @@ test "nipping the same parasite twice feeds the cleaner once" {
   expect shift.belly.percent() == hungry + 2
 }
 
+test "a nip that was aimed at one client takes nothing from the next" {
+  var shift = first_day()
+  run(edit shift, 5)
+  pick_clean(edit shift, :gus)
+  run(edit shift, 2)
+  shift.nip(reef.station)
+  expect served_fish(shift) == :pia
+  expect shift.swimmers[index_of(shift, :pia)].skin.morsels.all(it => not it.is_eaten)
+}
+
 test "the last parasite ends the visit, and the next in line comes forward" {
   var shift = first_day()
   run(edit shift, 5)

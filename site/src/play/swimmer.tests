@@ -43,3 +43,41 @@ test "nothing can be nipped from a fish that's still on its way to the station, 
     expect client.skin.morsels.all(morsel => client.morsel_at(client.place_of(morsel)) is none)
   }
 }
+
+test "of two parasites in reach, a nip takes the nearer" {
+  client = Swimmer { ..at_the_station(), skin: Skin([4, 6], []) }
+  [rear, front] = client.skin.morsels.map(it => client.place_of(it)) else panic("it has two")
+  expect client.morsel_at(rear.mix(front, 0.45)) == 0
+  expect client.morsel_at(rear.mix(front, 0.55)) == 1
+}
+
+test "the better a visitor thinks of the cleaner, the more it brings and the longer it waits" {
+  var rng = random.new(1)
+  (opinion, parasites, seconds) = each(
+    (Opinion.wary, 4, 7),
+    (Opinion.curious, 5, 9),
+    (Opinion.trusting, 6, 10),
+    (Opinion.devoted, 7, 12),
+  )
+  var visitor = Swimmer.client(:pia, opinion, :calm, 0, edit rng)
+  expect visitor.skin.brought(:parasite) == parasites
+  for _ in 0..seconds * 60 {
+    expect not visitor.has_lost_patience()
+    visitor.swim(:calm, 0.0)
+  }
+
+  expect visitor.has_lost_patience()
+}
+
+test "a passer-by crosses the whole picture, and can see for about 13 seconds" (
+  fish: Fish,
+  tide: Tide,
+) {
+  var passer = Swimmer.passer_by(fish), looking = 0
+  for tick in 0..20 * 60 {
+    passer.swim(tide, F64(tick) / 60.0)
+    if reef.is_in_view(passer.eye()) and not passer.has_gone() { looking += 1 }
+  }
+
+  expect 12 * 60 < looking < 13 * 60 and passer.has_gone()
+}

@@ -27,3 +27,12 @@ test "each opinion begins at its own level of trust" {
   opinions = [-5, -4, -1, 0, 4, 5, 11, 12].map(trust => Opinion.of(trust).name)
   expect opinions.join(" ") == "shunning wary wary curious curious trusting trusting devoted"
 }
+
+test "each deed has its own weight, felt and seen" {
+  weights = [incident.Deed.cleaned, :bit, :rushed, :ignored].map(deed => {
+    done = samples.incident(deed, :pia, seen_by: [:dot])
+    (trust_of(:pia, [done]), trust_of(:dot, [done]))
+  })
+
+  expect weights == [(3, 1), (-8, -5), (-2, -1), (-2, -1)]
+}
