@@ -121,6 +121,26 @@ test "playing again doesn't erase a game that this tab hasn't heard of" {
   expect tab.is_visible("The game moved on in another tab, so no new one was started.")
 }
 
+test "a tab in which the cleaner starved doesn't hide a game that another tab has saved since" {
+  tab = driver.open_saved(players.play(2, :honest, 60, days: 4))
+  tab.click("Continue your game")
+  tab.click("Start day 5")
+  wait(25s)
+  expect text_of(tab, "h1") == "You starved on day 5"
+  driver.save(tab, players.play(7, :honest, 60, days: 3))
+  expect text_of(tab, "h1") == "Dusk on day 3"
+}
+
+test "starting over doesn't erase a game that was saved while the question was open" {
+  other = players.play(9, :honest, 60, days: 3)
+  tab = driver.open_second_evening()
+  tab.click("New game")
+  driver.save(tab, other)
+  tab.click("Start over")
+  expect driver.saved_game(tab) == other
+  expect tab.is_visible("The game moved on in another tab, so no new one was started.")
+}
+
 test "the game goes on when nothing can be saved" {
   set_time_limit(2m)
   tab = open_tab("/")
