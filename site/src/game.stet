@@ -23,10 +23,14 @@ pub var phase = Phase.title
 // Behind the title, this is a day that plays by itself.
 pub var attempt = demonstration()
 
-// A day on which the cleaner starved is shown but isn't saved, so that it can be tried again.
-var fatal_day: Career? = none
+// The game that this tab goes on from, and that its screen is about.
+pub live current: Career = @saved.value.career else @attempt.morning
 
-pub live progress: Career = @fatal_day else @saved.value.career else @attempt.morning
+// A day on which the cleaner starved isn't saved, so that it can be tried again. It's shown until
+// then, or until another tab moves the game on.
+live has_starved = @attempt.today.belly.is_empty() and @attempt.morning == @current
+
+pub live progress: Career = if @has_starved { @attempt.evening() } else { @current }
 pub live best_score = @saved.value.best_score
 
 fn demonstration() -> Attempt {
@@ -34,25 +38,24 @@ fn demonstration() -> Attempt {
 }
 
 pub fn start_day() {
-  if @saved.value.career is none { start_over() } else { open_station() }
+  if @saved.value.career is none and @current.days == 0 { start_over(none) } else { open_station() }
 }
 
 fn open_station() {
-  @fatal_day = none
-  @attempt = Attempt.begin(@progress) else return show_evening()
+  @attempt = Attempt.begin(@current) else return show_evening()
   @phase = :playing
 }
 
-pub fn start_over() {
-  if save_new_game() { return open_station() }
+// `given_up` is the game that was on the screen when the player asked for a new one.
+pub fn start_over(given_up: Career?) {
+  if save_new_game(given_up) { return open_station() }
   toasts.show("The game moved on in another tab, so no new one was started.")
-  @fatal_day = none
   show_evening()
 }
 
-fn save_new_game() -> Bool {
-  (known, seed) = (copy @saved.value.career, Random.below(1_000_000))
-  @saved.change(it => it.start_game(known, seed))
+fn save_new_game(given_up: Career?) -> Bool {
+  seed = Random.below(1_000_000)
+  @saved.change(it => it.start_game(given_up, seed))
 }
 
 pub fn show_evening() { @phase = :evening }
@@ -110,12 +113,7 @@ fn play() {
   }
 
   if not @attempt.today.is_over() { return }
-  if @attempt.today.belly.is_empty() {
-    @fatal_day = @attempt.evening()
-  } else {
-    save_day(copy @attempt)
-  }
-
+  if not @attempt.today.belly.is_empty() { save_day(copy @attempt) }
   show_evening()
 }
 

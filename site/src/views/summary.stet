@@ -8,6 +8,8 @@ import ../rules/tide { Tide }
 action confirm_start_over() {
   skip if running
 
+  // Another tab may save a game while the question is open, and the answer isn't about that one.
+  given_up = copy game.current
   detail = "The reef will forget you, and this game will be lost."
   if await dialog.confirm(
     "Start a new game?",
@@ -15,7 +17,7 @@ action confirm_start_over() {
     accept: "Start over",
     is_destructive: true,
   ) {
-    game.start_over()
+    game.start_over(given_up)
   }
 }
 
@@ -46,7 +48,7 @@ pub view Summary(progress: Career) {
         "{progress.food_eaten()} for food, and {points_per_regular} for each fish that would return. "
         "Your best is {max(game.best_score, progress.score())}."
       </Heading>
-      <button class="primary" on.click={game.start_over()}>"Play again"</button>
+      <button class="primary" on.click={game.start_over(copy progress)}>"Play again"</button>
     }
   </header>
   <Figures progress={progress}/>
