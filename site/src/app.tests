@@ -143,23 +143,7 @@ test "starting over doesn't erase a game that was saved while the question was o
 
 test "a click that's too late for Pause doesn't erase the game that has just been won" {
   set_time_limit(2m)
-
-  // With a full belly, three bites last the fifth day.
-  var morning = players.play(2, :honest, 60, days: 4)
-  for _ in 0..10 { morning.belly.fill(:slime) }
-  tab = driver.open_saved(morning)
-  tab.click("Continue your game")
-  tab.click("Start day 5")
-  var twin = morning.open(5)
-  for _ in 0..3 {
-    wait(7500ms)
-    for _ in 0..450 { twin.step() }
-    slime = autopilot.places_of(twin, :slime)[0]
-    nip(tab, slime)
-    twin.order(:nip_at(slime))
-    for _ in 0..30 { twin.step() }
-  }
-
+  tab = driver.last_out_fifth_day()
   tab.point_at("Pause", 12.0, 26.0)
   expect test_tabs.becomes_true(55s, () => tab.is_visible("Play again"))
   tab.pointer_down()

@@ -3,7 +3,9 @@ import browser
 import json
 import test_tabs { BrowserTab, css, open_blank_tab, wait }
 import ./art/easel { Easel }
+import ./play/autopilot
 import ./play/career { Career }
+import ./play/players
 import ./play/reef { Vector }
 import ./play/save as saving { Save }
 import ./play/shift { Shift }
@@ -60,6 +62,26 @@ pub fn nip(tab: BrowserTab, place: Vector) {
   tab.pointer_down()
   tab.pointer_up()
   wait(500ms)
+}
+
+// This plays the first 24 seconds. With a full belly, their three bites last until dusk.
+pub fn last_out_fifth_day() -> BrowserTab {
+  var morning = players.play(2, :honest, 60, days: 4)
+  for _ in 0..10 { morning.belly.fill(:slime) }
+  tab = open_saved(morning)
+  tab.click("Continue your game")
+  tab.click("Start day 5")
+  var twin = morning.open(5)
+  for _ in 0..3 {
+    wait(7500ms)
+    for _ in 0..450 { twin.step() }
+    slime = autopilot.places_of(twin, :slime)[0]
+    nip(tab, slime)
+    twin.order(:nip_at(slime))
+    for _ in 0..30 { twin.step() }
+  }
+
+  tab
 }
 
 pub fn text_of(tab: BrowserTab, selector: Str) -> Text { tab.texts(css(selector)).join(" | ") }

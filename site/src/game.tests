@@ -1,26 +1,36 @@
-// Whatever another tab has done to the saved game, a button acts on the game that's on the screen.
-import test_tabs { BrowserTab, css, wait }
+// The evening's buttons do just what the player meant, whatever changed a moment before.
+import test_tabs { BrowserTab, becomes_true, css, wait }
 import ./art/easel { Easel }
 import ./driver { text_of }
 import ./play/players
 
 with test_tabs, Easel = driver.NoPaint {}
 
-table Screen | days_saved: Int {
-  dusk       | 4
-  starved    | 4
-  verdict    | 5
+type Screen = dusk | starved | verdict
+
+// The cleaner starves within 25 seconds.
+fn start_hungry_day() -> BrowserTab {
+  tab = open_evening(4)
+  tab.click("Start day 5")
+  tab
+}
+
+fn open_evening(day: Int) -> BrowserTab {
+  tab = driver.open_saved(players.play(2, :honest, 60, days: day))
+  tab.click("Continue your game")
+  tab
 }
 
 fn open_at(screen: Screen) -> BrowserTab {
-  tab = driver.open_saved(players.play(2, :honest, 60, days: screen.days_saved))
-  tab.click("Continue your game")
-  if screen == :starved {
-    tab.click("Start day 5")
-    wait(25s)
+  match screen {
+    :dusk => open_evening(4)
+    :starved => {
+      tab = start_hungry_day()
+      wait(25s)
+      tab
+    }
+    :verdict => open_evening(5)
   }
-
-  tab
 }
 
 test "a new game replaces just the game that was on the screen when the player asked for it" {
@@ -51,4 +61,33 @@ test "a button that names a day opens that day" {
   label = text_of(tab, ".summary .primary")
   tab.click(label)
   expect text_of(tab, "#day") == "Day {label.words().list()[2]} of 5"
+}
+
+fn start_day_ending_at(screen: Screen) -> BrowserTab {
+  match screen {
+    :dusk => driver.start_first_day()
+    :starved => start_hungry_day()
+    :verdict => driver.last_out_fifth_day()
+  }
+}
+
+test "however a day ends, no click or key that was meant for the reef takes the evening away" {
+  set_time_limit(2m)
+  tab = start_day_ending_at(each(Screen.all))
+  expect becomes_true(80s, () => tab.is_visible(css(".evening")))
+  (heading, saved_then) = (text_of(tab, "h1"), driver.saved_game(tab))
+
+  wait(500ms)
+  for key in ["space", "down"] { tab.press(key) }
+  expect tab.bounding_box(css("main")).y == 0.0
+  for box in tab.bounding_boxes(css("button")).filter(it => it.y + it.height < 720.0) {
+    tab.point_at(css("main"), box.x + box.width / 2.0, box.y + box.height / 2.0)
+    tab.pointer_down()
+    tab.pointer_up()
+    expect text_of(tab, "h1, dialog") == heading and driver.saved_game(tab) == saved_then
+  }
+
+  wait(500ms)
+  tab.click(css(".summary .primary"))
+  expect tab.is_visible(css("#day"))
 }
