@@ -48,7 +48,8 @@ fn run(action: Action) {
 
 pub fn key_down(event: KeyEvent) {
   if not event.repeat and @listener.press(event, commands) is some(chosen) { return run(chosen) }
-  if game.phase != :playing or event.ctrl or event.meta or event.alt { return }
+  is_for_the_reef = game.phase == :playing or game.has_just_ended
+  if not is_for_the_reef or event.ctrl or event.meta or event.alt { return }
   if event.key == " " {
     event.prevent_default()
     if not event.repeat { game.order(:nip) }

@@ -115,6 +115,16 @@ fn play() {
   if not @attempt.today.is_over() { return }
   if not @attempt.today.belly.is_empty() { save_day(copy @attempt) }
   show_evening()
+  let_late_nips_pass()
+}
+
+// A day ends between two frames, so the next clicks and keys are still meant for the reef.
+pub live has_just_ended = let_late_nips_pass.running
+
+action let_late_nips_pass() {
+  restart if running
+
+  await sleep(1s)
 }
 
 fn save_day(finished: Attempt) {

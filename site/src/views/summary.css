@@ -4,6 +4,9 @@ h1 { font-size: 2.3rem; line-height: 1.15; outline: none }
 strong { color: var(--foreground) }
 .primary { height: auto; padding: 0.7rem 1.4rem; font-size: 1.05rem }
 
+/* The buttons appear where the reef was, so at first they take no clicks. */
+.settling button { pointer-events: none }
+
 .figures {
   display: grid;
   grid-template-columns: repeat(auto-fit, minmax(6.6rem, 1fr));

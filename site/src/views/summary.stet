@@ -22,7 +22,7 @@ action confirm_start_over() {
 }
 
 pub view Summary(progress: Career) {
-  <header class="summary">
+  <header class="summary" class.settling={game.has_just_ended}>
     if progress.has_starved() {
       <Heading title="You starved on day {progress.days}">
         if progress.regulars().size * 2 < progress.acquaintances().size {
