@@ -86,6 +86,15 @@ test "a fish's story lists its own visits, and only what it felt or saw" {
   expect text_of(tab, "#deed") == "You bit Pia"
 }
 
+test "going back to a fish's story by its tab brings the map back to the present" {
+  tab = driver.open_second_evening()
+  tab.click("Pia −7")
+  tab.click(css(".memories li:first-child button"))
+  expect text_of(tab, ".home[aria-pressed=true]") == "Pia +1"
+  tab.click("One fish's story")
+  expect text_of(tab, ".home[aria-pressed=true], #stance") == "Pia −7 | Shuns you"
+}
+
 test "a saved game keeps its history as it is, even with two visits by a fish in one day" {
   tab = driver.open_saved(Career(7))
   saved = `{"career":{"seed":7,"days":2,"belly":{"crumbs":315000},"chronicle":{"incidents":[],`
