@@ -95,6 +95,27 @@ test "going back to a fish's story by its tab brings the map back to the present
   expect text_of(tab, ".home[aria-pressed=true], #stance") == "Pia −7 | Shuns you"
 }
 
+table Control | selector: Str {
+  pia         | ".home:nth-of-type(2)"
+  other_tab   | "[role=tab][aria-selected=false]"
+  back        | ".memories li:first-child button, [aria-label=Earlier]:enabled"
+}
+
+test "after any steps, the map is at the moment that's named beside it, or else at the present" {
+  set_time_limit(2m)
+  trust_of_pia = ["Pia 0", "Pia +1", "Pia −7", "Pia −7", "Pia −7"]
+  trust_of_dot = ["Dot 0", "Dot 0", "Dot 0", "Dot −8", "Dot −5"]
+  tab = driver.open_second_evening()
+  for _ in 0..3 {
+    control = css(each(Control.all).selector)
+    if tab.is_visible(control) { tab.press_in(control, "enter") }
+    named = if tab.is_visible("Moment") { tab.value("Moment").to_int() } else { 5 }
+    moment = (named else panic("a slider holds a number")) - 1
+    expect tab.texts(css(".home"))[1..3].join(", ")
+      == "{trust_of_pia[moment]}, {trust_of_dot[moment]}"
+  }
+}
+
 test "a saved game keeps its history as it is, even with two visits by a fish in one day" {
   tab = driver.open_saved(Career(7))
   saved = `{"career":{"seed":7,"days":2,"belly":{"crumbs":315000},"chronicle":{"incidents":[],`
