@@ -19,10 +19,11 @@ pub view Evening(progress: Career) {
   var shown: Int = progress.chronicle.incidents.size
 
   // A fish's story runs up to the present, so the map goes there too.
+  live mapped: Int = if @panel == :fish { progress.chronicle.incidents.size } else { @shown }
+
   fn choose(fish: Fish?) {
     @chosen = fish
     @panel = if fish is none { :moments } else { :fish }
-    if fish is not none { @shown = progress.chronicle.incidents.size }
   }
 
   fn recall(moment: Size) {
@@ -35,7 +36,7 @@ pub view Evening(progress: Career) {
     <div class="spread">
       <ReefMap
         residents={progress.acquaintances()}
-        incidents={progress.chronicle.incidents[..@shown]}
+        incidents={progress.chronicle.incidents[..@mapped]}
         chosen={@chosen}
         on.choose={choose(value)}
       />
