@@ -4,6 +4,7 @@ import ./driver { first_day_at, nip, start_first_day, text_of }
 import ./play/autopilot
 import ./play/career { Career }
 import ./play/players
+import ./rules/chronicle { Visit }
 
 with test_tabs, Easel = driver.NoPaint {}
 
@@ -149,6 +150,16 @@ test "a click that's too late for Pause doesn't erase the game that has just bee
   tab.pointer_down()
   tab.pointer_up()
   expect driver.saved_game(tab)?.days == 5 and tab.is_visible("Play again")
+}
+
+test "a save with more bites than can be added up doesn't keep the player from a new game" {
+  var damaged = Career { ..Career(7), days: 5 }
+  visit = Visit { fish: :rio, day: 2, brought: 5, picked: 0, bites: 1 << 55, ending: :bolted }
+  for _ in 0..30 { damaged.chronicle.add_visit(visit) }
+  tab = driver.open_saved(damaged)
+  tab.reload()
+  tab.click(css(".briefing button"))
+  expect text_of(tab, "#belly, #day") == "70% | Day 1 of 5"
 }
 
 test "the game goes on when nothing can be saved" {
