@@ -16,7 +16,7 @@ const longest_frame_ms = 250.0
 
 pub type Phase = title | playing | paused | evening
 
-live saved = storage.slot("cleaning-station", Save())
+live saved = storage.slot("cleaning-station", Save(), from_text: Save.parse)
 
 pub var phase = Phase.title
 

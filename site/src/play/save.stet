@@ -10,7 +10,9 @@ pub Save is Json
 
 pub fn Save.new() -> Save { Save {} }
 
-// `known` is the game that this tab takes to be saved. Returns false if another tab has saved a
+pub fn Save.parse(text: Str) -> Save? { json.try_decode<Save>(text) }
+
+// `known` is the game that the player is giving up. Returns false if another tab has saved a
 // different one, since the player can't have meant to give that up.
 pub fn Save.start_game(edit self, known: Career?, seed: Int) -> Bool {
   claim result == (old @career is none or old @career == known)

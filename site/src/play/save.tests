@@ -1,4 +1,6 @@
+import ../rules/chronicle { Visit }
 import ./players
+import ./report
 
 test "only a finished game sets the best score, and a worse one doesn't lower it" {
   fourth = players.play_day(players.play(2, :honest, 60, days: 3), :honest, 60)
@@ -18,4 +20,17 @@ test "of three tabs that play the same day, only the first to finish counts" {
   expect saved.add_day(tries[first])
   for late in tries { expect not saved.add_day(late) }
   expect saved.career == tries[first].evening()
+}
+
+test "whatever is played can be read back" (seed: u8, habit: players.Habit) {
+  played = Save { career: players.play(seed, habit, 60, days: 3), best_score: seed }
+  expect Save.parse(json.encode(played)) == played
+}
+
+test "whatever is read has figures that add up" (visit: Visit, copies: u8) {
+  var edited = Career(7)
+  for _ in 0..copies { edited.chronicle.add_visit(visit) }
+  game = Save.parse(json.encode(Save { career: edited }))?.career else return
+  expect game.score() == Int(copies) * (2 * visit.picked + 10 * visit.bites)
+  expect report.tally(game, visit.day).parasites == Int(copies) * visit.picked
 }
