@@ -2,6 +2,7 @@
 import json { Json }
 import ../rules/chronicle { continues }
 import ./attempt { Attempt }
+import ./body
 import ./career { Career }
 
 pub type Save { pub readonly career: Career? = none, pub readonly best_score: Int = 0 }
@@ -10,7 +11,13 @@ pub Save is Json
 
 pub fn Save.new() -> Save { Save {} }
 
-pub fn Save.parse(text: Str) -> Save? { json.try_decode<Save>(text) }
+// A save is damaged if more was eaten in a visit than a fish has room for.
+pub fn Save.parse(text: Str) -> Save? {
+  saved = try json.try_decode<Save>(text)
+  is_damaged = saved.career is some(game)
+    and game.chronicle.visits.any(visit => visit.picked + visit.bites > body.site_count)
+  if is_damaged { none } else { saved }
+}
 
 // `known` is the game that the player is giving up. Returns false if another tab has saved a
 // different one, since the player can't have meant to give that up.
