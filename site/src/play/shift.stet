@@ -210,6 +210,9 @@ fn Shift.tick(edit self) {
   spec is_one_due = not (old self).is_over() and (old self).can_admit()
   claim @expected.size == old @expected.size - if is_one_due { 1 } else { 0 }
 
+  // No visitor is left waiting once its patience is spent.
+  claim (old self).is_over() or @swimmers.all(it => not has_overstayed(it))
+
   if @is_over() { return }
   @admit_next()
   @serve_next()
@@ -355,6 +358,8 @@ fn Shift.serve_next(edit self) {
 }
 
 fn Shift.let_impatient_go(edit self) {
+  claim @swimmers.all(it => not has_overstayed(it))
+
   for index in 0..@swimmers.size {
     if not @swimmers[index].has_lost_patience() { continue }
     @record(:ignored, @swimmers[index].fish, @swimmers[index].pose.center)

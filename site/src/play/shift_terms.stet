@@ -130,6 +130,10 @@ spec fn Shift.is_true_ending(self, client: Swimmer, ending: Ending) -> Bool {
   }
 }
 
+spec fn has_overstayed(swimmer: Swimmer) -> Bool {
+  swimmer.errand is :waiting(_) and swimmer.patience is some(limit) and swimmer.waited >= limit
+}
+
 // No client is still here that should have left, spotless or bitten.
 pub spec fn Shift.is_settled(self) -> Bool {
   every swimmer in @swimmers {

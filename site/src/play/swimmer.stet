@@ -45,6 +45,10 @@ pub fn Swimmer.client(
   claim result.skin.brought(:parasite) >= 2
   claim every food: Food { result.skin.eaten(food) == 0 }
 
+  // However well a visitor thinks of the cleaner, it soon leaves.
+  claim fish.is_local() or (result.patience is some(limit) and limit <= 12 * ticks_per_second)
+  claim result.waited == 0
+
   var sites = List.filled_by(body.site_count, site => Size(site))
   rng.shuffle(edit sites)
   parasites = max(opinion.parasites - tide.scarcity, fewest_parasites)
@@ -154,6 +158,8 @@ pub fn Swimmer.visit(self, day: Int, ending: Ending) -> Visit {
 }
 
 pub fn Swimmer.swim(edit self, tide: Tide, seconds: F64) {
+  claim @waited == old @waited + Int(@errand is :waiting(_)) and @patience == old @patience
+
   if @errand is :waiting(berth) {
     @waited += 1
     @heading = heading_at(berth)
