@@ -35,6 +35,7 @@ pub fn threads_of(incident: Incident, moment: Size) -> List<Thread> {
   }
 
   claim every thread in result { thread.impression == incident.impression_on(thread.fish) }
+  claim every thread in result { thread.client == incident.client and thread.moment == moment }
 
   Fish.all.filter(fish => incident.is_known_to(fish)).map(fish => {
     Thread { moment, fish, client: incident.client, impression: incident.impression_on(fish) }

@@ -52,7 +52,9 @@ pub fn Save.add_day(edit self, attempt: Attempt) -> Bool {
       and now.days == was.days + Int(result)
   }
 
+  // The best score never falls, and only the saving of a whole game can raise it.
   claim @best_score >= old @best_score
+  claim if not result or attempt.today.day < 5 { @best_score == old @best_score }
 
   if @career is some(latest) and latest != attempt.morning { return false }
   evening = attempt.evening()

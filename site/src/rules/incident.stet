@@ -67,6 +67,11 @@ pub fn Incident.witnesses(self) -> List<Fish> {
 
 // Those who were there, but had something in the way.
 pub fn Incident.unaware(self) -> List<Fish> {
+  claim every fish: Fish {
+    was_there = fish != @client and @onlookers.any(onlooker => onlooker.fish == fish)
+    result.has(fish) == (was_there and not had_clear_view(self, fish))
+  }
+
   Fish.all.filter(
     fish => @onlookers.any(onlooker => onlooker.fish == fish) and not @is_known_to(fish)
   )
