@@ -91,6 +91,23 @@ test "a day doesn't overwrite a game that another tab has taken further" {
   expect tab.is_visible("The game moved on in another tab, so this day doesn't count.")
 }
 
+test "of two tabs that reach dusk together, one saves its day, and the other shows that one" {
+  set_time_limit(2m)
+  (one, other) = (start_first_day(), open_tab("/"))
+  other.set_frame_rate(4)
+  other.click("Open the station")
+  wait(3s)
+  nip(other, autopilot.places_of(first_day_at(3s), :parasite)[0])
+  wait(73s)
+  notice = "The game moved on in another tab, so this day doesn't count."
+  expect one.is_visible(notice) != other.is_visible(notice)
+  belly = if one.is_visible(notice) { 17 } else { 15 }
+  for tab in [one, other] {
+    expect text_of(tab, "h1, .figures div:first-child dd") == "Dusk on day 1 | {belly}%"
+    expect driver.saved_game(tab)?.belly.percent() == belly
+  }
+}
+
 test "a day doesn't overwrite another tab's game, even one that this tab hasn't heard of" {
   other = each(players.play(7, :honest, 60, days: 1), Career(8))
   tab = start_first_day()
