@@ -10,6 +10,7 @@ import ./play/reef { Vector }
 import ./play/save as saving { Save }
 import ./play/shift { Shift }
 import ./rules/chronicle { Visit }
+import ./rules/fish { Fish }
 import ./rules/samples { incident }
 
 pub data NoPaint {}
@@ -56,12 +57,22 @@ pub fn first_day_at(time: Duration) -> Shift {
 
 pub fn point(tab: BrowserTab, place: Vector) { tab.point_at(css("#reef"), place.x, place.y) }
 
-// This takes half a second.
-pub fn nip(tab: BrowserTab, place: Vector) {
+pub fn click(tab: BrowserTab, place: Vector) {
   point(tab, place)
   tab.pointer_down()
   tab.pointer_up()
+}
+
+// This takes half a second.
+pub fn nip(tab: BrowserTab, place: Vector) {
+  click(tab, place)
   wait(500ms)
+}
+
+// Does no more for the rest of the day, and then chooses the fish on the map.
+pub fn open_story_at_dusk(tab: BrowserTab, fish: Fish) {
+  wait(76s)
+  tab.click(css(".home:nth-of-type({Int(fish) + 1})"))
 }
 
 // This plays the first 24 seconds. With a full belly, their three bites last until dusk.

@@ -1,0 +1,48 @@
+// These tests repeat clicks, taps and presses of Space, on day 1 with Gus at the station.
+import test_tabs { BrowserTab, css, wait }
+import ./art/easel { Easel }
+import ./driver { click, start_first_day, text_of }
+import ./play/career { Career }
+
+with test_tabs, Easel = driver.NoPaint {}
+
+// One of Gus's parasites is here after a second. He's still gliding in, and slime follows it.
+const gliding_parasite = at(725.0, 447.0)
+
+fn visit_at_dusk(tab: BrowserTab) -> Text {
+  driver.open_story_at_dusk(tab, :gus)
+  text_of(tab, ".visits li")
+}
+
+test "a double click or a double tap on a parasite picks it, and doesn't bite" {
+  set_time_limit(2m)
+  has_touch = each(false, true)
+  tab = driver.open_saved(Career(7), has_touch: has_touch)
+  tab.click("Open the station")
+  wait(1s)
+  for _ in 0..2 {
+    if has_touch {
+      tab.finger_down(css("#reef"), gliding_parasite.x, gliding_parasite.y)
+      tab.finger_up()
+    } else {
+      click(tab, gliding_parasite)
+    }
+
+    wait(250ms)
+  }
+
+  expect visit_at_dusk(tab) == "Day 1: 1 of 5 parasites picked. Station closed."
+}
+
+test "clicking on and on in one place bites nobody" {
+  set_time_limit(2m)
+  tab = start_first_day()
+  wait(1s)
+  for _ in 0..=12 {
+    click(tab, gliding_parasite)
+    wait(250ms)
+  }
+
+  wait(72s)
+  expect driver.saved_game(tab)?.chronicle.visits.map(it => it.bites) == List.filled(7, Size(0))
+}
