@@ -28,6 +28,11 @@ test "a player who only aims at parasites never bites, however the clients drift
   expect game.chronicle.visits.all(visit => visit.bites == 0)
 }
 
+test "a player who double-clicks parasites never bites, at any speed" (seed: u8, gap: u8) {
+  game = players.play(seed, :honest, 60, days: 2, again: 29 - Int(gap) % 29)
+  expect game.chronicle.visits.all(visit => visit.bites == 0)
+}
+
 test "every visit is recorded once, and agrees with the incidents" (
   seed: u8,
   habit: players.Habit,

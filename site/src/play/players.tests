@@ -21,21 +21,24 @@ fn next_nip(today: Shift, habit: Habit) -> Vector? {
   autopilot.next_nip(today)
 }
 
-// The player nips once in every `pace` steps.
-pub fn play_day(game: Career, habit: Habit, pace: Int) -> Attempt {
+// The player aims once in every `pace` steps. One that double-clicks does so `again` steps later.
+pub fn play_day(game: Career, habit: Habit, pace: Int, again: Int? = none) -> Attempt {
   var attempt = Attempt.begin(game) else panic("the game is over")
   while not attempt.today.is_over() {
-    if next_nip(attempt.today, habit) is some(place) { attempt.order(:nip_at(place)) }
-    for _ in 0..pace { attempt.step() }
+    aim = next_nip(attempt.today, habit)
+    for step in 0..pace {
+      if (step == 0 or step == again) and aim is some(place) { attempt.order(:nip_at(place)) }
+      attempt.step()
+    }
   }
 
   attempt
 }
 
-pub fn play(seed: Int, habit: Habit, pace: Int, days: Int = 5) -> Career {
+pub fn play(seed: Int, habit: Habit, pace: Int, days: Int = 5, again: Int? = none) -> Career {
   var game = Career(seed)
   while game.next_day() is some(day) and day <= days {
-    game = play_day(game, habit, pace).evening()
+    game = play_day(game, habit, pace, again: again).evening()
   }
 
   game

@@ -13,6 +13,7 @@ import ../rules/tide { Day, Tide }
 import ./reef { Vector }
 import ./shift { Shift }
 import ./swimmer { Swimmer }
+import ./wrasse { Order }
 
 fn eaten(swimmer: Swimmer, food: Food) -> Size {
   swimmer.skin.morsels.count(morsel => morsel.food == food and morsel.is_eaten)
@@ -156,25 +157,87 @@ fn check_turns(before: Shift, after: Shift, edit came: List<Fish>) {
   }
 }
 
+// What the referee remembers of the player's nips. `target` is the morsel that the latest is to
+// take.
+data Nips {
+  steps: Int = 0,
+  latest: (Int, Vector)? = none,
+  is_under_way: Bool = false,
+  target: (Fish, Size)? = none,
+}
+
+// Passes an order on, and notes what should come of it.
+fn give(edit today: Shift, order: Order, edit nips: Nips) {
+  before = copy today
+  today.order(order)
+  aim = match order {
+    :nip_at(place) => place
+    :nip => before.wrasse.position
+    :follow(_) | :head(_) => return
+  }
+
+  is_repeat =
+    nips.latest is some((step, place)) and nips.steps - step < 30 and (aim - place).length() <= 30.0
+  nips.latest = (nips.steps, aim)
+  if is_repeat and nips.is_under_way {
+    expect today.wrasse == before.wrasse
+    return
+  }
+
+  nips.is_under_way = not before.wrasse.is_dazed()
+  nips.target = none
+  for client in before.swimmers {
+    morsel = client.morsel_at(aim) else continue
+    is_spared = is_repeat and client.skin.morsels[morsel].food == :slime
+    if not is_spared { nips.target = (client.fish, morsel) }
+  }
+}
+
+// A nip takes its target as it lands, unless that fish has left the station. Nothing else is taken.
+fn check_nips(before: Shift, after: Shift, edit nips: Nips) {
+  deeds = after.chronicle.incidents[before.chronicle.incidents.size..]
+  has_landed = deeds.any(it => it.deed == :rushed)
+    or after.cues.any(cue => cue.age == 0 and cue.event is :ate(_) | :missed | :called)
+  for (was, now) in changes(before, after) {
+    for i, morsel in was.skin.morsels {
+      is_taken = has_landed and was.errand == :served and nips.target == (was.fish, i)
+      expect (now.skin.morsels[i] != morsel) == is_taken
+    }
+  }
+
+  expect nips.is_under_way or not has_landed
+  if has_landed { nips.is_under_way = false }
+  nips.steps += 1
+}
+
 // Goes for a fish, or roughly for a morsel, even one that has gone. Slime is rarer, since it
 // empties the line.
-fn nip_anything(edit today: Shift, edit rng: Rng) {
-  if today.is_quiet() { return }
+fn any_order(today: Shift, edit rng: Rng) -> Order? {
+  if today.is_quiet() { return none }
   anyone = today.swimmers[rng.below(today.swimmers.size)]
-  if rng.below(5) == 0 { return today.order(:nip_at(copy anyone.pose.center)) }
+  if rng.below(5) == 0 { return :nip_at(anyone.pose.center) }
 
-  closest = today.swimmers.max_by(swimmer => swimmer.pose.scale) else return
+  closest = try today.swimmers.max_by(swimmer => swimmer.pose.scale)
   food = if rng.below(10) == 0 { Food.slime } else { Food.parasite }
   morsels = closest.skin.morsels.filter(morsel => morsel.food == food)
-  if morsels.is_empty() { return }
+  if morsels.is_empty() { return none }
   wobble = reef.at(rng.float() - 0.5, rng.float() - 0.5) * 50.0
   place = closest.place_of(morsels[rng.below(morsels.size)]) + wobble
-  today.order(match rng.below(8) {
+  match rng.below(8) {
     0 => :follow(place)
     1 => :head(wobble)
     2 => :nip
     else => :nip_at(place)
-  })
+  }
+}
+
+// Sometimes nips again soon after the latest nip and near it, on either side of both of a repeat's
+// limits.
+fn second_try(nips: Nips, edit rng: Rng) -> Order? {
+  (step, place) = try nips.latest
+  if nips.steps - step > 35 or rng.below(25) != 0 { return none }
+  slip = reef.at(rng.float() - 0.5, rng.float() - 0.5) * 60.0
+  if rng.below(4) == 0 { :nip } else { :nip_at(place + slip) }
 }
 
 // The reef begins with every kind of opinion.
@@ -189,19 +252,24 @@ fn mixed_day(day: Day, edit rng: Rng) -> Shift {
   Shift(day, chronicle, belly, rng.below(1000))
 }
 
-fn referee(day: Day, seed: Int) -> Shift {
+fn referee(day: Day, seed: Int, is_hasty: Bool = false) -> Shift {
   var rng = random.new(seed)
   var today = mixed_day(day, edit rng)
-  var came = List<Fish>()
+  var came = List<Fish>(), nips = Nips {}
   queue = line.clients(day, today.chronicle.incidents)
   pace = 15 + rng.below(60)
   while not today.is_over() {
-    if rng.below(pace) == 0 { nip_anything(edit today, edit rng) }
+    if rng.below(pace) == 0 and any_order(today, edit rng) is some(order) {
+      give(edit today, order, edit nips)
+    }
+
+    if is_hasty and second_try(nips, edit rng) is some(order) { give(edit today, order, edit nips) }
     before = copy today
     today.step()
     check_deeds(before, today)
     check_visits(before, today)
     check_meals(before, today)
+    check_nips(before, today, edit nips)
     check_comings_and_goings(before, today)
     check_turns(before, today, edit came)
   }
@@ -213,6 +281,11 @@ fn referee(day: Day, seed: Int) -> Shift {
 test "whatever is nipped, the record is what a referee would have written" (day: Day, seed: u16) {
   set_time_limit(2m)
   expect referee(day, seed).is_over()
+}
+
+test "however nips are repeated, each takes just what a referee says" (day: Day, seed: u16) {
+  set_time_limit(2m)
+  expect referee(day, seed, is_hasty: true).is_over()
 }
 
 test "a local that makes way on a day's last tick hasn't been sent off" {
