@@ -1,7 +1,8 @@
 // These tests repeat clicks, taps and presses of Space, on day 1 with Gus at the station.
 import test_tabs { BrowserTab, css, wait }
 import ./art/easel { Easel }
-import ./driver { click, start_first_day, text_of }
+import ./driver { click, first_day_at, start_first_day, text_of }
+import ./play/autopilot
 import ./play/career { Career }
 
 with test_tabs, Easel = driver.NoPaint {}
@@ -45,4 +46,42 @@ test "clicking on and on in one place bites nobody" {
 
   wait(72s)
   expect driver.saved_game(tab)?.chronicle.visits.map(it => it.bites) == List.filled(7, Size(0))
+}
+
+test "a double click on slime bites once" {
+  set_time_limit(2m)
+  tab = start_first_day()
+  wait(3s)
+  for _ in 0..2 { click(tab, autopilot.places_of(first_day_at(3s), :slime)[0]) }
+  expect visit_at_dusk(tab) == "Day 1: 0 of 5 parasites picked, 1 bite. Station closed."
+}
+
+test "a quick click on slime that's further off is a bite" {
+  set_time_limit(2m)
+  tab = start_first_day()
+  tab.set_frame_rate(5)
+  wait(3s)
+  click(tab, autopilot.places_of(first_day_at(3s), :parasite)[2])
+  wait(400ms)
+  click(tab, autopilot.places_of(first_day_at(3400ms), :slime)[2])
+  expect visit_at_dusk(tab) == "Day 1: 1 of 5 parasites picked, 1 bite. Station closed."
+}
+
+test "Space repeats a click, but not after a pause of a second" {
+  set_time_limit(2m)
+  is_paused = each(false, true)
+  tab = start_first_day()
+  driver.point(tab, gliding_parasite)
+  wait(1s)
+  click(tab, gliding_parasite)
+  wait(250ms)
+  if is_paused {
+    tab.press("p")
+    wait(1s)
+    tab.press("p")
+  }
+
+  tab.press("space")
+  wait(1s)
+  expect tab.is_visible("Groupers and eels bite back.") == is_paused
 }

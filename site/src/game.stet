@@ -81,7 +81,7 @@ pub fn order(wish: Order) {
 
 // The steps are all the same length, so the game is the same at any frame rate.
 task keep_time {
-  run while @phase is :title | :playing
+  run while @phase != :evening
   restart on @phase
 
   var last_frame = await Window.next_frame()
@@ -92,7 +92,12 @@ task keep_time {
     last_frame = now
     while owed >= step_ms {
       owed -= step_ms
-      if @phase == :title { demonstrate() } else if @phase == :playing { play() }
+      match @phase {
+        :title => demonstrate()
+        :playing => play()
+        :paused => @attempt.age_last_press()
+        :evening => {}
+      }
     }
   }
 }

@@ -33,4 +33,6 @@ pub fn Attempt.order(edit self, order: Order) { @today.order(order) }
 
 pub fn Attempt.step(edit self) { @today.step() }
 
+pub fn Attempt.age_last_press(edit self) { @today.age_last_press() }
+
 pub fn Attempt.evening(self) -> Career { @morning.after(@today) }

@@ -27,6 +27,12 @@ pub const cue_lifetime = 90
 // The morsel that a nip was aimed at, and how far off its middle the aim was.
 data Quarry { fish: Fish, morsel: Size, offset: Vector }
 
+// Where a click, a tap or Space was aimed, and how many steps ago. The next one is a repeat if it's
+// both this soon and this near.
+data Press { place: Vector, age: Int = 0 }
+const repeat_steps = ticks_per_second / 2
+const repeat_reach = 30.0
+
 pub type Shift {
   pub readonly day: Day,
   pub readonly chronicle: Chronicle,
@@ -38,6 +44,7 @@ pub type Shift {
   pub readonly swimmers: List<Swimmer> = [],
   expected: List<Arrival>,
   quarry: Quarry? = none,
+  last_press: Press? = none,
   rng: Rng,
 }
   // Whatever the player does, a day only adds to the history that it began with.
@@ -104,6 +111,13 @@ pub type Shift {
     skins_are_untouched(old self, self) and @food_taken() == (old self).food_taken()
   }
   claim every method except [step, nip, eat, tick] { @belly == old @belly }
+  // Nobody is bitten unless the latest nip went for slime as it was ordered.
+  claim every method except [order] { identical(@quarry, old @quarry) }
+  claim every method except [order, eat] {
+    if (old self).spares_slime() {
+      @spares_slime() and @bites_taken() == (old self).bites_taken()
+    }
+  }
   // Locals wait all day.
   claim every swimmer in @swimmers {
     if swimmer.fish.is_local() { swimmer.patience is none }
@@ -168,18 +182,46 @@ pub fn Shift.exposure(self) -> Incident? {
 // What a nip takes is settled as it's ordered. Otherwise the client could drift while the wrasse is
 // on its way, and turn an honest nip into a bite.
 pub fn Shift.order(edit self, order: Order) {
-  match order {
-    :nip_at(place) => @quarry = @quarry_at(place)
-    :nip => @quarry = @quarry_at(@wrasse.position)
-    :follow(_) | :head(_) => {}
+  // A repeat leaves a nip that's under way as it is, and otherwise doesn't go for slime.
+  claim if (old self).is_repeat(order) {
+    if (old @wrasse).is_about_to_nip() {
+      identical(@wrasse, old @wrasse) and identical(@quarry, old @quarry)
+    } else {
+      @spares_slime()
+    }
   }
 
+  // The next press is measured from this one, even if this one did nothing.
+  claim if (old self).aim_of(order) is some(aim) {
+    identical(@last_press, some(Press { place: aim, age: 0 }))
+  } else {
+    identical(@last_press, old @last_press) and identical(@quarry, old @quarry)
+  }
+
+  place = match order {
+    :nip_at(aim) => aim
+    :nip => @wrasse.position
+    :follow(_) | :head(_) => return @wrasse.obey(order)
+  }
+
+  is_repeat = @last_press is some(last)
+    and last.age < repeat_steps
+    and (place - last.place).length() <= repeat_reach
+  @last_press = Press { place }
+  if is_repeat and @wrasse.is_about_to_nip() { return }
+  @quarry = @quarry_at(place, spares_slime: is_repeat)
   @wrasse.obey(order)
 }
 
-fn Shift.quarry_at(self, place: Vector) -> Quarry? {
+// A repeat goes by the player's time, which neither hurries in a quiet spell nor stops for a pause.
+pub fn Shift.age_last_press(edit self) {
+  if edit @last_press is some(last) { last.age += 1 }
+}
+
+fn Shift.quarry_at(self, place: Vector, spares_slime: Bool = false) -> Quarry? {
   client = @swimmers[try @served()]
   morsel = try client.morsel_at(place)
+  if spares_slime and client.skin.morsels[morsel].food == :slime { return none }
   Quarry { fish: client.fish, morsel, offset: place - client.place_of(client.skin.morsels[morsel]) }
 }
 
@@ -195,6 +237,7 @@ fn Shift.quarry_place(self) -> Vector? {
 // of 0.
 pub fn Shift.step(edit self) {
   if @is_over() { return }
+  @age_last_press()
   for edit cue in @cues { cue.age += 1 }
   @cues.retain(cue => cue.age < cue_lifetime)
   if @quarry_place() is some(place) { @wrasse.adjust_aim(place) }

@@ -1,5 +1,6 @@
 import ../rules/samples
 import ../wording
+import ./autopilot
 
 fn run(edit shift: Shift, seconds: Int) {
   for _ in 0..seconds * ticks_per_second { shift.step() }
@@ -75,6 +76,43 @@ test "nipping the same parasite twice feeds the cleaner once" {
   place = nip_one(edit shift, :parasite)
   nip_now(edit shift, place)
   expect shift.belly.percent() == hungry + 2
+}
+
+fn click(edit shift: Shift, place: Vector, then_steps: Int = 60) {
+  shift.order(:nip_at(place))
+  for _ in 0..then_steps { shift.step() }
+}
+
+test "a click is a repeat for less than half a second, and up to 30 units away" {
+  (steps, distance, bites) =
+    each((0, 30.0, 0), (29, 30.0, 0), (30, 30.0, 1), (29, 30.1, 1), (0, 30.1, 1))
+  var shift = first_day()
+  for _ in 0..180 - steps { shift.step() }
+
+  // The second click comes at 3 s, in the middle of a patch of slime. The first is just below it.
+  click(edit shift, reef.at(683.0, 418.0 + distance), then_steps: steps)
+  click(edit shift, reef.at(683.0, 418.0))
+  expect shift.swimmers[0].skin.eaten(:slime) == bites
+}
+
+test "a quick second try still picks a parasite" {
+  var shift = first_day()
+  run(edit shift, 3)
+  parasite = autopilot.places_of(shift, :parasite)[0]
+  click(edit shift, parasite - reef.at(0.0, 29.0), then_steps: 15)
+  expect shift.cues.map(cue => cue.event) == [Event.missed]
+  click(edit shift, parasite)
+  expect shift.swimmers[0].skin.parasites_left() == 4
+}
+
+test "a quick second try still calls a waiting fish" {
+  var shift = first_day()
+  run(edit shift, 4)
+  pia = copy shift.swimmers[1].pose.center
+  click(edit shift, pia + reef.at(125.0, 0.0), then_steps: 25)
+  expect shift.cues.map(cue => cue.event) == [Event.missed]
+  click(edit shift, pia + reef.at(100.0, 0.0))
+  expect served_fish(shift) == :pia
 }
 
 test "a nip that was aimed at one client takes nothing from the next" {

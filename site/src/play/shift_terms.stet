@@ -109,6 +109,31 @@ spec fn Shift.food_taken(self) -> Int {
     })
 }
 
+spec fn Shift.bites_taken(self) -> Int {
+  @chronicle.visits.sum(visit => Int(visit.bites))
+    + @swimmers.sum(it => if it.is_client() { Int(it.skin.eaten(:slime)) } else { 0 })
+}
+
+// Space is aimed at the wrasse's mouth.
+spec fn Shift.aim_of(self, order: Order) -> Vector? {
+  if order is :nip_at(place) { place } else if order is :nip { @wrasse.position } else { none }
+}
+
+spec fn Shift.is_repeat(self, order: Order) -> Bool {
+  @aim_of(order) is some(aim)
+    and @last_press is some(last)
+    and 2 * last.age < ticks_per_second
+    and (aim - last.place).length() <= 30.0
+}
+
+// If the latest nip has a quarry at all, it's a parasite on a fish that has already come.
+spec fn Shift.spares_slime(self) -> Bool {
+  quarry = @quarry else return true
+  @expected.all(it => it.fish != quarry.fish) and every swimmer in @swimmers {
+    if swimmer.fish == quarry.fish { swimmer.skin.morsels.get(quarry.morsel)?.food != :slime }
+  }
+}
+
 // Counts a fish's visits that have ended, that are under way, and that are still to come today.
 spec fn Shift.visits_by_dusk(self, fish: Fish) -> Int {
   @chronicle.visits.count(visit => visit.fish == fish)

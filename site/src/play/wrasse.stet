@@ -23,6 +23,8 @@ pub fn Wrasse.new() -> Wrasse { Wrasse {} }
 
 pub fn Wrasse.is_dazed(self) -> Bool { @dazed > 0 }
 
+pub fn Wrasse.is_about_to_nip(self) -> Bool { @aim is not none }
+
 pub type Order = follow(Vector) | head(Vector) | nip_at(Vector) | nip
 
 pub fn Wrasse.obey(edit self, order: Order) {
