@@ -38,6 +38,20 @@ test "clicking a restless visitor brings it to the station, as the advice says" 
   expect text_of(tab, "#audience") == "Pia has 5 parasites left."
 }
 
+test "a visitor that's ignored at the station gives up, and the next in line gets it" {
+  set_time_limit(2m)
+  tab = start_first_day()
+  wait(4s)
+  nip(tab, first_day_at(4s).swimmers[1].pose.center)
+  wait(11750ms)
+  expect text_of(tab, "#audience") == "Pia has 5 parasites left."
+  wait(500ms)
+  expect text_of(tab, "#audience") == "Gus has 5 parasites left."
+  driver.open_story_at_dusk(tab, :pia)
+  expect text_of(tab, ".visits li") == "Day 1: 0 of 5 parasites picked. Gave up waiting."
+  expect text_of(tab, ".memories button > *") == "Day 1: You kept me waiting too long. | −2 | → −2"
+}
+
 test "a finished day outlasts a reload" {
   tab = start_first_day()
   wait(76s)
