@@ -51,17 +51,36 @@ fn witnessed(scene: Shift, deed: Deed, client: Fish, place: Vector) -> Incident 
   Incident { day: scene.day, deed, client, place: nearest_point(place), onlookers, covers }
 }
 
+// `unpicked` has the ticks that each visitor has spent at the station since it got there or was
+// last picked. None is still there after 12 seconds of them.
+fn check_neglect(before: Shift, after: Shift, edit unpicked: Map<Fish, Int>) {
+  for (was, now) in changes(before, after) {
+    if was.errand != :served or was.fish.is_local() { continue }
+    is_picked = eaten(now, :parasite) > eaten(was, :parasite)
+    unpicked[was.fish] = if is_picked { 1 } else { unpicked[was.fish] + 1 }
+  }
+
+  visitor =
+    after.swimmers.first_where(it => it.errand == :served and not it.fish.is_local()) else return
+
+  // One that got the station during this step has grown at each tick since.
+  grown = ((1.0 - visitor.pose.scale) / 0.6).ln() / 0.94.ln()
+  if not unpicked.has(visitor.fish) { unpicked[visitor.fish] = grown.round().to_int_clamped(0, 6) }
+  expect unpicked[visitor.fish] < 12 * 60
+}
+
 // A nip lands before the fish move, and patience runs out after they have.
-fn check_deeds(before: Shift, after: Shift) {
+fn check_deeds(before: Shift, after: Shift, unpicked: Map<Fish, Int>) {
   var nipped = List<Incident>(), ignored = List<Incident>()
   for (was, now) in changes(before, after) {
+    is_neglected = was.errand == :served and unpicked.get(was.fish) == 12 * 60
     if eaten(now, :slime) > eaten(was, :slime) {
       nipped.push(witnessed(before, :bit, now.fish, after.wrasse.position))
     } else if is_clean(now) and not is_clean(was) {
       nipped.push(witnessed(before, :cleaned, now.fish, after.wrasse.position))
     } else if was_sent_off(was, now) {
       nipped.push(witnessed(before, :rushed, now.fish, was.pose.center))
-    } else if now.waited > was.waited and now.waited == now.patience {
+    } else if is_neglected or (now.waited > was.waited and now.waited == now.patience) {
       ignored.push(witnessed(after, :ignored, now.fish, now.pose.center))
     }
   }
@@ -252,21 +271,28 @@ fn mixed_day(day: Day, edit rng: Rng) -> Shift {
   Shift(day, chronicle, belly, rng.below(1000))
 }
 
-fn referee(day: Day, seed: Int, is_hasty: Bool = false) -> Shift {
+// A hasty player often nips twice, and a distracted one leaves clients alone for seconds on end.
+type Manner = steady | hasty | distracted
+
+fn referee(day: Day, seed: Int, manner: Manner = :steady) -> Shift {
   var rng = random.new(seed)
   var today = mixed_day(day, edit rng)
-  var came = List<Fish>(), nips = Nips {}
+  var came = List<Fish>(), nips = Nips {}, unpicked = Map<Fish, Int>()
   queue = line.clients(day, today.chronicle.incidents)
-  pace = 15 + rng.below(60)
+  pace = (15 + rng.below(60)) * if manner == :distracted { 6 } else { 1 }
   while not today.is_over() {
     if rng.below(pace) == 0 and any_order(today, edit rng) is some(order) {
       give(edit today, order, edit nips)
     }
 
-    if is_hasty and second_try(nips, edit rng) is some(order) { give(edit today, order, edit nips) }
+    if manner == :hasty and second_try(nips, edit rng) is some(order) {
+      give(edit today, order, edit nips)
+    }
+
     before = copy today
     today.step()
-    check_deeds(before, today)
+    check_neglect(before, today, edit unpicked)
+    check_deeds(before, today, unpicked)
     check_visits(before, today)
     check_meals(before, today)
     check_nips(before, today, edit nips)
@@ -285,7 +311,12 @@ test "whatever is nipped, the record is what a referee would have written" (day:
 
 test "however nips are repeated, each takes just what a referee says" (day: Day, seed: u16) {
   set_time_limit(2m)
-  expect referee(day, seed, is_hasty: true).is_over()
+  expect referee(day, seed, manner: :hasty).is_over()
+}
+
+test "however long clients are left, each leaves just when a referee says" (day: Day, seed: u16) {
+  set_time_limit(2m)
+  expect referee(day, seed, manner: :distracted).is_over()
 }
 
 test "a local that makes way on a day's last tick hasn't been sent off" {
