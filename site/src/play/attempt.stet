@@ -12,6 +12,7 @@ pub type Attempt { pub readonly morning: Career, pub readonly today: Shift }
   claim @today.day == @morning.days + 1
   claim continues(@morning.chronicle, @today.chronicle)
   claim @today.is_settled() and adds_sound_visits(@morning.chronicle, @today.chronicle, @today.day)
+  claim @today.neglects_nobody()
   // A visitor that shunned the station in the morning is gone for good.
   claim every fish: Fish {
     if not fish.is_local() and not will_return(fish, @morning.chronicle.incidents) {

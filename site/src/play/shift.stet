@@ -118,6 +118,17 @@ pub type Shift {
       @spares_slime() and @bites_taken() == (old self).bites_taken()
     }
   }
+  // A visitor's 12 seconds start as it gets the station, and only a tick or a nip moves them.
+  claim every swimmer in @swimmers {
+    if swimmer.errand is :waiting(_) and not swimmer.fish.is_local() { swimmer.neglected == 0 }
+  }
+  claim every method except [step, tick, move_swimmers, nip, eat] {
+    every fish: Fish { @neglect_of(fish) == (old self).neglect_of(fish) }
+  }
+  // It leaves in the same tick that they run out.
+  claim every method except [move_swimmers] {
+    if (old self).neglects_nobody() { @neglects_nobody() }
+  }
   // Locals wait all day.
   claim every swimmer in @swimmers {
     if swimmer.fish.is_local() { swimmer.patience is none }
@@ -253,8 +264,13 @@ fn Shift.tick(edit self) {
   spec is_one_due = not (old self).is_over() and (old self).can_admit()
   claim @expected.size == old @expected.size - if is_one_due { 1 } else { 0 }
 
-  // No visitor is left waiting once its patience is spent.
+  // No visitor is left in line or at the station once its patience is spent.
   claim (old self).is_over() or @swimmers.all(it => not has_overstayed(it))
+
+  // Each tick counts against the fish that's at the station.
+  claim (old self).is_over() or every was in old @swimmers {
+    if was.errand == :served { @neglect_of(was.fish) == (old self).neglect_of(was.fish) + 1 }
+  }
 
   if @is_over() { return }
   @admit_next()
@@ -267,6 +283,10 @@ fn Shift.tick(edit self) {
 }
 
 fn Shift.move_swimmers(edit self) {
+  claim every was in old @swimmers {
+    if was.errand == :served { @neglect_of(was.fish) == (old self).neglect_of(was.fish) + 1 }
+  }
+
   (tide, seconds) = (@tide(), @seconds())
   for edit swimmer in @swimmers { swimmer.swim(tide, seconds) }
   @swimmers.retain(swimmer => not swimmer.has_gone())
@@ -299,11 +319,20 @@ fn Shift.eat(edit self, index: Size, morsel: Size, place: Vector) {
         })
   }
 
+  // The count of neglect starts afresh just when a parasite is picked.
+  claim @swimmers[index].neglected
+    == if @swimmers[index].skin.eaten(:parasite) > (old @swimmers[index]).skin.eaten(:parasite) {
+      0
+    } else {
+      old @swimmers[index].neglected
+    }
+
   food = @swimmers[index].skin.feed(morsel, edit @belly) else return
   prove @food_taken() == (old self).food_taken() + food.worth
   prove keep_their_skins(old self, self)
   @cues.push(Cue { event: :ate(food), place })
   if food == :slime { return @answer_bite(index, place) }
+  @swimmers[index].neglected = 0
   if @swimmers[index].skin.parasites_left() > 0 { return }
 
   @cues.push(Cue { event: :finished, place: @swimmers[index].pose.center })
@@ -392,7 +421,8 @@ fn Shift.serve_next(edit self) {
     is_next = swimmer.is_client()
       and (old @swimmers).all(it => it.errand != :served)
       and (old @swimmers)[..i].all(it => not it.is_client())
-    @swimmers[i].errand == if is_next { :served } else { swimmer.errand }
+    errand = if is_next { Errand.served } else { swimmer.errand }
+    identical(@swimmers[i], Swimmer { ..swimmer, errand })
   }
 
   if @served() is not none { return }
@@ -408,6 +438,28 @@ fn Shift.let_impatient_go(edit self) {
     @record(:ignored, @swimmers[index].fish, @swimmers[index].pose.center)
     @end_visit(index, :gave_up)
   }
+
+  prove continues(old @chronicle, @chronicle)
+  prove skins_are_untouched(old self, self)
+  prove keep_their_skins(old self, self)
+  prove @swimmers.all(it => not has_overstayed(it))
+  prove every fish: Fish {
+    if (old self).is_away(fish) { @is_away(fish) }
+  }
+
+  prove if (old self).is_settled() {
+    @is_settled() and adds_sound_visits(old @chronicle, @chronicle, @day)
+  }
+
+  prove if (old self).spares_slime() {
+    @spares_slime() and @bites_taken() == (old self).bites_taken()
+  }
+
+  prove every fish: Fish {
+    every deed: Deed { @unrecorded(deed, fish) == (old self).unrecorded(deed, fish) }
+  }
+
+  @serve_next()  // One of them may have had the station.
 }
 
 // Nobody blames the cleaner for the sunset, so these visits end with no incident.

@@ -325,14 +325,14 @@ test "a called visitor is served if the sending off leaves it just short of shun
   var shift = second_day(:pia, -3, open_berth)
   call_forward(edit shift, :pia)
   expect trust_of(shift, :pia) == -4 and served_fish(shift) == :pia
-  expect story_at_dusk(shift, :pia) == "Day 2: 0 of 4 parasites picked. Station closed."
+  expect story_at_dusk(shift, :pia) == "Day 2: 0 of 4 parasites picked. Gave up waiting."
 }
 
 test "a called visitor is served though another leaves in disgust" {
   var shift = second_day(:pia, -4, open_berth)
   call_forward(edit shift, :sunny)
   expect served_fish(shift) == :sunny
-  expect story_at_dusk(shift, :sunny) == "Day 2: 0 of 5 parasites picked. Station closed."
+  expect story_at_dusk(shift, :sunny) == "Day 2: 0 of 5 parasites picked. Gave up waiting."
   expect story_at_dusk(shift, :zip) == "Day 2: 0 of 5 parasites picked. Sent off early."
   expect story_at_dusk(shift, :pia) == "Day 2: 0 of 4 parasites picked. Left in disgust."
 }
@@ -379,6 +379,59 @@ test "a visitor that still shuns the cleaner once it's out of the picture is gon
   run(edit shift, 75)
   expect trust_of(shift, :pia) == -5
   expect schedule.arrivals(3, shift.chronicle.incidents).all(arrival => arrival.fish != :pia)
+}
+
+test "a visitor has 12 seconds at the station, whatever its opinion and its time in the line" {
+  (is_wary, delay) = each((false, 4), (false, 9), (true, 0))
+  var shift = if is_wary { second_day(:pia, -3, hidden_berth) } else { first_day() }
+  run(edit shift, delay)
+  call_forward(edit shift, :pia)
+  for _ in 1..11 * 60 { shift.step() }
+  expect served_fish(shift) == :pia
+  shift.step()
+  expect served_fish(shift) == if is_wary { Fish.bertha } else { Fish.gus }
+}
+
+test "giving up at the station costs 2 with the visitor, and 1 with each fish that sees it" {
+  var shift = first_day()
+  run(edit shift, 4)
+  call_forward(edit shift, :pia)
+  run(edit shift, 11)
+  expect [Fish.pia, :gus, :morag].map(fish => trust_of(shift, fish)) == [-2, -1, 0]
+}
+
+test "a pick starts the 12 seconds afresh, and the visit keeps it" {
+  var shift = first_day()
+  run(edit shift, 4)
+  call_forward(edit shift, :pia)
+  run(edit shift, 9)
+  _ = nip_one(edit shift, :parasite)
+  run(edit shift, 11)
+  expect served_fish(shift) == :pia
+  run(edit shift, 1)
+  expect served_fish(shift) == :gus
+  expect story_at_dusk(shift, :pia) == "Day 1: 1 of 5 parasites picked. Gave up waiting."
+}
+
+test "a nip that's on its way as a visitor gives up takes nothing" (food: Food) {
+  var shift = first_day()
+  run(edit shift, 4)
+  call_forward(edit shift, :pia)
+  for _ in 1..11 * 60 { shift.step() }
+  click(edit shift, autopilot.places_of(shift, food)[0])
+  expect shift.cues.any(cue => cue.event == :missed)
+  expect shift.swimmers.all(swimmer => swimmer.skin.morsels.all(it => not it.is_eaten))
+  expect story_at_dusk(shift, :pia) == "Day 1: 0 of 5 parasites picked. Gave up waiting."
+}
+
+test "a local that's ignored keeps the station until dusk" {
+  var shift = first_day()
+  for _ in 1..ticks_per_day / ticks_per_second {
+    run(edit shift, 1)
+    expect served_fish(shift) == :gus and shift.swimmers[0].patience_left() is none
+  }
+
+  expect story_at_dusk(shift, :gus) == "Day 1: 0 of 5 parasites picked. Station closed."
 }
 
 // Nips a fish or a morsel, whatever that fish is doing. Slime is rarer, since it empties the line.

@@ -148,7 +148,7 @@ spec fn Shift.is_true_ending(self, client: Swimmer, ending: Ending) -> Bool {
     :spotless => is_served and client.is_clean()
     :bolted => is_served and client.skin.eaten(:slime) >= bites_to_bolt(client.fish)
     :sent_off => is_served and not client.fish.is_local()
-    :gave_up => not is_served and client.patience is some(limit) and client.waited >= limit
+    :gave_up => has_overstayed(client)
     :put_off =>
       not is_served and not client.fish.is_local() and @opinion_of(client.fish) == :shunning
     :closed => @ticks >= ticks_per_day or @belly.is_empty()
@@ -156,7 +156,24 @@ spec fn Shift.is_true_ending(self, client: Swimmer, ending: Ending) -> Bool {
 }
 
 spec fn has_overstayed(swimmer: Swimmer) -> Bool {
-  swimmer.errand is :waiting(_) and swimmer.patience is some(limit) and swimmer.waited >= limit
+  match swimmer.errand {
+    :waiting(_) => swimmer.patience is some(limit) and swimmer.waited >= limit
+    :served => not swimmer.fish.is_local() and swimmer.neglected >= 12 * ticks_per_second
+    :leaving | :passing => false
+  }
+}
+
+spec fn Shift.neglect_of(self, fish: Fish) -> Int {
+  @swimmers.sum(it => if it.fish == fish { it.neglected } else { 0 })
+}
+
+// No visitor is still at the station after 12 seconds with no parasite picked.
+pub spec fn Shift.neglects_nobody(self) -> Bool {
+  every swimmer in @swimmers {
+    if swimmer.errand == :served and not swimmer.fish.is_local() {
+      swimmer.neglected < 12 * ticks_per_second
+    }
+  }
 }
 
 // No client is still here that should have left, spotless or bitten.

@@ -16,6 +16,9 @@ const fewest_parasites = 2
 const parasite_reach = 27.0
 const slime_reach = 21.0
 
+// How long a visitor stays at the station with no parasite picked, whatever its opinion.
+const station_patience = 12 * ticks_per_second
+
 // Fish that aren't being cleaned are further off, and so look smaller.
 pub const distant_scale = 0.4
 
@@ -29,9 +32,11 @@ pub data Swimmer {
   heading: F64,
   velocity: Vector = at(0.0, 0.0),
   skin: Skin = Skin([], []),
-  // These are in ticks. A local has no limit to its patience.
+  // These are in ticks, and are for the line. A local has no limit to its patience.
   patience: Int? = none,
   waited: Int = 0,
+  // The ticks that it has spent at the station since it got there, or since the last pick.
+  neglected: Int = 0,
 }
 
 pub fn Swimmer.client(
@@ -47,7 +52,7 @@ pub fn Swimmer.client(
 
   // However well a visitor thinks of the cleaner, it soon leaves.
   claim fish.is_local() or (result.patience is some(limit) and limit <= 12 * ticks_per_second)
-  claim result.waited == 0
+  claim result.waited == 0 and result.neglected == 0
 
   var sites = List.filled_by(body.site_count, site => Size(site))
   rng.shuffle(edit sites)
@@ -77,12 +82,16 @@ fn heading_at(berth: Size) -> F64 { (reef.station.x - reef.berths[berth].x).sign
 
 pub fn Swimmer.is_client(self) -> Bool { @errand is :waiting(_) | :served }
 
+fn Swimmer.is_served_visitor(self) -> Bool { @errand == :served and not @fish.is_local() }
+
 pub fn Swimmer.has_lost_patience(self) -> Bool {
+  if @is_served_visitor() { return @neglected >= station_patience }
   @errand is :waiting(_) and @patience is some(limit) and @waited >= limit
 }
 
-// This runs down from 1 to 0 for a visitor who is waiting, and is none for anyone else.
+// This runs down from 1 to 0 for a visitor in line or at the station, and is none for anyone else.
 pub fn Swimmer.patience_left(self) -> F64? {
+  if @is_served_visitor() { return 1.0 - F64(@neglected) / F64(station_patience) }
   if @errand is :waiting(_) { 1.0 - F64(@waited) / F64(try @patience) } else { none }
 }
 
@@ -159,7 +168,9 @@ pub fn Swimmer.visit(self, day: Int, ending: Ending) -> Visit {
 
 pub fn Swimmer.swim(edit self, tide: Tide, seconds: F64) {
   claim @waited == old @waited + Int(@errand is :waiting(_)) and @patience == old @patience
+  claim @neglected == old @neglected + Int(@errand == :served)
 
+  if @errand == :served { @neglected += 1 }
   if @errand is :waiting(berth) {
     @waited += 1
     @heading = heading_at(berth)
