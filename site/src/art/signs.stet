@@ -9,7 +9,7 @@ import ./tones
 
 pub fn draw_name_tag(pen: Pen, today: Shift, swimmer: Swimmer) {
   if swimmer.errand == :leaving { return }
-  place = swimmer.pose.center + at(0.0, 160.0 * swimmer.pose.scale)
+  place = name_place(swimmer)
   opinion = today.opinion_of(swimmer.fish)
   role = if swimmer.errand == :passing {
     "Passing by"
@@ -21,7 +21,14 @@ pub fn draw_name_tag(pen: Pen, today: Shift, swimmer: Swimmer) {
 
   write(pen, swimmer.fish.title, place, 20, "#ffffff")
   write(pen, "{role} · {opinion.label}", place + at(0.0, 20.0), 14, tones.of_opinion(opinion))
-  if swimmer.patience_left() is some(left) { draw_patience(pen, place + at(0.0, 37.0), left) }
+  if swimmer.patience_left() is some(left) { draw_patience(pen, bar_place(swimmer), left) }
+}
+
+fn name_place(swimmer: Swimmer) -> Vector { swimmer.pose.center + at(0.0, 160.0 * swimmer.pose.scale) }
+
+// At the station the patience bar goes over the name, since the remarks may come close under that.
+pub fn bar_place(swimmer: Swimmer) -> Vector {
+  name_place(swimmer) + at(0.0, if swimmer.errand == :served { -21.0 } else { 37.0 })
 }
 
 fn draw_patience(pen: Pen, center: Vector, left: F64) {

@@ -1,23 +1,29 @@
 // These tests look at where the gauges and remarks lie over the reef.
 import test_tabs { BoundingBox, css, wait }
 import ../art/easel { Easel }
+import ../art/signs
 import ../driver { first_day_at, text_of }
 import ../play/career { Career }
-import ../play/reef { at }
+import ../play/reef { Vector, at }
 import ../play/swimmer { Swimmer }
+import ../rules/samples
 
 with test_tabs, Easel = driver.NoPaint {}
 
+fn in_window(canvas: BoundingBox, corner: Vector, size: Vector) -> BoundingBox {
+  zoom = canvas.width / reef.width
+  BoundingBox {
+    x: canvas.x + corner.x * zoom,
+    y: canvas.y + corner.y * zoom,
+    width: size.x * zoom,
+    height: size.y * zoom,
+  }
+}
+
 // Where a fish's name and the opinion under it are in the window.
 fn name_tag(canvas: BoundingBox, swimmer: Swimmer) -> BoundingBox {
-  zoom = canvas.width / reef.width
-  corner = (swimmer.pose.center + at(-75.0, 160.0 * swimmer.pose.scale - 12.0)) * zoom
-  BoundingBox {
-    x: canvas.x + corner.x,
-    y: canvas.y + corner.y,
-    width: 150.0 * zoom,
-    height: 42.0 * zoom,
-  }
+  corner = swimmer.pose.center + at(-75.0, 160.0 * swimmer.pose.scale - 12.0)
+  in_window(canvas, corner, at(150.0, 42.0))
 }
 
 test "on a sideways phone, the advice leaves the client's opinion in view" {
@@ -58,4 +64,29 @@ test "in any window, what lies over the reef covers neither a client's name tag 
   }
 
   expect advised >= 4s
+}
+
+// Pia is first in line on day 2, and the cleaner is starving, so there's advice for a whole sway.
+test "nothing covers the patience bar of a visitor at the station" {
+  set_time_limit(2m)
+  (width, height) = each((568, 260), (667, 375), (980, 700), (390, 800))
+  var saved = Career { ..Career(7), days: 1 }
+  saved.chronicle.add_incident(samples.incident(:cleaned, :pia))
+  while saved.belly.percent() > 12 { saved.belly.burn_for_a_tick(:swell) }
+  tab = driver.open_saved(saved)
+  tab.click("Continue your game")
+  tab.click("Start day 2")
+  tab.resize(width, height)
+  canvas = tab.bounding_box(css("#reef"))
+
+  var twin = saved.open(2)
+  for _ in 0..20 {
+    wait(250ms)
+    for _ in 0..15 { twin.step() }
+    bar = in_window(canvas, signs.bar_place(twin.swimmers[0]) - at(56.0, 6.0), at(112.0, 12.0))
+    expect tab.bounding_boxes(css(".remarks span")).filter(it => it.overlaps(bar)).is_empty()
+  }
+
+  expect text_of(tab, "#advice, #audience") == "You're starving! | Gus can see you."
+  expect twin.served() == 0 and twin.swimmers[0].fish == :pia
 }

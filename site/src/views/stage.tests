@@ -1,8 +1,10 @@
 // These tests look at the picture itself.
 import test_tabs { BrowserTab, TestColor, css, wait }
+import ../art/signs
 import ../driver { first_day_at, start_first_day }
 import ../play/autopilot
 import ../play/reef { Vector, at }
+import ../play/shift { Shift }
 
 with test_tabs
 
@@ -78,4 +80,34 @@ test "a visitor's patience runs down from the right" {
   // Pia has waited for three of nine seconds, so the bar ends 17 to the right of its middle.
   bar = first_day_at(4s).swimmers[1].pose.center + at(0.0, 101.0)
   expect color_of(tab, bar + at(10.0, 0.0)).r == 255 and color_of(tab, bar + at(28.0, 0.0)).r < 60
+}
+
+test "at the station, a visitor's patience runs down too, and refills at a pick" {
+  set_time_limit(2m)
+  tab = start_first_day()
+  var twin = first_day_at(4s)
+  wait(4s)
+  click_in_both(tab, edit twin, copy twin.swimmers[1].pose.center, then_wait: 10s)
+  expect fifths_of_bar(tab, twin) == 1
+  click_in_both(tab, edit twin, autopilot.places_of(twin, :parasite)[0], then_wait: 1s)
+  expect fifths_of_bar(tab, twin) == 5
+
+  driver.point(tab, at(640.0, 100.0))
+  wait(10s)
+  expect driver.text_of(tab, "#audience") == "Pia has 4 parasites left."
+  wait(2s)
+  expect driver.text_of(tab, "#audience") == "Gus has 5 parasites left."
+}
+
+fn click_in_both(tab: BrowserTab, edit twin: Shift, place: Vector, then_wait: Duration = 0s) {
+  driver.click(tab, place)
+  twin.order(:nip_at(place))
+  wait(then_wait)
+  for _ in 0..then_wait.ms() * 60 / 1000 { twin.step() }
+}
+
+// How much of Pia's bar is filled, to the nearest fifth.
+fn fifths_of_bar(tab: BrowserTab, twin: Shift) -> Size {
+  bar = signs.bar_place(twin.swimmers[1])
+  [-40.0, -20.0, 0.0, 20.0, 40.0].count(x => color_of(tab, bar + at(x, 0.0)).r > 200)
 }
