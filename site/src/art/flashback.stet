@@ -54,6 +54,10 @@ fn onlooker_pose(onlooker: Onlooker) -> Pose {
 
 fn client_pose(incident: Incident) -> Pose {
   place = reef.place_of(incident.place)
-  if incident.deed == :ignored { return Pose { center: place, scale: distant_scale } }
+  is_in_line = (place - reef.station).length() > 250.0  // That's about halfway to the berths.
+  if incident.deed == :ignored and is_in_line {
+    return Pose { center: place, scale: distant_scale }
+  }
+
   Pose { center: at(reef.station.mix(place, 0.3).x, place.y) }
 }
