@@ -217,6 +217,14 @@ test "nothing happens while the game is paused" {
   expect text_of(tab, "#daylight") == "70 s"
 }
 
+test "the pause screen says who can be won back" {
+  tab = start_first_day()
+  tab.press("p")
+  expect text_of(tab, ".help ul + p").starts_with(
+    "A fish stays away once its trust falls to −5. A local still swims past and can be won back, and a visitor only until it has left the picture."
+  )
+}
+
 test "leaving the tab pauses the game, as the button does" {
   tab = start_first_day()
   tab.click("Pause")

@@ -37,7 +37,8 @@ pub view Help() {
     </ul>
     <p>
       "A fish stays away once its trust falls to {signed(shunning_trust)}. "
-      "The more it trusts you, the earlier it comes and the more parasites it brings."
+      "A local still swims past and can be won back, and a visitor only until it has left the picture. "
+      "The more a fish trusts you, the earlier it comes and the more parasites it brings."
     </p>
     <shortcuts.Sheet commands={controls.commands}/>
   </dialog.Dialog>
