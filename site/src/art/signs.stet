@@ -24,7 +24,9 @@ pub fn draw_name_tag(pen: Pen, today: Shift, swimmer: Swimmer) {
   if swimmer.patience_left() is some(left) { draw_patience(pen, bar_place(swimmer), left) }
 }
 
-fn name_place(swimmer: Swimmer) -> Vector { swimmer.pose.center + at(0.0, 160.0 * swimmer.pose.scale) }
+fn name_place(swimmer: Swimmer) -> Vector {
+  swimmer.pose.center + at(0.0, 160.0 * swimmer.pose.scale)
+}
 
 // At the station the patience bar goes over the name, since the remarks may come close under that.
 pub fn bar_place(swimmer: Swimmer) -> Vector {

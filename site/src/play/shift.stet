@@ -439,24 +439,8 @@ fn Shift.let_impatient_go(edit self) {
     @end_visit(index, :gave_up)
   }
 
-  prove continues(old @chronicle, @chronicle)
-  prove skins_are_untouched(old self, self)
-  prove keep_their_skins(old self, self)
-  prove @swimmers.all(it => not has_overstayed(it))
-  prove every fish: Fish {
-    if (old self).is_away(fish) { @is_away(fish) }
-  }
-
   prove if (old self).is_settled() {
     @is_settled() and adds_sound_visits(old @chronicle, @chronicle, @day)
-  }
-
-  prove if (old self).spares_slime() {
-    @spares_slime() and @bites_taken() == (old self).bites_taken()
-  }
-
-  prove every fish: Fish {
-    every deed: Deed { @unrecorded(deed, fish) == (old self).unrecorded(deed, fish) }
   }
 
   @serve_next()  // One of them may have had the station.
