@@ -1,3 +1,5 @@
+import codec
+import sha256
 import ./players
 
 test "a quick and honest cleaner gets through all five days, but only just" {
@@ -58,4 +60,31 @@ test "a day is the same at each try, but differs from game to game" {
   [first, again, other] = [2, 2, 3].map(seed => players.play(seed, :honest, 60, days: 1).chronicle)
     else panic("there are three")
   expect first == again and first != other
+}
+
+// A digest of every figure that was recorded before there were places to choose from.
+fn fingerprint(game: Career) -> Text {
+  var account = "{game.days} {json.encode(game.belly)} {game.score()}"
+  for it in game.chronicle.incidents {
+    account.add(" {it.day} {it.deed.name} {it.client.name} {json.encode(it.place)}")
+    account.add(" {json.encode(it.onlookers)} {json.encode(it.covers)}")
+  }
+
+  for it in game.chronicle.visits {
+    account.add(" {it.fish.name} {it.day} {it.brought} {it.picked} {it.bites} {it.ending.name}")
+  }
+
+  codec.hex(sha256.sha256(account)[..8])
+}
+
+test "a game at the Coral Head goes as it did when that was the only place" {
+  (seed, habit, pace, as_it_went) = each(
+    (2, players.Habit.honest, 48, "ce28222bc61afe5f"),
+    (2, players.Habit.honest, 120, "c52776fcf6549573"),
+    (2, players.Habit.sly, 75, "d172ec02d6fc2633"),
+    (5, players.Habit.honest, 75, "2ec8a8b236d6ce11"),
+    (5, players.Habit.sly, 48, "b0390289025c6d9b"),
+    (5, players.Habit.greedy, 120, "965aec6f4f6f02cc"),
+  )
+  expect fingerprint(players.play(seed, habit, pace)) == as_it_went
 }
