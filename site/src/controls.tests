@@ -48,6 +48,23 @@ test "clicking on and on in one place bites nobody" {
   expect driver.saved_game(tab)?.chronicle.visits.map(it => it.bites) == List.filled(7, Size(0))
 }
 
+test "clicking on and on at a berth calls its visitor, and doesn't send it off" {
+  set_time_limit(2m)
+  tab = start_first_day()
+  wait(4s)
+  pia = first_day_at(4s).swimmers[1].pose.center
+  for _ in 0..10 {
+    click(tab, pia)
+    wait(250ms)
+  }
+
+  wait(1500ms)
+  expect text_of(tab, "#audience") == "Pia has 5 parasites left."
+  wait(68s)
+  game = driver.saved_game(tab) else panic("no game is saved")
+  expect game.days == 1 and game.chronicle.visits.all(visit => visit.ending != :sent_off)
+}
+
 test "a double click on slime bites once" {
   set_time_limit(2m)
   tab = start_first_day()

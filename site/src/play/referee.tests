@@ -182,6 +182,7 @@ data Nips {
   steps: Int = 0,
   latest: (Int, Vector)? = none,
   is_under_way: Bool = false,
+  is_repeat: Bool = false,
   target: (Fish, Size)? = none,
 }
 
@@ -204,6 +205,7 @@ fn give(edit today: Shift, order: Order, edit nips: Nips) {
   }
 
   nips.is_under_way = not before.wrasse.is_dazed()
+  nips.is_repeat = is_repeat
   nips.target = none
   for client in before.swimmers {
     morsel = client.morsel_at(aim) else continue
@@ -222,6 +224,12 @@ fn check_nips(before: Shift, after: Shift, edit nips: Nips) {
       is_taken = has_landed and was.errand == :served and nips.target == (was.fish, i)
       expect (now.skin.morsels[i] != morsel) == is_taken
     }
+  }
+
+  // A repeat calls nobody while a visitor is at the station.
+  if nips.is_repeat and before.swimmers.any(it => it.errand == :served and not it.fish.is_local()) {
+    expect deeds.all(it => it.deed != :rushed)
+    expect after.cues.all(cue => cue.age > 0 or cue.event != :called)
   }
 
   expect nips.is_under_way or not has_landed

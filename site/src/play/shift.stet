@@ -44,6 +44,7 @@ pub type Shift {
   pub readonly swimmers: List<Swimmer> = [],
   expected: List<Arrival>,
   quarry: Quarry? = none,
+  nip_is_repeat: Bool = false,
   last_press: Press? = none,
   rng: Rng,
 }
@@ -112,7 +113,9 @@ pub type Shift {
   }
   claim every method except [step, nip, eat, tick] { @belly == old @belly }
   // Nobody is bitten unless the latest nip went for slime as it was ordered.
-  claim every method except [order] { identical(@quarry, old @quarry) }
+  claim every method except [order] {
+    identical(@quarry, old @quarry) and @nip_is_repeat == old @nip_is_repeat
+  }
   claim every method except [order, eat] {
     if (old self).spares_slime() {
       @spares_slime() and @bites_taken() == (old self).bites_taken()
@@ -202,6 +205,15 @@ pub fn Shift.order(edit self, order: Order) {
     }
   }
 
+  // A nip is known for a repeat from when it's ordered until the next one is.
+  spec is_ignored = (old self).is_repeat(order) and (old @wrasse).is_about_to_nip()
+  claim @nip_is_repeat
+    == if (old self).aim_of(order) is none or is_ignored {
+      old @nip_is_repeat
+    } else {
+      (old self).is_repeat(order)
+    }
+
   // The next press is measured from this one, even if this one did nothing.
   claim if (old self).aim_of(order) is some(aim) {
     identical(@last_press, some(Press { place: aim, age: 0 }))
@@ -221,6 +233,7 @@ pub fn Shift.order(edit self, order: Order) {
   @last_press = Press { place }
   if is_repeat and @wrasse.is_about_to_nip() { return }
   @quarry = @quarry_at(place, spares_slime: is_repeat)
+  @nip_is_repeat = is_repeat
   @wrasse.obey(order)
 }
 
@@ -297,11 +310,18 @@ fn Shift.nip(edit self, place: Vector) {
 
   if @served() is some(index) and @quarry is some(quarry) and @swimmers[index].fish == quarry.fish {
     @eat(index, quarry.morsel, place)
-  } else if @swimmers.find_where(swimmer => swimmer.is_called_at(place)) is some(index) {
+  } else if @called_at(place) is some(index) {
     @call(index)
   } else {
     @cues.push(Cue { event: :missed, place })
   }
+}
+
+// A repeat calls nobody over a visitor, or clicking on at a berth would send off the fish that the
+// first click called.
+fn Shift.called_at(self, place: Vector) -> Size? {
+  if @nip_is_repeat and @swimmers.any(swimmer => swimmer.is_served_visitor()) { return none }
+  @swimmers.find_where(swimmer => swimmer.is_called_at(place))
 }
 
 fn Shift.eat(edit self, index: Size, morsel: Size, place: Vector) {
@@ -381,6 +401,8 @@ fn Shift.answer_bite(edit self, index: Size, place: Vector) {
 // left of its parasites, but a visitor takes offense and leaves.
 fn Shift.call(edit self, index: Size) {
   proved require index < @swimmers.size and @swimmers[index].errand is :waiting(_)
+  proved require not @nip_is_repeat
+    or @swimmers.all(it => it.errand != :served or it.fish.is_local())
 
   if @served() is some(current) {
     if @swimmers[current].fish.is_local() {

@@ -115,6 +115,30 @@ test "a quick second try still calls a waiting fish" {
   expect served_fish(shift) == :pia
 }
 
+test "a double click on a waiting fish still calls it over a visitor, by its first click" {
+  var shift = first_day()
+  run(edit shift, 4)
+  call_forward(edit shift, :pia)
+  morag = copy shift.swimmers[index_of(shift, :morag)].pose.center
+  click(edit shift, morag, then_steps: 5)
+  click(edit shift, morag)
+  expect served_fish(shift) == :morag
+}
+
+test "a quick second try calls nobody over a visitor, and a slow one does" {
+  (gap, served) = each((29, Fish.pia), (30, Fish.morag))
+  var shift = first_day()
+  run(edit shift, 4)
+  call_forward(edit shift, :pia)
+  morag = copy shift.swimmers[index_of(shift, :morag)].pose.center
+  shift.order(:follow(morag))
+  run(edit shift, 1)
+  click(edit shift, morag - reef.at(0.0, 88.0), then_steps: gap)
+  expect served_fish(shift) == :pia
+  click(edit shift, morag - reef.at(0.0, 60.0))
+  expect served_fish(shift) == served
+}
+
 test "a nip that was aimed at one client takes nothing from the next" {
   var shift = first_day()
   run(edit shift, 5)

@@ -147,7 +147,7 @@ spec fn Shift.is_true_ending(self, client: Swimmer, ending: Ending) -> Bool {
   match ending {
     :spotless => is_served and client.is_clean()
     :bolted => is_served and client.skin.eaten(:slime) >= bites_to_bolt(client.fish)
-    :sent_off => is_served and not client.fish.is_local()
+    :sent_off => is_served and not client.fish.is_local() and not @nip_is_repeat
     :gave_up => has_overstayed(client)
     :put_off =>
       not is_served and not client.fish.is_local() and @opinion_of(client.fish) == :shunning

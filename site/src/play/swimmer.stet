@@ -82,7 +82,7 @@ fn heading_at(berth: Size) -> F64 { (reef.station.x - reef.berths[berth].x).sign
 
 pub fn Swimmer.is_client(self) -> Bool { @errand is :waiting(_) | :served }
 
-fn Swimmer.is_served_visitor(self) -> Bool { @errand == :served and not @fish.is_local() }
+pub fn Swimmer.is_served_visitor(self) -> Bool { @errand == :served and not @fish.is_local() }
 
 pub fn Swimmer.has_lost_patience(self) -> Bool {
   if @is_served_visitor() { return @neglected >= station_patience }
