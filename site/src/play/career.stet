@@ -3,7 +3,7 @@ import json { Json }
 import ../rules/belly { Belly, Food }
 import ../rules/chronicle { Chronicle }
 import ../rules/fish { Fish }
-import ../rules/line
+import ../rules/opinion { will_return }
 import ../rules/tide { Day, last_day }
 import ./shift { Shift }
 
@@ -39,8 +39,29 @@ pub fn Career.after(self, today: Shift) -> Career {
 // The fish that have come across the station so far.
 pub fn Career.acquaintances(self) -> List<Fish> { Fish.all.filter(fish => fish.first_day <= @days) }
 
+// The fish that have had a visit.
+pub fn Career.clientele(self) -> List<Fish> {
+  claim every fish: Fish {
+    result.has(fish) == @chronicle.visits.any(visit => visit.fish == fish)
+  }
+
+  Fish.all.filter(fish => not @chronicle.visits_of(fish).is_empty())
+}
+
 // Those of them that would come again.
-pub fn Career.regulars(self) -> List<Fish> { line.clients(@days, @chronicle.incidents) }
+pub fn Career.regulars(self) -> List<Fish> {
+  claim every fish: Fish {
+    result.has(fish) == (@clientele().has(fish) and will_return(fish, @chronicle.incidents))
+  }
+
+  @clientele().filter(fish => will_return(fish, @chronicle.incidents))
+}
+
+// More than half of the fish that have come across the station shun it.
+pub fn Career.is_shunned(self) -> Bool {
+  known = @acquaintances()
+  known.count(fish => will_return(fish, @chronicle.incidents)) * 2 < known.size
+}
 
 pub fn Career.food_eaten(self) -> Int {
   @chronicle.visits.sum(

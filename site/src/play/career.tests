@@ -1,5 +1,6 @@
 import codec
 import sha256
+import ../rules/line
 import ./players
 
 test "a quick and honest cleaner gets through all five days, but only just" {

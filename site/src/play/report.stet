@@ -27,6 +27,6 @@ pub table Verdict | title: Str                 | detail: Str {
 pub fn verdict(game: Career) -> Verdict {
   whole = tally(game, 1)
   if whole.bites == 0 { return :saint }
-  if game.regulars().size * 3 <= game.acquaintances().size * 2 { return :notorious }
+  if game.regulars().size * 3 <= game.clientele().size * 2 { return :notorious }
   if whole.bites_seen == 0 { :discreet } else { :rogue }
 }

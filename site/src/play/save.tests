@@ -31,6 +31,6 @@ test "whatever is read has figures that add up" (visit: Visit, copies: u8) {
   var edited = Career(7)
   for _ in 0..copies { edited.chronicle.add_visit(visit) }
   game = Save.parse(json.encode(Save { career: edited }))?.career else return
-  expect game.score() == Int(copies) * (2 * visit.picked + 10 * visit.bites)
+  expect game.score() == Int(copies) * (2 * visit.picked + 10 * visit.bites) + 20 * Int(copies > 0)
   expect report.tally(game, visit.day).parasites == Int(copies) * visit.picked
 }

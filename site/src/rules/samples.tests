@@ -1,4 +1,5 @@
-// Incidents for tests to share.
+// Incidents and visits for tests to share.
+import ./chronicle { Visit }
 import ./fish { Fish }
 import ./incident { Deed, Incident, Onlooker }
 import ./sight { Cover, Point }
@@ -22,4 +23,9 @@ pub fn incident(
     onlookers: in_the_open + behind_cover,
     covers: [Cover { center: Point { x: 970, y: 520 }, radius: 60 }],
   }
+}
+
+// A visit on day 1 in which nothing was eaten.
+pub fn visit(fish: Fish) -> Visit {
+  Visit { fish, day: 1, brought: 5, picked: 0, bites: 0, ending: :closed }
 }

@@ -10,7 +10,7 @@ with test_tabs, Easel = driver.NoPaint {}
 test "the figures at dusk are for that day alone" {
   tab = driver.open_second_evening()
   expect text_of(tab, "h1") == "Dusk on day 2"
-  expect text_of(tab, ".figures dd") == "70% | 7 | 1 of 3 | 2 | 1 | 7 of 9"
+  expect text_of(tab, ".figures dd") == "70% | 7 | 1 of 3 | 2 | 1 | 2 of 4"
   expect text_of(tab, ".summary p").starts_with("Tomorrow: a cold current.")
 }
 

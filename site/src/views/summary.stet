@@ -25,7 +25,7 @@ pub view Summary(progress: Career) {
   <header class="summary" class.settling={game.has_just_ended}>
     if progress.has_starved() {
       <Heading title="You starved on day {progress.days}">
-        if progress.regulars().size * 2 < progress.acquaintances().size {
+        if progress.is_shunned() {
           "Too few fish still trust you. The map shows how you lost them."
         } else {
           "Quicker picking might have saved you. So might a bite that nobody else could see."
@@ -76,7 +76,7 @@ view Figures(progress: Career) {
     <div><dt>"Bites witnessed"</dt><dd>{@tally.bites_seen}</dd></div>
     <div>
       <dt>"Would return"</dt>
-      <dd>"{progress.regulars().size} of {progress.acquaintances().size}"</dd>
+      <dd>"{progress.regulars().size} of {progress.clientele().size}"</dd>
     </div>
   </dl>
 }
