@@ -50,7 +50,7 @@ pub fn start_first_day() -> BrowserTab {
 
 // The same first day as the page's, left alone, which tells a test where to aim.
 pub fn first_day_at(time: Duration) -> Shift {
-  var twin = Career(7).open(1)
+  var twin = Career(7).open(1, :coral_head)
   for _ in 0..time.ms() * 60 / 1000 { twin.step() }
   twin
 }
@@ -82,7 +82,7 @@ pub fn last_out_fifth_day() -> BrowserTab {
   tab = open_saved(morning)
   tab.click("Continue your game")
   tab.click("Start day 5")
-  var twin = morning.open(5)
+  var twin = morning.open(5, :coral_head)
   for _ in 0..3 {
     wait(7500ms)
     for _ in 0..450 { twin.step() }

@@ -34,7 +34,7 @@ pub live progress: Career = if @has_starved { @attempt.evening() } else { @curre
 pub live best_score = @saved.value.best_score
 
 fn demonstration() -> Attempt {
-  Attempt.begin(Career(12)) else panic("a new game has a first day")
+  Attempt.begin(Career(12), :coral_head) else panic("a new game has a first day")
 }
 
 pub fn start_day() {
@@ -42,7 +42,7 @@ pub fn start_day() {
 }
 
 fn open_station() {
-  @attempt = Attempt.begin(@current) else return show_evening()
+  @attempt = Attempt.begin(@current, :coral_head) else return show_evening()
   @phase = :playing
 }
 

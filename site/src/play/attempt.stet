@@ -3,6 +3,7 @@
 import ../rules/chronicle { adds_sound_visits, continues }
 import ../rules/fish { Fish }
 import ../rules/opinion { will_return }
+import ../rules/venue { Venue }
 import ./career { Career }
 import ./shift { Shift }
 import ./wrasse { Order }
@@ -10,6 +11,7 @@ import ./wrasse { Order }
 pub type Attempt { pub readonly morning: Career, pub readonly today: Shift }
   claim every method { @morning == old @morning }
   claim @today.day == @morning.days + 1
+  claim @today.day > 1 or @today.venue == :coral_head
   claim continues(@morning.chronicle, @today.chronicle)
   claim @today.is_settled() and adds_sound_visits(@morning.chronicle, @today.chronicle, @today.day)
   claim @today.neglects_nobody()
@@ -20,14 +22,21 @@ pub type Attempt { pub readonly morning: Career, pub readonly today: Shift }
     }
   }
 
-// This is none once the game is over.
-pub fn Attempt.begin(morning: Career) -> Attempt? {
+// This is none once the game is over. Day 1 is at the Coral Head, whatever was chosen.
+pub fn Attempt.begin(morning: Career, chosen: Venue) -> Attempt? {
   claim (result is none) == (morning.days == 5 or morning.belly.is_empty())
   claim if result is some(attempt) {
     attempt.morning == morning and attempt.today.belly == morning.belly
   }
 
-  Attempt { morning, today: morning.open(try morning.next_day()) }
+  // The choice is followed, and changes nothing that's recorded.
+  claim if result is some(attempt) {
+    (morning.days == 0 or attempt.today.venue == chosen)
+      and attempt.today.chronicle == morning.chronicle
+  }
+
+  day = try morning.next_day()
+  Attempt { morning, today: morning.open(day, if day == 1 { :coral_head } else { chosen }) }
 }
 
 pub fn Attempt.order(edit self, order: Order) { @today.order(order) }

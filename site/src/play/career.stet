@@ -5,13 +5,21 @@ import ../rules/chronicle { Chronicle }
 import ../rules/fish { Fish }
 import ../rules/opinion { will_return }
 import ../rules/tide { Day, last_day }
+import ../rules/venue { Venue }
 import ./shift { Shift }
 
 pub const points_per_regular = 20
 
 pub type DayCount = Int where 0 <= it <= last_day
 
-pub data Career is Json { seed: Int, days: DayCount, belly: Belly, chronicle: Chronicle }
+pub data Career is Json {
+  seed: Int,
+  days: DayCount,
+  belly: Belly,
+  chronicle: Chronicle,
+  // Where each of those days was spent. Games that were saved without this were at the Coral Head.
+  venues: [Venue; last_day] = [Venue.coral_head; last_day],
+}
 
 pub fn Career.new(seed: Int) -> Career {
   Career { seed, days: 0, belly: Belly(), chronicle: Chronicle() }
@@ -24,20 +32,26 @@ pub fn Career.next_day(self) -> Day? {
 }
 
 // A day begins with the whole chronicle, and hands the whole of it back.
-pub fn Career.open(self, day: Day) -> Shift {
+pub fn Career.open(self, day: Day, venue: Venue) -> Shift {
   claim result.chronicle == @chronicle
 
-  Shift(day, @chronicle, @belly, @seed)
+  Shift(day, venue, @chronicle, @belly, @seed)
 }
 
 pub fn Career.after(self, today: Shift) -> Career {
   claim result.chronicle == today.chronicle
 
-  Career { seed: @seed, days: today.day, belly: today.belly, chronicle: today.chronicle }
+  var evening = Career { ..self, days: today.day, belly: today.belly, chronicle: today.chronicle }
+  evening.venues[today.day - 1] = today.venue
+  evening
 }
 
-// The fish that have come across the station so far.
-pub fn Career.acquaintances(self) -> List<Fish> { Fish.all.filter(fish => fish.first_day <= @days) }
+// The fish that have come across the station so far. A visitor doesn't while it's in the Grotto.
+pub fn Career.acquaintances(self) -> List<Fish> {
+  Fish.all.filter(fish => {
+    fish.first_day <= @days and @venues[fish.first_day - 1..@days].any(venue => venue.admits(fish))
+  })
+}
 
 // The fish that have had a visit.
 pub fn Career.clientele(self) -> List<Fish> {

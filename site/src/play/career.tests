@@ -1,6 +1,8 @@
 import codec
 import sha256
 import ../rules/line
+import ../rules/opinion
+import ./autopilot
 import ./players
 
 test "a quick and honest cleaner gets through all five days, but only just" {
@@ -47,13 +49,13 @@ test "every visit is recorded once, and agrees with the incidents" (
     expect deeds.count(it => it.deed == :bit) == visit.bites
     expect deeds.any(it => it.deed == :cleaned) == (visit.picked == visit.brought)
     before = chronicle.incidents.filter(it => it.day < visit.day)
-    expect line.clients(visit.day, before).has(visit.fish)
+    expect line.clients(visit.day, :coral_head, before).has(visit.fish)
   }
 }
 
 test "everyone who decides to come does come, if the line keeps moving" (seed: u8) {
   chronicle = players.play(seed, :sly, 30, days: 3).chronicle
-  expected = line.clients(3, chronicle.incidents.filter(it => it.day < 3))
+  expected = line.clients(3, :coral_head, chronicle.incidents.filter(it => it.day < 3))
   expect Set.of(chronicle.visits.filter(it => it.day == 3).map(it => it.fish)) == Set.of(expected)
 }
 
@@ -61,6 +63,54 @@ test "a day is the same at each try, but differs from game to game" {
   [first, again, other] = [2, 2, 3].map(seed => players.play(seed, :honest, 60, days: 1).chronicle)
     else panic("there are three")
   expect first == again and first != other
+}
+
+test "a day in the Grotto has only locals, and leaves the visitors as they were" {
+  first = players.play(2, :honest, 60, days: 1)
+  var today = first.open(2, :grotto), came = List<(Fish, Int)>()
+  while not today.is_over() {
+    if today.ticks % 30 == 0 and autopilot.next_nip(today) is some(place) {
+      today.order(:nip_at(place))
+    }
+
+    today.step()
+    for swimmer in today.swimmers {
+      if came.all(it => it.0 != swimmer.fish) { came.push((swimmer.fish, today.ticks / 30)) }
+    }
+  }
+
+  // The times are in half seconds.
+  expect came
+    == [(Fish.gus, 0), (Fish.dot, 2), (Fish.morag, 4), (Fish.humbug, 6), (Fish.bertha, 75)]
+  second = first.after(today)
+  expect second.chronicle.visits_of(:pia).size == 1
+  expect opinion.trust_of(:pia, second.chronicle.incidents) == 3
+  expect second.regulars().size == 8 and second.acquaintances() == second.clientele()
+
+  third = players.play_day(second, :honest, 48, venue: :sandbar).evening()
+  expect third.chronicle.visits_of(:sunny).map(it => (it.day, Int(it.brought))) == [(3, 7)]
+  expect third.venues[..3] == [Venue.coral_head, :grotto, :sandbar]
+}
+
+test "day 1 is at the Coral Head, whatever is asked for" (venue: Venue) {
+  expect players.play_day(Career(2), :honest, 60, venue: venue).today.venue == :coral_head
+}
+
+fn forty_games(pace: Int, route: [Venue; 4]) -> List<Career> {
+  List.filled_by(40, seed => players.play(seed, :honest, pace, route: route))
+}
+
+test "a slow and honest cleaner mostly survives in the Grotto" {
+  set_time_limit(2m)
+  expect forty_games(120, [Venue.grotto; 4]).count(game => not game.has_starved()) >= 30
+}
+
+test "a quick and honest cleaner mostly survives day 4 at the Sandbar, and scores more for it" {
+  set_time_limit(2m)
+  bold = forty_games(48, [:coral_head, :coral_head, :sandbar, :coral_head])
+  expect bold.count(game => not game.has_starved()) >= 30
+  expect bold.sum(game => game.score())
+    > forty_games(48, [Venue.coral_head; 4]).sum(game => game.score())
 }
 
 // A digest of every figure that was recorded before there were places to choose from.

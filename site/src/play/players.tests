@@ -1,5 +1,6 @@
 // Players with different morals, who play whole games for the tests.
 import ../rules/opinion
+import ../rules/venue { Venue }
 import ./attempt { Attempt }
 import ./autopilot
 import ./career { Career }
@@ -22,8 +23,14 @@ fn next_nip(today: Shift, habit: Habit) -> Vector? {
 }
 
 // The player aims once in every `pace` steps. One that double-clicks does so `again` steps later.
-pub fn play_day(game: Career, habit: Habit, pace: Int, again: Int? = none) -> Attempt {
-  var attempt = Attempt.begin(game) else panic("the game is over")
+pub fn play_day(
+  game: Career,
+  habit: Habit,
+  pace: Int,
+  again: Int? = none,
+  venue: Venue = :coral_head,
+) -> Attempt {
+  var attempt = Attempt.begin(game, venue) else panic("the game is over")
   while not attempt.today.is_over() {
     aim = next_nip(attempt.today, habit)
     for step in 0..pace {
@@ -35,10 +42,19 @@ pub fn play_day(game: Career, habit: Habit, pace: Int, again: Int? = none) -> At
   attempt
 }
 
-pub fn play(seed: Int, habit: Habit, pace: Int, days: Int = 5, again: Int? = none) -> Career {
+// `route` has the places of days 2 to 5.
+pub fn play(
+  seed: Int,
+  habit: Habit,
+  pace: Int,
+  days: Int = 5,
+  again: Int? = none,
+  route: [Venue; 4] = [Venue.coral_head; 4],
+) -> Career {
   var game = Career(seed)
   while game.next_day() is some(day) and day <= days {
-    game = play_day(game, habit, pace, again: again).evening()
+    venue = if day == 1 { Venue.coral_head } else { route[day - 2] }
+    game = play_day(game, habit, pace, again: again, venue: venue).evening()
   }
 
   game

@@ -10,6 +10,7 @@ import ../rules/samples
 import ../rules/sight { Point }
 import ../rules/skin { Morsel }
 import ../rules/tide { Day, Tide }
+import ../rules/venue { Venue }
 import ./reef { Vector }
 import ./shift { Shift }
 import ./swimmer { Swimmer }
@@ -144,7 +145,7 @@ fn check_meals(before: Shift, after: Shift) {
     }
   }
 
-  for _ in before.ticks..after.ticks { belly.burn_for_a_tick(Tide.on(before.day)) }
+  for _ in before.ticks..after.ticks { belly.burn_for_a_tick(Tide.on(before.day), before.venue) }
   expect meals <= 1 and after.belly == belly
 }
 
@@ -268,7 +269,7 @@ fn second_try(nips: Nips, edit rng: Rng) -> Order? {
 }
 
 // The reef begins with every kind of opinion.
-fn mixed_day(day: Day, edit rng: Rng) -> Shift {
+fn mixed_day(day: Day, venue: Venue, edit rng: Rng) -> Shift {
   var chronicle = Chronicle(), belly = Belly()
   for fish in Fish.all {
     deed = if rng.below(2) == 0 { Deed.cleaned } else { Deed.ignored }
@@ -276,17 +277,18 @@ fn mixed_day(day: Day, edit rng: Rng) -> Shift {
   }
 
   for _ in 0..rng.below(4) { belly.fill(:slime) }
-  Shift(day, chronicle, belly, rng.below(1000))
+  Shift(day, venue, chronicle, belly, rng.below(1000))
 }
 
 // A hasty player often nips twice, and a distracted one leaves clients alone for seconds on end.
 type Manner = steady | hasty | distracted
 
-fn referee(day: Day, seed: Int, manner: Manner = :steady) -> Shift {
+fn referee(day: Day, venue: Venue, seed: Int, manner: Manner = :steady) -> Shift {
   var rng = random.new(seed)
-  var today = mixed_day(day, edit rng)
+  var today = mixed_day(day, venue, edit rng)
   var came = List<Fish>(), nips = Nips {}, unpicked = Map<Fish, Int>()
-  queue = line.clients(day, today.chronicle.incidents)
+  queue = line.clients(day, :coral_head, today.chronicle.incidents)
+    .filter(fish => fish.is_local() or venue != :grotto)
   pace = (15 + rng.below(60)) * if manner == :distracted { 6 } else { 1 }
   while not today.is_over() {
     if rng.below(pace) == 0 and any_order(today, edit rng) is some(order) {
@@ -312,28 +314,41 @@ fn referee(day: Day, seed: Int, manner: Manner = :steady) -> Shift {
   today
 }
 
-test "whatever is nipped, the record is what a referee would have written" (day: Day, seed: u16) {
+test "whatever is nipped, the record is what a referee would have written" (
+  day: Day,
+  venue: Venue,
+  seed: u16,
+) {
   set_time_limit(2m)
-  expect referee(day, seed).is_over()
+  expect referee(day, venue, seed).is_over()
 }
 
-test "however nips are repeated, each takes just what a referee says" (day: Day, seed: u16) {
+test "however nips are repeated, each takes just what a referee says" (
+  day: Day,
+  venue: Venue,
+  seed: u16,
+) {
   set_time_limit(2m)
-  expect referee(day, seed, manner: :hasty).is_over()
+  expect referee(day, venue, seed, manner: :hasty).is_over()
 }
 
-test "however long clients are left, each leaves just when a referee says" (day: Day, seed: u16) {
+test "however long clients are left, each leaves just when a referee says" (
+  day: Day,
+  venue: Venue,
+  seed: u16,
+) {
   set_time_limit(2m)
-  expect referee(day, seed, manner: :distracted).is_over()
+  expect referee(day, venue, seed, manner: :distracted).is_over()
 }
 
 test "a local that makes way on a day's last tick hasn't been sent off" {
-  expect referee(3, 124).chronicle.visits_of(:humbug).map(it => it.ending) == [Ending.closed]
+  expect referee(3, :coral_head, 124).chronicle.visits_of(:humbug).map(it => it.ending)
+    == [Ending.closed]
 }
 
 test "the referee's days have every kind of deed and of ending" {
   set_time_limit(2m)
-  days = List.filled_by(10, seed => referee(1 + seed % 5, seed))
+  days = List.filled_by(10, seed => referee(1 + seed % 5, :coral_head, seed))
   incidents = days.flat_map(day => day.chronicle.incidents.filter(it => it.day > 0))
   for ending in Ending.all {
     expect days.any(day => day.chronicle.visits.any(visit => visit.ending == ending))

@@ -45,6 +45,14 @@ pub fn Save.add_day(edit self, attempt: Attempt) -> Bool {
       and now.chronicle == attempt.today.chronicle
   }
 
+  // The day's place is saved with it, and every other day keeps its own.
+  claim if result {
+    @career is some(now) and every i, venue in now.venues {
+      venue
+        == if i + 1 == attempt.today.day { attempt.today.venue } else { attempt.morning.venues[i] }
+    }
+  }
+
   // Whichever tab played the day, all that was saved stays, and no day is repeated or skipped.
   claim if old @career is some(was) {
     @career is some(now)

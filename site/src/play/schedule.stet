@@ -4,6 +4,7 @@ import ../rules/incident { Incident }
 import ../rules/line
 import ../rules/opinion { will_return }
 import ../rules/tide { ticks_per_day, ticks_per_second }
+import ../rules/venue { Venue }
 
 part proofs/schedule
 
@@ -26,14 +27,14 @@ pub spec fn is_in_time_order(planned: [Arrival]) -> Bool {
   }
 }
 
-pub fn arrivals(day: Int, incidents: [Incident]) -> List<Arrival> {
+pub fn arrivals(day: Int, venue: Venue, incidents: [Incident]) -> List<Arrival> {
   claim every fish: Fish {
     result.count(arrival => arrival.is_visit_by(fish))
-      == if line.clients(day, incidents).has(fish) { 1 } else { 0 }
+      == if line.clients(day, venue, incidents).has(fish) { 1 } else { 0 }
   }
 
   // The clients are due in the order of the line, and everyone is due before dusk.
-  claim clients_among(result) == line.clients(day, incidents)
+  claim clients_among(result) == line.clients(day, venue, incidents)
   claim is_in_time_order(result)
   claim every arrival in result { 0 <= arrival.tick < ticks_per_day }
 
@@ -45,7 +46,7 @@ pub fn arrivals(day: Int, incidents: [Incident]) -> List<Arrival> {
 
   claim every fish: Fish { result.count(arrival => arrival.fish == fish) <= 1 }
 
-  clients = line.clients(day, incidents)
+  clients = line.clients(day, venue, incidents)
   groups = max(clients.size.ceil_div(group_size), 1)
   visits = plan_visits(clients, groups)
   passes = plan_passes(line.passers_by(incidents), groups)

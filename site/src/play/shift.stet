@@ -9,6 +9,7 @@ import ../rules/opinion { Opinion }
 import ../rules/sight { Cover }
 import ../rules/skin { Morsel }
 import ../rules/tide { Day, Tide, ticks_per_day, ticks_per_second }
+import ../rules/venue { Venue }
 import ./reef { Vector }
 import ./schedule { Arrival, clients_among, is_in_time_order }
 import ./swimmer { Errand, Swimmer }
@@ -35,6 +36,7 @@ const repeat_reach = 30.0
 
 pub type Shift {
   pub readonly day: Day,
+  pub readonly venue: Venue,
   pub readonly chronicle: Chronicle,
   pub readonly belly: Belly,
   pub readonly wrasse: Wrasse = Wrasse(),
@@ -85,7 +87,7 @@ pub type Shift {
       @is_settled() and adds_sound_visits(old @chronicle, @chronicle, @day)
     }
   }
-  claim every method { @day == old @day }
+  claim every method { @day == old @day and @venue == old @venue }
   // A fish keeps the skin that it came with, and nothing is eaten from it away from the station.
   claim every method { keep_their_skins(old self, self) }
   // A fish that has gone doesn't come back that day, so it can't bring a second skin.
@@ -137,18 +139,24 @@ pub type Shift {
     if swimmer.fish.is_local() { swimmer.patience is none }
   }
 
-pub fn Shift.new(day: Day, take chronicle: Chronicle, belly: Belly, seed: Int) -> Shift {
+pub fn Shift.new(
+  day: Day,
+  venue: Venue,
+  take chronicle: Chronicle,
+  belly: Belly,
+  seed: Int,
+) -> Shift {
   // The day holds one visit for each fish in its line, and none for any other.
   claim every fish: Fish {
     result.visits_by_dusk(fish) - result.chronicle.visits.count(visit => visit.fish == fish)
-      == if line.clients(day, result.chronicle.incidents).has(fish) { 1 } else { 0 }
+      == if line.clients(day, venue, result.chronicle.incidents).has(fish) { 1 } else { 0 }
   }
 
   // Only the line and the locals that shun the station come near it. So a visitor that shuns it is
   // away all day, and will shun it tomorrow too.
   claim every fish: Fish {
     is_coming = if opinion.will_return(fish, result.chronicle.incidents) {
-      fish.first_day <= day
+      fish.first_day <= day and venue.admits(fish)
     } else {
       fish.is_local()
     }
@@ -157,10 +165,10 @@ pub fn Shift.new(day: Day, take chronicle: Chronicle, belly: Belly, seed: Int) -
   }
 
   claim result.is_settled()
-  claim clients_among(result.expected) == line.clients(day, result.chronicle.incidents)
+  claim clients_among(result.expected) == line.clients(day, venue, result.chronicle.incidents)
 
-  expected = schedule.arrivals(day, chronicle.incidents)
-  Shift { day, chronicle, belly, expected, rng: random.stream(seed, day) }
+  expected = schedule.arrivals(day, venue, chronicle.incidents)
+  Shift { day, venue, chronicle, belly, expected, rng: random.stream(seed, day) }
 }
 
 pub fn Shift.tide(self) -> Tide { Tide.on(@day) }
@@ -289,7 +297,7 @@ fn Shift.tick(edit self) {
   @admit_next()
   @serve_next()
   @ticks += 1
-  @belly.burn_for_a_tick(@tide())
+  @belly.burn_for_a_tick(@tide(), @venue)
   @move_swimmers()
   @let_impatient_go()
   if @is_over() { @close() }
@@ -434,7 +442,8 @@ fn Shift.admit_next(edit self) {
   if arrival.is_passing { return @swimmers.push(Swimmer.passer_by(arrival.fish)) }
 
   berth = free[@rng.below(free.size)]
-  @swimmers.push(Swimmer.client(arrival.fish, @opinion_of(arrival.fish), @tide(), berth, edit @rng))
+  stance = @opinion_of(arrival.fish)
+  @swimmers.push(Swimmer.client(arrival.fish, stance, @tide(), @venue, berth, edit @rng))
 }
 
 fn Shift.serve_next(edit self) {

@@ -6,7 +6,7 @@ fn run(edit shift: Shift, seconds: Int) {
   for _ in 0..seconds * ticks_per_second { shift.step() }
 }
 
-fn first_day() -> Shift { Shift(1, Chronicle(), Belly(), 7) }
+fn first_day() -> Shift { Shift(1, :coral_head, Chronicle(), Belly(), 7) }
 
 fn clients(shift: Shift) -> List<Fish> {
   shift.swimmers.filter(swimmer => swimmer.is_client()).map(swimmer => swimmer.fish)
@@ -40,7 +40,7 @@ test "locals wait until dusk" {
 test "a local that shuns the station swims past and looks, but pays no visit" {
   var chronicle = Chronicle()
   chronicle.add_incident(samples.incident(:bit, :gus))
-  var shift = Shift(2, chronicle, Belly(), 7)
+  var shift = Shift(2, :coral_head, chronicle, Belly(), 7)
   run(edit shift, 5)
   expect shift.onlookers(:pia).any(onlooker => onlooker.fish == :gus)
   run(edit shift, 70)
@@ -164,7 +164,7 @@ test "a client hangs back while every berth is taken, and keeps its place in the
   var chronicle = Chronicle(), belly = Belly()
   chronicle.add_incident(samples.incident(:cleaned, :gus, seen_by: locals))
   for _ in 0..3 { belly.fill(:slime) }
-  var shift = Shift(4, chronicle, belly, 7)
+  var shift = Shift(4, :coral_head, chronicle, belly, 7)
 
   // Everyone is due by now, but the seven locals fill the station and its six berths.
   run(edit shift, 55)
@@ -220,13 +220,13 @@ test "a bite is seen from open water, but not from behind the tall rocks" {
 }
 
 test "the day stops when the cleaner starves" {
-  var shift = Shift(5, Chronicle(), Belly(), 7)
+  var shift = Shift(5, :coral_head, Chronicle(), Belly(), 7)
   run(edit shift, 75)
   expect shift.belly.is_empty() and shift.ticks == ticks_per_day * 70 / 125
 }
 
 test "the lines of sight that are shown are those that a bite there is judged by" (seed: u8) {
-  var shift = Shift(1, Chronicle(), Belly(), seed)
+  var shift = Shift(1, :coral_head, Chronicle(), Belly(), seed)
   shift.order(:follow(reef.station))
   run(edit shift, 5)
   shown = shift.exposure() else panic("no lines are shown")
@@ -286,7 +286,7 @@ fn second_day(last: Fish, trust: Int, berth: Size) -> Shift {
     chronicle.add_incident(samples.incident(:rushed, :rio, seen_by: [last]))
   }
 
-  var shift = Shift(2, chronicle, Belly(), 7)
+  var shift = Shift(2, :coral_head, chronicle, Belly(), 7)
   run(edit shift, 4)
   for (fish, place) in [(Fish.bertha, Size(4)), (Fish.sunny, Size(0)), (last, berth)] {
     shift.swimmers[index_of(shift, fish)].errand = :waiting(place)
@@ -371,7 +371,7 @@ test "a called local is served even if it comes to shun the cleaner" {
 }
 
 fn would_come_tomorrow(shift: Shift, fish: Fish) -> Bool {
-  line.clients(shift.day + 1, shift.chronicle.incidents).has(fish)
+  line.clients(shift.day + 1, :coral_head, shift.chronicle.incidents).has(fish)
 }
 
 test "a visitor at the station doesn't leave over what it sees, and can be won back" {
@@ -402,7 +402,8 @@ test "a visitor that still shuns the cleaner once it's out of the picture is gon
   pick_clean(edit shift, :bertha)
   run(edit shift, 75)
   expect trust_of(shift, :pia) == -5
-  expect schedule.arrivals(3, shift.chronicle.incidents).all(arrival => arrival.fish != :pia)
+  expect schedule.arrivals(3, :coral_head, shift.chronicle.incidents)
+    .all(arrival => arrival.fish != :pia)
 }
 
 test "a visitor has 12 seconds at the station, whatever its opinion and its time in the line" {
@@ -480,7 +481,7 @@ fn tense_day(day: Day, edit rng: Rng) -> Shift {
 
   witnesses = Fish.all.filter(_ => rng.below(2) == 0)
   chronicle.add_incident(samples.incident(:cleaned, :zip, seen_by: witnesses))
-  Shift(day, chronicle, Belly(), rng.below(1000))
+  Shift(day, :coral_head, chronicle, Belly(), rng.below(1000))
 }
 
 test "whatever is nipped, a client has one true visit, and then never waits or is served" (

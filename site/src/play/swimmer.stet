@@ -6,11 +6,11 @@ import ../rules/fish { Fish }
 import ../rules/opinion { Opinion }
 import ../rules/skin { Morsel, Skin }
 import ../rules/tide { Tide, ticks_per_second }
+import ../rules/venue { Venue }
 import ./body { Pose }
 import ./reef { Vector, at }
 
 const slime_patches = 3
-const fewest_parasites = 2
 
 // How close a nip has to be. Slime takes a more exact aim, so that it's seldom bitten by mistake.
 const parasite_reach = 27.0
@@ -43,11 +43,13 @@ pub fn Swimmer.client(
   fish: Fish,
   opinion: Opinion,
   tide: Tide,
+  venue: Venue,
   berth: Size,
   edit rng: Rng,
 ) -> Swimmer {
   // Every client brings some parasites, and nothing has been eaten from it yet.
   claim result.skin.brought(:parasite) >= 2
+  claim result.skin.brought(:parasite) == venue.parasites(opinion, tide)
   claim every food: Food { result.skin.eaten(food) == 0 }
 
   // However well a visitor thinks of the cleaner, it soon leaves.
@@ -56,7 +58,7 @@ pub fn Swimmer.client(
 
   var sites = List.filled_by(body.site_count, site => Size(site))
   rng.shuffle(edit sites)
-  parasites = max(opinion.parasites - tide.scarcity, fewest_parasites)
+  parasites = venue.parasites(opinion, tide)
   heading = heading_at(berth)
   Swimmer {
     fish,

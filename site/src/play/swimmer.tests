@@ -59,7 +59,7 @@ test "the better a visitor thinks of the cleaner, the more it brings and the lon
     (Opinion.trusting, 6, 10),
     (Opinion.devoted, 7, 12),
   )
-  var visitor = Swimmer.client(:pia, opinion, :calm, 0, edit rng)
+  var visitor = Swimmer.client(:pia, opinion, :calm, :coral_head, 0, edit rng)
   expect visitor.skin.brought(:parasite) == parasites
   for _ in 0..seconds * 60 {
     expect not visitor.has_lost_patience()

@@ -1,6 +1,7 @@
 // How well fed the cleaner is.
 import json { Json }
 import ./tide { Tide, ticks_per_day }
+import ./venue { Venue }
 
 // `worth` is how much of a full belly of 100 a mouthful fills.
 pub table Food | worth: u8 {
@@ -35,4 +36,6 @@ pub fn Belly.fill(edit self, food: Food) {
   @crumbs = min(@crumbs + Int(food.worth) * crumbs_per_percent, full)
 }
 
-pub fn Belly.burn_for_a_tick(edit self, tide: Tide) { @crumbs = max(@crumbs - tide.hunger, 0) }
+pub fn Belly.burn_for_a_tick(edit self, tide: Tide, venue: Venue) {
+  @crumbs = max(@crumbs - venue.hunger(tide), 0)
+}

@@ -2,11 +2,13 @@
 import ./fish { Fish }
 import ./incident { Incident }
 import ./opinion { trust_of, will_return }
+import ./venue { Venue }
 
 // The day's clients, with the keenest first.
-pub fn clients(day: Int, incidents: [Incident]) -> List<Fish> {
+pub fn clients(day: Int, venue: Venue, incidents: [Incident]) -> List<Fish> {
   claim every fish: Fish {
-    result.has(fish) == (fish.first_day <= day and will_return(fish, incidents))
+    result.has(fish)
+      == (fish.first_day <= day and venue.admits(fish) and will_return(fish, incidents))
   }
 
   claim every fish: Fish { result.count(other => other == fish) <= 1 }
@@ -14,7 +16,9 @@ pub fn clients(day: Int, incidents: [Incident]) -> List<Fish> {
     trust_of(result[i - 1], incidents) >= trust_of(result[i], incidents)
   }
 
-  var coming = Fish.all.filter(fish => fish.first_day <= day and will_return(fish, incidents))
+  var coming = Fish.all.filter(
+    fish => fish.first_day <= day and venue.admits(fish) and will_return(fish, incidents)
+  )
   prove every fish: Fish { Fish.all.count(other => other == fish) == 1 }
   coming.sort_by(fish => -trust_of(fish, incidents))
   coming

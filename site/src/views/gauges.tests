@@ -51,7 +51,7 @@ test "in any window, what lies over the reef covers neither a client's name tag 
   tab.resize(width, height)
   canvas = tab.bounding_box(css("#reef"))
 
-  var twin = saved.open(2), advised = 0s
+  var twin = saved.open(2, :coral_head), advised = 0s
   for _ in 0..20 {
     wait(500ms)
     for _ in 0..30 { twin.step() }
@@ -72,14 +72,14 @@ test "nothing covers the patience bar of a visitor at the station" {
   (width, height) = each((568, 260), (667, 375), (980, 700), (390, 800))
   var saved = Career { ..Career(7), days: 1 }
   saved.chronicle.add_incident(samples.incident(:cleaned, :pia))
-  while saved.belly.percent() > 12 { saved.belly.burn_for_a_tick(:swell) }
+  while saved.belly.percent() > 12 { saved.belly.burn_for_a_tick(:swell, :coral_head) }
   tab = driver.open_saved(saved)
   tab.click("Continue your game")
   tab.click("Start day 2")
   tab.resize(width, height)
   canvas = tab.bounding_box(css("#reef"))
 
-  var twin = saved.open(2)
+  var twin = saved.open(2, :coral_head)
   for _ in 0..20 {
     wait(250ms)
     for _ in 0..15 { twin.step() }

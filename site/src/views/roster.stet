@@ -23,7 +23,7 @@ pub Entry is fields.Fields
 // Those who will stay away are listed after those who will come.
 fn entries(progress: Career) -> List<Entry> {
   tomorrow = progress.days + 1
-  coming = line.clients(tomorrow, progress.chronicle.incidents)
+  coming = line.clients(tomorrow, :coral_head, progress.chronicle.incidents)
   absent = progress.acquaintances().filter(fish => not coming.has(fish))
   var rows = List<Entry>()
   for i, fish in coming + absent {
