@@ -22,7 +22,7 @@ pub fn draw(pen: Pen, incident: Incident) {
 
   client.draw(pen, incident.client, client_pose(incident), place, is_cross: incident.deed.felt < 0)
   for obstacle in incident.covers {
-    if reef.rocks.has(obstacle) {
+    if reef.rocks_at(incident.venue).has(obstacle) {
       cover.draw_rock(pen, obstacle)
     } else {
       cover.draw_shoal(pen, obstacle, 0.0)

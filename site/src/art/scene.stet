@@ -6,6 +6,7 @@ import ../play/shift { Shift }
 import ../play/swimmer { Swimmer }
 import ../play/wrasse { Wrasse }
 import ../rules/tide { ticks_per_day }
+import ../rules/venue { Venue }
 import ./brush { Pen }
 import ./cleaner
 import ./client
@@ -16,24 +17,27 @@ import ./signs
 
 // The parts of the picture that never move. Painting them just once nearly halves the time of a
 // frame.
-pub type Stills { back: HTMLCanvasElement, front: HTMLCanvasElement }
+pub type Stills { venue: Venue, back: HTMLCanvasElement, front: HTMLCanvasElement }
 
-pub fn Stills.new() -> Stills {
+pub fn Stills.new(venue: Venue) -> Stills {
   stills = Stills {
+    venue,
     back: document.create_element("canvas"),
     front: document.create_element("canvas"),
   }
 
   if brush.prepare(stills.back, reef.width, reef.height) is some(pen) { scenery.draw_backdrop(pen) }
   if brush.prepare(stills.front, reef.width, reef.height) is some(pen) {
-    for rock in reef.rocks { cover.draw_rock(pen, rock) }
+    for rock in reef.rocks_at(venue) { cover.draw_rock(pen, rock) }
     scenery.draw_corals(pen)
   }
 
   stills
 }
 
-pub fn Stills.fit(self, canvas: HTMLCanvasElement) -> Bool { @back.width == canvas.width }
+pub fn Stills.fit(self, canvas: HTMLCanvasElement, venue: Venue) -> Bool {
+  @back.width == canvas.width and @venue == venue
+}
 
 // `seconds` only moves things that don't affect the game, such as the seagrass.
 pub fn draw(pen: Pen, stills: Stills, today: Shift, seconds: F64) {

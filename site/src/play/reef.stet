@@ -3,6 +3,7 @@ import math { pi }
 import vectors { Vec2 }
 import ../rules/sight { Coordinate, Cover, Point }
 import ../rules/tide { Tide }
+import ../rules/venue { Venue }
 
 pub type Vector = Vec2<F64>
 
@@ -14,13 +15,20 @@ pub const height = 720.0
 // Where the client who is being cleaned hovers.
 pub const station = at(640.0, 395.0)
 
-// Where clients wait. The high berths have a fine view, and the low ones are behind the rocks.
+// Where clients wait.
 pub const berths = [
   at(150.0, 190.0), at(1130.0, 180.0), at(125.0, 365.0), at(1160.0, 350.0), at(135.0, 545.0),
   at(1165.0, 530.0),
 ]
 
-pub const rocks = [
+pub table rocks_at(venue: Venue) -> [Cover] {
+  :coral_head => coral_head_rocks
+  :grotto     => grotto_rocks
+  :sandbar    => []
+}
+
+// The high berths have a fine view, and the low ones are behind these.
+const coral_head_rocks = [
   boulder(352, 522, 36),
   boulder(318, 572, 50),
   boulder(372, 596, 42),
@@ -35,6 +43,32 @@ pub const rocks = [
   boulder(925, 612, 48),
   boulder(1040, 664, 52),
   boulder(955, 690, 72),
+]
+
+// Two pillars stand in the gaps between the berths and the station. Only the highest berth on the
+// left looks over them.
+const grotto_rocks = [
+  boulder(274, 312, 24),
+  boulder(270, 350, 32),
+  boulder(272, 398, 34),
+  boulder(274, 448, 35),
+  boulder(284, 500, 37),
+  boulder(304, 552, 44),
+  boulder(290, 618, 52),
+  boulder(362, 622, 40),
+  boulder(398, 690, 50),
+  boulder(308, 700, 66),
+  boulder(972, 200, 26),
+  boulder(980, 238, 36),
+  boulder(1004, 284, 38),
+  boulder(1008, 338, 36),
+  boulder(1010, 392, 36),
+  boulder(1008, 446, 37),
+  boulder(1002, 502, 41),
+  boulder(984, 560, 50),
+  boulder(926, 624, 44),
+  boulder(1010, 636, 56),
+  boulder(952, 700, 68),
 ]
 
 fn boulder(x: Coordinate, y: Coordinate, radius: Coordinate) -> Cover {
@@ -57,7 +91,9 @@ pub fn shoals(tide: Tide, seconds: F64) -> List<Cover> {
   })
 }
 
-pub fn covers(tide: Tide, seconds: F64) -> List<Cover> { shoals(tide, seconds) + rocks }
+pub fn covers(venue: Venue, tide: Tide, seconds: F64) -> List<Cover> {
+  shoals(tide, seconds) + rocks_at(venue)
+}
 
 pub fn is_in_view(place: Vector) -> Bool { 0.0 <= place.x <= width and 0.0 <= place.y <= height }
 

@@ -47,9 +47,17 @@ fn witnessed(scene: Shift, deed: Deed, client: Fish, place: Vector) -> Incident 
     onlookers.push(Onlooker { fish: other.fish, eye: nearest_point(other.eye()) })
   }
 
-  covers = reef.shoals(scene.tide(), F64(scene.ticks) / 60.0) + reef.rocks
-  expect covers.size == 14 + [2, 2, 2, 3, 1][scene.day - 1]
-  Incident { day: scene.day, deed, client, place: nearest_point(place), onlookers, covers }
+  covers = reef.shoals(scene.tide(), F64(scene.ticks) / 60.0) + reef.rocks_at(scene.venue)
+  expect covers.size == [14, 21, 0][Int(scene.venue)] + [2, 2, 2, 3, 1][scene.day - 1]
+  Incident {
+    day: scene.day,
+    venue: scene.venue,
+    deed,
+    client,
+    place: nearest_point(place),
+    onlookers,
+    covers,
+  }
 }
 
 // `unpicked` has the ticks that each visitor has spent at the station since it got there or was
@@ -105,6 +113,7 @@ fn check_visits(before: Shift, after: Shift) {
     ended.add(Visit {
       fish: now.fish,
       day: before.day,
+      venue: before.venue,
       brought: now.skin.morsels.count(morsel => morsel.food == :parasite),
       picked: eaten(now, :parasite),
       bites: eaten(now, :slime),

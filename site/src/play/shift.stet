@@ -84,7 +84,7 @@ pub type Shift {
   // The exceptions are also called between a bite and its answer.
   claim every method except [end_visit, answer_bite] {
     if (old self).is_settled() {
-      @is_settled() and adds_sound_visits(old @chronicle, @chronicle, @day)
+      @is_settled() and adds_sound_visits(old @chronicle, @chronicle, @day, @venue)
     }
   }
   claim every method { @day == old @day and @venue == old @venue }
@@ -179,7 +179,7 @@ pub fn Shift.is_over(self) -> Bool { @ticks >= ticks_per_day or @belly.is_empty(
 
 pub fn Shift.is_quiet(self) -> Bool { @swimmers.is_empty() }
 
-pub fn Shift.covers(self) -> List<Cover> { reef.covers(@tide(), @seconds()) }
+pub fn Shift.covers(self) -> List<Cover> { reef.covers(@venue, @tide(), @seconds()) }
 
 pub fn Shift.opinion_of(self, fish: Fish) -> Opinion {
   opinion.opinion_of(fish, @chronicle.incidents)
@@ -376,7 +376,7 @@ fn Shift.eat(edit self, index: Size, morsel: Size, place: Vector) {
   }
 
   prove if (old self).is_settled() { @is_settled() }
-  prove if (old self).is_settled() { adds_sound_visits(old @chronicle, @chronicle, @day) }
+  prove if (old self).is_settled() { adds_sound_visits(old @chronicle, @chronicle, @day, @venue) }
   prove every fish: Fish {
     every deed: Deed { @unrecorded(deed, fish) == (old self).unrecorded(deed, fish) }
   }
@@ -391,7 +391,7 @@ fn Shift.answer_bite(edit self, index: Size, place: Vector) {
   spec was_unfinished =
     not bitten.is_clean() and bitten.skin.eaten(:slime) <= bites_to_bolt(bitten.fish)
   claim if was_unfinished and (old self).is_settled_but_for(bitten.fish) {
-    @is_settled() and adds_sound_visits(old @chronicle, @chronicle, @day)
+    @is_settled() and adds_sound_visits(old @chronicle, @chronicle, @day, @venue)
   }
 
   fish = @swimmers[index].fish
@@ -471,7 +471,7 @@ fn Shift.let_impatient_go(edit self) {
   }
 
   prove if (old self).is_settled() {
-    @is_settled() and adds_sound_visits(old @chronicle, @chronicle, @day)
+    @is_settled() and adds_sound_visits(old @chronicle, @chronicle, @day, @venue)
   }
 
   @serve_next()  // One of them may have had the station.
@@ -500,6 +500,7 @@ pub fn Shift.imagine(self, deed: Deed, client: Fish, place: Vector) -> Incident 
 
   Incident {
     day: @day,
+    venue: @venue,
     deed,
     client,
     place: reef.point_of(place),
@@ -518,7 +519,7 @@ fn Shift.record(edit self, deed: Deed, client: Fish, place: Vector) {
   claim recorded_just(old self, self, deed, client, place)
   claim accounted_for(old self, self, deed, client)
   claim if (old self).is_settled_but_for(client) {
-    adds_sound_visits(old @chronicle, @chronicle, @day)
+    adds_sound_visits(old @chronicle, @chronicle, @day, @venue)
   }
 
   claim only_the_disgusted_left(old @swimmers, self, client)
@@ -537,7 +538,7 @@ fn Shift.record(edit self, deed: Deed, client: Fish, place: Vector) {
 // A visitor that has seen enough of how `client` is treated doesn't stay for its own turn.
 fn Shift.let_disgusted_go(edit self, client: Fish) {
   claim if (old self).is_settled_but_for(client) {
-    adds_sound_visits(old @chronicle, @chronicle, @day)
+    adds_sound_visits(old @chronicle, @chronicle, @day, @venue)
   }
 
   claim only_the_disgusted_left(old @swimmers, self, client)
@@ -553,7 +554,7 @@ fn Shift.end_visit(edit self, index: Size, ending: Ending) {
   proved require index < @swimmers.size and @swimmers[index].is_client()
   proved require @is_true_ending(@swimmers[index], ending)
 
-  spec visit = (old @swimmers[index]).visit(old @day, ending)
+  spec visit = (old @swimmers[index]).visit(old @day, old @venue, ending)
   claim @chronicle.visits == old @chronicle.visits + [visit]
   claim @chronicle.incidents == old @chronicle.incidents
   claim identical(@swimmers, (old @swimmers).with_item_at(index, Swimmer {
@@ -568,6 +569,6 @@ fn Shift.end_visit(edit self, index: Size, ending: Ending) {
     }
   }
 
-  @chronicle.add_visit(@swimmers[index].visit(@day, ending))
+  @chronicle.add_visit(@swimmers[index].visit(@day, @venue, ending))
   @swimmers[index].errand = :leaving
 }

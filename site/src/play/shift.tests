@@ -219,6 +219,16 @@ test "a bite is seen from open water, but not from behind the tall rocks" {
   expect shift.opinion_of(:dot) == :shunning and shift.opinion_of(:morag) == :curious
 }
 
+test "the lowest berth on the right sees a bite at the Sandbar, but not at the Coral Head" {
+  (venue, loss) = each((Venue.sandbar, 5), (Venue.coral_head, 0))
+  var shift = Shift(2, venue, Chronicle(), Belly(), 7)
+  run(edit shift, 4)
+  shift.swimmers[index_of(shift, :dot)].errand = :waiting(5)
+  run(edit shift, 3)
+  shift.record(:bit, :gus, copy shift.swimmers[0].pose.center)
+  expect trust_of(shift, :dot) == -loss and shift.chronicle.incidents[0].venue == venue
+}
+
 test "the day stops when the cleaner starves" {
   var shift = Shift(5, :coral_head, Chronicle(), Belly(), 7)
   run(edit shift, 75)

@@ -42,7 +42,8 @@ spec fn accounted_for(before: Shift, now: Shift, done: Deed, client: Fish) -> Bo
   }
 }
 
-// The incident has every eye that's in the picture, but for the client's, and every rock and shoal.
+// The incident has every eye that's in the picture, but for the client's, and every rock and shoal
+// of the day's place.
 spec fn Shift.is_true_account(
   self,
   incident: Incident,
@@ -52,12 +53,13 @@ spec fn Shift.is_true_account(
 ) -> Bool {
   watching = @swimmers.filter(it => it.fish != client and reef.is_in_view(it.eye()))
   incident.day == @day
+    and incident.venue == @venue
     and incident.deed == deed
     and incident.client == client
     and incident.place == reef.point_of(place)
     and incident.onlookers
       == watching.map(it => Onlooker { fish: it.fish, eye: reef.point_of(it.eye()) })
-    and incident.covers == reef.shoals(@tide(), @seconds()) + reef.rocks
+    and incident.covers == reef.shoals(@tide(), @seconds()) + reef.rocks_at(@venue)
 }
 
 // The record has gained this one deed, with the reef as it stood before.

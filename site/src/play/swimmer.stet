@@ -152,8 +152,8 @@ pub spec fn Swimmer.is_unfinished(self) -> Bool {
   @skin.eaten(:parasite) < @skin.brought(:parasite) and @skin.eaten(:slime) < bites_to_bolt(@fish)
 }
 
-pub fn Swimmer.visit(self, day: Int, ending: Ending) -> Visit {
-  claim result.fish == @fish and result.day == day and result.ending == ending
+pub fn Swimmer.visit(self, day: Int, venue: Venue, ending: Ending) -> Visit {
+  claim result.fish == @fish and result.day == day and result.venue == venue and result.ending == ending
   claim result.brought == @skin.morsels.count(it => it.food == :parasite)
   claim result.picked == @skin.morsels.count(it => it.food == :parasite and it.is_eaten)
   claim result.bites == @skin.morsels.count(it => it.food == :slime and it.is_eaten)
@@ -161,6 +161,7 @@ pub fn Swimmer.visit(self, day: Int, ending: Ending) -> Visit {
   Visit {
     fish: @fish,
     day,
+    venue,
     brought: @skin.brought(:parasite),
     picked: @skin.eaten(:parasite),
     bites: @skin.eaten(:slime),

@@ -4,6 +4,7 @@ import json { Json }
 import ./fish { Fish }
 import ./incident { Deed, Incident, had_clear_view }
 import ./opinion { trust_of }
+import ./venue { Venue }
 
 pub table Ending | label: Str {
   spotless       | "Left spotless"
@@ -24,6 +25,8 @@ pub spec fn Ending.shows(self, deed: Deed) -> Bool {
 pub data Visit is Json {
   fish: Fish,
   day: Int,
+  // What was saved without this happened at the Coral Head.
+  venue: Venue = :coral_head,
   brought: Size,
   picked: Size,
   bites: Size,
@@ -67,9 +70,9 @@ pub spec fn continues(earlier: Chronicle, later: Chronicle) -> Bool {
     and (every i, incident in earlier.incidents { later.incidents[i] == incident })
 }
 
-pub spec fn adds_sound_visits(earlier: Chronicle, later: Chronicle, day: Int) -> Bool {
+pub spec fn adds_sound_visits(earlier: Chronicle, later: Chronicle, day: Int, venue: Venue) -> Bool {
   every i, visit in later.visits {
-    i < earlier.visits.size or (visit.day == day and visit.is_sound())
+    i < earlier.visits.size or (visit.day == day and visit.venue == venue and visit.is_sound())
   }
 }
 

@@ -2,6 +2,7 @@
 import json { Json }
 import ./fish { Fish }
 import ./sight { Cover, Point }
+import ./venue { Venue }
 
 pub type Impression = Int where -8 <= it <= 3
 
@@ -20,6 +21,8 @@ pub data Onlooker is Json { fish: Fish, eye: Point }
 // A deed, with where everyone and everything was at that instant.
 pub data Incident is Json {
   day: Int,
+  // What was saved without this happened at the Coral Head.
+  venue: Venue = :coral_head,
   deed: Deed,
   client: Fish,
   place: Point,

@@ -11,11 +11,12 @@ import ./title { Title }
 import ./toolbar { Toolbar }
 
 fn animate(canvas: HTMLCanvasElement) {
-  var stills = scene.Stills()
+  var stills = scene.Stills(game.attempt.today.venue)
   loop {
     now = await Window.next_frame()
     pen = brush.prepare(canvas, reef.width, reef.height) else return
-    if not stills.fit(canvas) { stills = scene.Stills() }
+    venue = game.attempt.today.venue
+    if not stills.fit(canvas, venue) { stills = scene.Stills(venue) }
     scene.draw(pen, stills, game.attempt.today, now / 1000.0)
   }
 }
