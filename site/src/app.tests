@@ -48,8 +48,10 @@ test "a visitor that's ignored at the station gives up, and the next in line get
   wait(500ms)
   expect text_of(tab, "#audience") == "Gus has 5 parasites left."
   driver.open_story_at_dusk(tab, :pia)
-  expect text_of(tab, ".visits li") == "Day 1: 0 of 5 parasites picked. Gave up waiting."
-  expect text_of(tab, ".memories button > *") == "Day 1: You kept me waiting too long. | −2 | → −2"
+  expect text_of(tab, ".visits li")
+    == "Day 1 at the Coral Head: 0 of 5 parasites picked. Gave up waiting."
+  expect text_of(tab, ".memories button > *")
+    == "Day 1 at the Coral Head: You kept me waiting too long. | −2 | → −2"
 }
 
 test "a finished day outlasts a reload" {
@@ -303,7 +305,7 @@ test "a bite is held against the cleaner by just those who were said to see it" 
     == "Gus felt it: −8. | Pia and Dot saw it: −5. | Morag had no clear view."
   tab.click(css(".home:first-of-type"))
   expect text_of(tab, "#stance, .visits li")
-    == "Shuns you | Day 1: 1 of 5 parasites picked, 1 bite. Station closed."
+    == "Shuns you | Day 1 at the Coral Head: 1 of 5 parasites picked, 1 bite. Station closed."
 }
 
 test "no run of clicks, keys and reloads breaks the page" {

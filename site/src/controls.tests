@@ -32,7 +32,7 @@ test "a double click or a double tap on a parasite picks it, and doesn't bite" {
     wait(250ms)
   }
 
-  expect visit_at_dusk(tab) == "Day 1: 1 of 5 parasites picked. Station closed."
+  expect visit_at_dusk(tab) == "Day 1 at the Coral Head: 1 of 5 parasites picked. Station closed."
 }
 
 test "clicking on and on in one place bites nobody" {
@@ -70,7 +70,8 @@ test "a double click on slime bites once" {
   tab = start_first_day()
   wait(3s)
   for _ in 0..2 { click(tab, autopilot.places_of(first_day_at(3s), :slime)[0]) }
-  expect visit_at_dusk(tab) == "Day 1: 0 of 5 parasites picked, 1 bite. Station closed."
+  expect visit_at_dusk(tab)
+    == "Day 1 at the Coral Head: 0 of 5 parasites picked, 1 bite. Station closed."
 }
 
 test "a quick click on slime that's further off is a bite" {
@@ -81,7 +82,8 @@ test "a quick click on slime that's further off is a bite" {
   click(tab, autopilot.places_of(first_day_at(3s), :parasite)[2])
   wait(400ms)
   click(tab, autopilot.places_of(first_day_at(3400ms), :slime)[2])
-  expect visit_at_dusk(tab) == "Day 1: 1 of 5 parasites picked, 1 bite. Station closed."
+  expect visit_at_dusk(tab)
+    == "Day 1 at the Coral Head: 1 of 5 parasites picked, 1 bite. Station closed."
 }
 
 test "Space repeats a click, but not after a pause of a second" {

@@ -3,6 +3,7 @@ import ./play/shift { Shift }
 import ./rules/chronicle { Visit }
 import ./rules/fish { Fish }
 import ./rules/incident { Deed, Incident }
+import ./rules/venue { Venue }
 
 pub fn signed(number: Int) -> Text {
   if number > 0 { "+{number}" } else if number < 0 { "−{-number}" } else { "0" }
@@ -15,6 +16,15 @@ pub fn names(group: [Fish]) -> Text {
   if others.is_empty() { "{last.title}" } else { "{others} and {last.title}" }
 }
 
+pub table whereabouts(venue: Venue) -> Str {
+  :coral_head => "at the Coral Head"
+  :grotto     => "in the Grotto"
+  :sandbar    => "at the Sandbar"
+}
+
+// Such as "Day 2 in the Grotto".
+pub fn occasion(day: Int, venue: Venue) -> Text { "Day {day} {whereabouts(venue)}" }
+
 // This follows "You", as in "You bit Gus".
 pub fn deed(done: Deed, client: Str) -> Text {
   match done {
@@ -26,16 +36,15 @@ pub fn deed(done: Deed, client: Str) -> Text {
 }
 
 pub fn memory(fish: Fish, incident: Incident) -> Text {
-  if incident.client == fish {
-    return "Day {incident.day}: You {deed(incident.deed, "me")}."
-  }
-
-  "Day {incident.day}: I saw how you {deed(incident.deed, incident.client.title)}."
+  when = occasion(incident.day, incident.venue)
+  if incident.client == fish { return "{when}: You {deed(incident.deed, "me")}." }
+  "{when}: I saw how you {deed(incident.deed, incident.client.title)}."
 }
 
 pub fn visit(paid: Visit) -> Text {
   bites = if paid.bites == 0 { "" } else { ", {paid.bites.with_noun("bite", "bites")}" }
-  "Day {paid.day}: {paid.picked} of {paid.brought} parasites picked{bites}. {paid.ending.label}."
+  meal = "{paid.picked} of {paid.brought} parasites picked{bites}"
+  "{occasion(paid.day, paid.venue)}: {meal}. {paid.ending.label}."
 }
 
 pub fn audience(today: Shift) -> Text? {

@@ -324,8 +324,10 @@ fn story_at_dusk(take shift: Shift, fish: Fish) -> Text {
 test "a called visitor that comes to shun the cleaner leaves, and the next in line is served" {
   var shift = second_day(:pia, -4, open_berth)
   call_forward(edit shift, :pia)
-  expect story_at_dusk(shift, :pia) == "Day 2: 0 of 4 parasites picked. Left in disgust."
-  expect story_at_dusk(shift, :zip) == "Day 2: 0 of 5 parasites picked. Sent off early."
+  expect story_at_dusk(shift, :pia)
+    == "Day 2 at the Coral Head: 0 of 4 parasites picked. Left in disgust."
+  expect story_at_dusk(shift, :zip)
+    == "Day 2 at the Coral Head: 0 of 5 parasites picked. Sent off early."
   expect trust_of(shift, :pia) == -5 and served_fish(shift) == :bertha
   expect clients(shift) == [Fish.bertha, :sunny]
 }
@@ -352,23 +354,28 @@ test "a called visitor is served if a rock hid the sending off" {
   expect trust_of(shift, :pia) == -4
   pick_clean(edit shift, :pia)
   expect trust_of(shift, :pia) == -1
-  expect story_at_dusk(shift, :pia) == "Day 2: 4 of 4 parasites picked. Left spotless."
+  expect story_at_dusk(shift, :pia)
+    == "Day 2 at the Coral Head: 4 of 4 parasites picked. Left spotless."
 }
 
 test "a called visitor is served if the sending off leaves it just short of shunning" {
   var shift = second_day(:pia, -3, open_berth)
   call_forward(edit shift, :pia)
   expect trust_of(shift, :pia) == -4 and served_fish(shift) == :pia
-  expect story_at_dusk(shift, :pia) == "Day 2: 0 of 4 parasites picked. Gave up waiting."
+  expect story_at_dusk(shift, :pia)
+    == "Day 2 at the Coral Head: 0 of 4 parasites picked. Gave up waiting."
 }
 
 test "a called visitor is served though another leaves in disgust" {
   var shift = second_day(:pia, -4, open_berth)
   call_forward(edit shift, :sunny)
   expect served_fish(shift) == :sunny
-  expect story_at_dusk(shift, :sunny) == "Day 2: 0 of 5 parasites picked. Gave up waiting."
-  expect story_at_dusk(shift, :zip) == "Day 2: 0 of 5 parasites picked. Sent off early."
-  expect story_at_dusk(shift, :pia) == "Day 2: 0 of 4 parasites picked. Left in disgust."
+  expect story_at_dusk(shift, :sunny)
+    == "Day 2 at the Coral Head: 0 of 5 parasites picked. Gave up waiting."
+  expect story_at_dusk(shift, :zip)
+    == "Day 2 at the Coral Head: 0 of 5 parasites picked. Sent off early."
+  expect story_at_dusk(shift, :pia)
+    == "Day 2 at the Coral Head: 0 of 4 parasites picked. Left in disgust."
 }
 
 test "a called local is served even if it comes to shun the cleaner" {
@@ -377,7 +384,8 @@ test "a called local is served even if it comes to shun the cleaner" {
   expect trust_of(shift, :dot) == -5
   pick_clean(edit shift, :dot)
   expect trust_of(shift, :dot) == -2
-  expect story_at_dusk(shift, :dot) == "Day 2: 4 of 4 parasites picked. Left spotless."
+  expect story_at_dusk(shift, :dot)
+    == "Day 2 at the Coral Head: 4 of 4 parasites picked. Left spotless."
 }
 
 fn would_come_tomorrow(shift: Shift, fish: Fish) -> Bool {
@@ -392,7 +400,8 @@ test "a visitor at the station doesn't leave over what it sees, and can be won b
   pick_clean(edit shift, :pia)
   run(edit shift, 75)
   expect trust_of(shift, :pia) == -2 and would_come_tomorrow(shift, :pia)
-  expect story_at_dusk(shift, :sunny) == "Day 2: 0 of 5 parasites picked. Gave up waiting."
+  expect story_at_dusk(shift, :sunny)
+    == "Day 2 at the Coral Head: 0 of 5 parasites picked. Gave up waiting."
 }
 
 test "a visitor that has left in disgust is won back by a cleaning that it sees on its way out" {
@@ -401,7 +410,8 @@ test "a visitor that has left in disgust is won back by a cleaning that it sees 
   pick_clean(edit shift, :bertha)
   expect trust_of(shift, :pia) == -4 and not clients(shift).has(:pia)
   run(edit shift, 75)
-  expect story_at_dusk(shift, :pia) == "Day 2: 0 of 4 parasites picked. Left in disgust."
+  expect story_at_dusk(shift, :pia)
+    == "Day 2 at the Coral Head: 0 of 4 parasites picked. Left in disgust."
   expect would_come_tomorrow(shift, :pia)
 }
 
@@ -445,7 +455,8 @@ test "a pick starts the 12 seconds afresh, and the visit keeps it" {
   expect served_fish(shift) == :pia
   run(edit shift, 1)
   expect served_fish(shift) == :gus
-  expect story_at_dusk(shift, :pia) == "Day 1: 1 of 5 parasites picked. Gave up waiting."
+  expect story_at_dusk(shift, :pia)
+    == "Day 1 at the Coral Head: 1 of 5 parasites picked. Gave up waiting."
 }
 
 test "a nip that's on its way as a visitor gives up takes nothing" (food: Food) {
@@ -456,7 +467,8 @@ test "a nip that's on its way as a visitor gives up takes nothing" (food: Food) 
   click(edit shift, autopilot.places_of(shift, food)[0])
   expect shift.cues.any(cue => cue.event == :missed)
   expect shift.swimmers.all(swimmer => swimmer.skin.morsels.all(it => not it.is_eaten))
-  expect story_at_dusk(shift, :pia) == "Day 1: 0 of 5 parasites picked. Gave up waiting."
+  expect story_at_dusk(shift, :pia)
+    == "Day 1 at the Coral Head: 0 of 5 parasites picked. Gave up waiting."
 }
 
 test "a local that's ignored keeps the station until dusk" {
@@ -466,7 +478,8 @@ test "a local that's ignored keeps the station until dusk" {
     expect served_fish(shift) == :gus and shift.swimmers[0].patience_left() is none
   }
 
-  expect story_at_dusk(shift, :gus) == "Day 1: 0 of 5 parasites picked. Station closed."
+  expect story_at_dusk(shift, :gus)
+    == "Day 1 at the Coral Head: 0 of 5 parasites picked. Station closed."
 }
 
 // Nips a fish or a morsel, whatever that fish is doing. Slime is rarer, since it empties the line.

@@ -4,6 +4,7 @@ import ../driver { text_of }
 import ../play/career { Career }
 import ../play/players
 import ../rules/samples
+import ../rules/venue { Venue }
 
 with test_tabs, Easel = driver.NoPaint {}
 
@@ -38,7 +39,8 @@ test "the last evening gives a verdict and a score" {
 
 test "going back to a moment shows who knew of it, and the trust as it then stood" {
   tab = driver.open_second_evening()
-  expect text_of(tab, "#when, #deed") == "Day 2 · moment 5 of 5 | You picked Dot clean"
+  expect text_of(tab, "#when, #deed")
+    == "Day 2 at the Coral Head · moment 5 of 5 | You picked Dot clean"
   expect tab.is_disabled("Later")
   tab.type("Moment", "3")
   expect text_of(tab, "#deed, .account li")
@@ -55,10 +57,11 @@ test "a replay runs from the first moment to the last, unless the player steps i
   expect text_of(tab, "#deed") == "You kept Zip waiting too long"
   tab.click("Later")
   wait(10s)
-  expect text_of(tab, "#when") == "Day 1 · moment 2 of 5"
+  expect text_of(tab, "#when") == "Day 1 at the Coral Head · moment 2 of 5"
   tab.click("Replay")
   wait(10s)
-  expect text_of(tab, "#when") == "Day 2 · moment 5 of 5" and tab.is_visible("Replay")
+  expect text_of(tab, "#when") == "Day 2 at the Coral Head · moment 5 of 5"
+    and tab.is_visible("Replay")
 }
 
 test "the evening follows a new game that another tab starts" {
@@ -75,13 +78,14 @@ test "a fish's story lists its own visits, and only what it felt or saw" {
   tab.click("Gus +3")
   expect text_of(tab, "#who, #stance") == "Gus, a local grouper | Curious"
   expect text_of(tab, ".visits li")
-    == "Day 1: 5 of 5 parasites picked. Left spotless. | Day 2: 0 of 6 parasites picked. Station closed."
-  expect text_of(tab, ".memories span") == "Day 1: You picked me clean."
+    == "Day 1 at the Coral Head: 5 of 5 parasites picked. Left spotless. | Day 2 at the Coral Head: 0 of 6 parasites picked. Station closed."
+  expect text_of(tab, ".memories span") == "Day 1 at the Coral Head: You picked me clean."
 
   tab.click("Pia −7")
-  expect text_of(tab, ".visits li") == "Day 2: 2 of 5 parasites picked, 1 bite. Bolted."
+  expect text_of(tab, ".visits li")
+    == "Day 2 at the Coral Head: 2 of 5 parasites picked, 1 bite. Bolted."
   expect text_of(tab, ".memories button > *")
-    == "Day 1: I saw how you picked Gus clean. | +1 | → +1 | Day 2: You bit me. | −8 | → −7"
+    == "Day 1 at the Coral Head: I saw how you picked Gus clean. | +1 | → +1 | Day 2 at the Coral Head: You bit me. | −8 | → −7"
   tab.click(css(".memories li:last-child button"))
   expect text_of(tab, "#deed") == "You bit Pia"
 }
@@ -126,9 +130,39 @@ test "a saved game keeps its history as it is, even with two visits by a fish in
   tab.click("Continue your game")
   tab.click("Pia 0")
   expect text_of(tab, ".visits li")
-    == "Day 2: 0 of 4 parasites picked. Left in disgust. | Day 2: 4 of 4 parasites picked. Left spotless."
+    == "Day 2 at the Coral Head: 0 of 4 parasites picked. Left in disgust. | Day 2 at the Coral Head: 4 of 4 parasites picked. Left spotless."
   tab.click("Start day 3")
   expect text_of(tab, "#day") == "Day 3 of 5"
+}
+
+test "each visit, memory and moment names its place" {
+  set_time_limit(2m)
+  route = [Venue.grotto, :sandbar, :coral_head, :coral_head]
+  tab = driver.open_saved(players.play(2, :honest, 48, days: 3, route: route))
+  tab.click("Continue your game")
+  expect text_of(tab, "#when").starts_with("Day 3 at the Sandbar · moment")
+  tab.click(css(".home:first-of-type"))
+  occasions = "Day 1 at the Coral Head, Day 2 in the Grotto, Day 3 at the Sandbar"
+  expect tab.texts(css(".visits li")).map(it => Text(it.cut(':').0)).join(", ") == occasions
+  felt = tab.texts(css(".memories span")).filter(it => it.ends_with("You picked me clean."))
+  expect felt.map(it => Text(it.cut(':').0)).join(", ") == occasions
+}
+
+test "a game that was saved before there were places has its days at the Coral Head" {
+  tab = driver.open_saved(Career(7))
+  saved = `{"career":{"seed":7,"days":2,"belly":{"crumbs":315000},"chronicle":{"incidents":[`
+    + `{"day":2,"deed":"cleaned","client":"pia","place":{"x":576,"y":374},"onlookers":[],`
+    + `"covers":[{"center":{"x":352,"y":522},"radius":36}]}],"visits":[`
+    + `{"fish":"pia","day":2,"brought":5,"picked":5,"bites":0,"ending":"spotless"}]}},`
+    + `"best_score":700}`
+  tab.store(:local, "cleaning-station", saved)
+  tab.reload()
+  tab.click("Continue your game")
+  expect text_of(tab, "#when") == "Day 2 at the Coral Head · moment 1 of 1"
+  expect tab.is_visible("Sunny 0")
+  tab.click("Pia +3")
+  expect text_of(tab, ".visits li")
+    == "Day 2 at the Coral Head: 5 of 5 parasites picked. Left spotless."
 }
 
 test "tomorrow's line has the keenest first, and says who will stay away" {

@@ -61,7 +61,7 @@ pub view Moments(incidents: List<Incident>, edit shown: Int) {
         <Icon name={icons.chevron_right}/>
       </button>
       <span id="when" class="muted">
-        "Day {incident.day} · moment {@shown} of {incidents.size}"
+        "{wording.occasion(incident.day, incident.venue)} · moment {@shown} of {incidents.size}"
       </span>
       <button class="end" on.click={@is_replaying = not @is_replaying}>
         if @is_replaying { "Stop" } else { "Replay" }
