@@ -14,21 +14,16 @@ import ./tones
 
 pub fn draw(pen: Pen, incident: Incident) {
   place = reef.place_of(incident.place)
+  rocks = reef.rocks_at(incident.venue)
   scenery.draw_backdrop(pen)
+  for rock in incident.covers.filter(it => rocks.has(it)) { cover.draw_rock(pen, rock) }
   for onlooker in incident.onlookers {
     is_cross = incident.impression_on(onlooker.fish) < 0
     client.draw(pen, onlooker.fish, onlooker_pose(onlooker), place, is_cross: is_cross)
   }
 
   client.draw(pen, incident.client, client_pose(incident), place, is_cross: incident.deed.felt < 0)
-  for obstacle in incident.covers {
-    if reef.rocks_at(incident.venue).has(obstacle) {
-      cover.draw_rock(pen, obstacle)
-    } else {
-      cover.draw_shoal(pen, obstacle, 0.0)
-    }
-  }
-
+  for shoal in incident.covers.filter(it => not rocks.has(it)) { cover.draw_shoal(pen, shoal, 0.0) }
   sightlines.draw(pen, incident, weight: 2.4)
   for onlooker in incident.onlookers {
     // A fish may be half out of the picture, but its name is kept inside.

@@ -15,39 +15,34 @@ import ./scenery
 import ./sightlines
 import ./signs
 
-// The parts of the picture that never move. Painting them just once nearly halves the time of a
-// frame.
-pub type Stills { venue: Venue, back: HTMLCanvasElement, front: HTMLCanvasElement }
+// The part of the picture that never moves. Painting it just once nearly halves the time of a
+// frame. The rocks are in it, so they're behind every fish and never cover a client.
+pub type Still { venue: Venue, canvas: HTMLCanvasElement }
 
-pub fn Stills.new(venue: Venue) -> Stills {
-  stills = Stills {
-    venue,
-    back: document.create_element("canvas"),
-    front: document.create_element("canvas"),
-  }
-
-  if brush.prepare(stills.back, reef.width, reef.height) is some(pen) { scenery.draw_backdrop(pen) }
-  if brush.prepare(stills.front, reef.width, reef.height) is some(pen) {
-    for rock in reef.rocks_at(venue) { cover.draw_rock(pen, rock) }
-    scenery.draw_corals(pen)
-  }
-
-  stills
+pub fn Still.new(venue: Venue) -> Still {
+  canvas = document.create_element("canvas")
+  if brush.prepare(canvas, reef.width, reef.height) is some(pen) { draw_still(pen, venue) }
+  Still { venue, canvas }
 }
 
-pub fn Stills.fit(self, canvas: HTMLCanvasElement, venue: Venue) -> Bool {
-  @back.width == canvas.width and @venue == venue
+pub fn Still.fits(self, canvas: HTMLCanvasElement, venue: Venue) -> Bool {
+  @canvas.width == canvas.width and @venue == venue
+}
+
+fn draw_still(pen: Pen, venue: Venue) {
+  scenery.draw_backdrop(pen)
+  for rock in reef.rocks_at(venue) { cover.draw_rock(pen, rock) }
+  scenery.draw_corals(pen)
 }
 
 // `seconds` only moves things that don't affect the game, such as the seagrass.
-pub fn draw(pen: Pen, stills: Stills, today: Shift, seconds: F64) {
-  stamp(pen, stills.back)
+pub fn draw(pen: Pen, still: Still, today: Shift, seconds: F64) {
+  stamp(pen, still.canvas)
   scenery.draw_plankton(pen, seconds)
   for swimmer in today.swimmers.sorted_by(swimmer => swimmer.pose.scale) {
     draw_swimmer(pen, today, swimmer, seconds)
   }
 
-  stamp(pen, stills.front)
   for shoal in reef.shoals(today.tide(), today.seconds()) { cover.draw_shoal(pen, shoal, seconds) }
   scenery.draw_swaying(pen, seconds)
   draw_dusk(pen, F64(today.ticks) / F64(ticks_per_day))

@@ -11,13 +11,13 @@ import ./title { Title }
 import ./toolbar { Toolbar }
 
 fn animate(canvas: HTMLCanvasElement) {
-  var stills = scene.Stills(game.attempt.today.venue)
+  var still = scene.Still(game.attempt.today.venue)
   loop {
     now = await Window.next_frame()
     pen = brush.prepare(canvas, reef.width, reef.height) else return
     venue = game.attempt.today.venue
-    if not stills.fit(canvas, venue) { stills = scene.Stills(venue) }
-    scene.draw(pen, stills, game.attempt.today, now / 1000.0)
+    if not still.fits(canvas, venue) { still = scene.Still(venue) }
+    scene.draw(pen, still, game.attempt.today, now / 1000.0)
   }
 }
 

@@ -5,6 +5,7 @@ import ../driver { first_day_at, start_first_day }
 import ../play/autopilot
 import ../play/reef { Vector, at }
 import ../play/shift { Shift }
+import ../rules/sight
 
 with test_tabs
 
@@ -60,6 +61,29 @@ test "each parasite is drawn where it can be nipped, until it's eaten" {
   driver.point(tab, at(640.0, 100.0))
   wait(1500ms)
   expect parasites_drawn(tab, 5s) == [true, false, true, true, true]
+}
+
+test "a client that swims past a rock is drawn in front of it" {
+  set_time_limit(2m)
+  tab = start_first_day()
+  var twin = first_day_at(4s)
+  wait(4s)
+  tab.set_frame_rate(20)
+
+  // Morag comes from behind the tall rocks, and her parasites cross them on her way.
+  click_in_both(tab, edit twin, copy twin.swimmers[3].pose.center)
+  var over_rocks = List<Vector>()
+  while over_rocks.is_empty() {
+    wait(50ms)
+    for _ in 0..3 { twin.step() }
+    morag = twin.swimmers[3]
+    parasites = morag.skin.morsels.filter(it => it.food == :parasite).map(it => morag.place_of(it))
+    over_rocks = parasites.filter(place => {
+      not sight.is_clear(reef.point_of(place), reef.point_of(place), reef.rocks_at(:coral_head))
+    })
+  }
+
+  expect color_of(tab, over_rocks[0]) == TestColor { r: 242, g: 37, b: 95, a: 255 }
 }
 
 test "only a fish that can see the wrasse has a bright eye over it" {
