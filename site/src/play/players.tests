@@ -1,5 +1,8 @@
 // Players with different morals, who play whole games for the tests.
+import ../rules/belly { Belly }
+import ../rules/fish { Fish }
 import ../rules/opinion
+import ../rules/samples
 import ../rules/venue { Venue }
 import ./attempt { Attempt }
 import ./autopilot
@@ -55,6 +58,23 @@ pub fn play(
   while game.next_day() is some(day) and day <= days {
     venue = if day == 1 { Venue.coral_head } else { route[day - 2] }
     game = play_day(game, habit, pace, again: again, venue: venue).evening()
+  }
+
+  game
+}
+
+pub fn belly_at(percent: Int) -> Belly {
+  var belly = Belly()
+  while belly.percent() < percent { belly.fill(:slime) }
+  while belly.percent() > percent { belly.burn_for_a_tick(:calm, :coral_head) }
+  belly
+}
+
+// It's dusk on day 2. Gus is wary, and the other eight shun the station.
+pub fn shunned(belly: Int) -> Career {
+  var game = Career { ..Career(7), days: 2, belly: belly_at(belly) }
+  for fish in Fish.all[..9] {
+    game.chronicle.add_incident(samples.incident(if fish == :gus { :ignored } else { :bit }, fish))
   }
 
   game

@@ -1,0 +1,38 @@
+// What the player is told about a place before choosing it.
+import ../rules/belly { Food }
+import ../rules/fish { Fish }
+import ../rules/line
+import ../rules/opinion { opinion_of }
+import ../rules/tide { Day, Tide }
+import ../rules/venue { Venue }
+import ./career { Career }
+
+// `food` is how much of a full belly of 100 the clients' parasites would fill, and `burn` is how
+// much the day takes.
+pub data Card { key venue: Venue, clients: List<Fish>, food: Int, burn: Int, would_starve: Bool }
+
+pub fn Card.of(morning: Career, day: Day, venue: Venue) -> Card {
+  claim result.venue == venue
+  claim result.clients == line.clients(day, venue, morning.chronicle.incidents)
+
+  // It warns just when every parasite, and every bite that the clients would stand, isn't enough.
+  claim result.would_starve
+    == (morning.belly.percent()
+        + result.food
+        + result.clients.sum(fish => if fish.is_local() { 20 } else { 10 })
+      <= result.burn)
+
+  (past, tide) = (morning.chronicle.incidents, Tide.on(day))
+  clients = line.clients(day, venue, past)
+  parasites = clients.sum(fish => Int(venue.parasites(opinion_of(fish, past), tide)))
+  bites = clients.sum(fish => if fish.is_local() { 2 } else { 1 })
+  (food, burn) = (parasites * Food.parasite.worth, venue.hunger(tide))
+  most = morning.belly.percent() + food + bites * Food.slime.worth
+  Card { venue, clients, food, burn, would_starve: most <= burn }
+}
+
+// There's no choice for day 1, or once the game is over.
+pub fn cards_for(morning: Career) -> List<Card> {
+  day = morning.next_day() else return []
+  if day == 1 { [] } else { Venue.all.map(venue => Card.of(morning, day, venue)) }
+}
