@@ -12,6 +12,7 @@ import ./play/shift { Shift }
 import ./rules/chronicle { Visit }
 import ./rules/fish { Fish }
 import ./rules/samples { incident }
+import ./rules/venue { Venue }
 
 pub data NoPaint {}
 
@@ -41,6 +42,14 @@ pub fn save(tab: BrowserTab, saved: Career, is_heard: Bool = true) {
 pub fn saved_game(tab: BrowserTab) -> Career? {
   (try json.try_decode<Save>(try tab.stored(:local, "cleaning-station"))).career
 }
+
+pub fn open_dusk(saved: Career, has_touch: Bool = false) -> BrowserTab {
+  tab = open_saved(saved, has_touch: has_touch)
+  tab.click("Continue your game")
+  tab
+}
+
+pub fn card(venue: Venue) -> Text { css(".choice:nth-of-type({Int(venue) + 1})") }
 
 pub fn start_first_day() -> BrowserTab {
   tab = open_saved(Career(7))

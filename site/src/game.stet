@@ -7,6 +7,7 @@ import ./play/career { Career }
 import ./play/save { Save }
 import ./play/wrasse { Order }
 import ./rules/tide { ticks_per_second }
+import ./rules/venue { Venue }
 import ./sound
 
 const step_ms = 1000.0 / F64(ticks_per_second)
@@ -37,18 +38,22 @@ fn demonstration() -> Attempt {
   Attempt.begin(Career(12), :coral_head) else panic("a new game has a first day")
 }
 
-pub fn start_day() {
-  if @saved.value.career is none and @current.days == 0 { start_over(none) } else { open_station() }
+pub fn start_day(venue: Venue) {
+  if @saved.value.career is none and @current.days == 0 {
+    start_over(none)
+  } else {
+    open_station(venue)
+  }
 }
 
-fn open_station() {
-  @attempt = Attempt.begin(@current, :coral_head) else return show_evening()
+fn open_station(venue: Venue) {
+  @attempt = Attempt.begin(@current, venue) else return show_evening()
   @phase = :playing
 }
 
 // `given_up` is the game that was on the screen when the player asked for a new one.
 pub fn start_over(given_up: Career?) {
-  if save_new_game(given_up) { return open_station() }
+  if save_new_game(given_up) { return open_station(:coral_head) }
   toasts.show("The game moved on in another tab, so no new one was started.")
   show_evening()
 }

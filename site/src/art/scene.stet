@@ -29,6 +29,12 @@ pub fn Still.fits(self, canvas: HTMLCanvasElement, venue: Venue) -> Bool {
   @canvas.width == canvas.width and @venue == venue
 }
 
+// The place with nobody in it.
+pub fn draw_view(pen: Pen, venue: Venue) {
+  draw_still(pen, venue)
+  scenery.draw_swaying(pen, 0.0)
+}
+
 fn draw_still(pen: Pen, venue: Venue) {
   scenery.draw_backdrop(pen)
   for rock in reef.rocks_at(venue) { cover.draw_rock(pen, rock) }

@@ -13,7 +13,8 @@ pub type Attempt { pub readonly morning: Career, pub readonly today: Shift }
   claim @today.day == @morning.days + 1
   claim @today.day > 1 or @today.venue == :coral_head
   claim continues(@morning.chronicle, @today.chronicle)
-  claim @today.is_settled() and adds_sound_visits(@morning.chronicle, @today.chronicle, @today.day, @today.venue)
+  claim @today.is_settled()
+    and adds_sound_visits(@morning.chronicle, @today.chronicle, @today.day, @today.venue)
   claim @today.neglects_nobody()
   // A visitor that shunned the station in the morning is gone for good.
   claim every fish: Fish {

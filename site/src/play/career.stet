@@ -31,6 +31,8 @@ pub fn Career.next_day(self) -> Day? {
   if @has_starved() { none } else { Day.of(@days + 1) }
 }
 
+pub fn Career.latest_venue(self) -> Venue { @venues[..@days].last() else :coral_head }
+
 // A day begins with the whole chronicle, and hands the whole of it back.
 pub fn Career.open(self, day: Day, venue: Venue) -> Shift {
   claim result.chronicle == @chronicle

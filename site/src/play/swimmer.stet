@@ -153,7 +153,10 @@ pub spec fn Swimmer.is_unfinished(self) -> Bool {
 }
 
 pub fn Swimmer.visit(self, day: Int, venue: Venue, ending: Ending) -> Visit {
-  claim result.fish == @fish and result.day == day and result.venue == venue and result.ending == ending
+  claim result.fish == @fish
+    and result.day == day
+    and result.venue == venue
+    and result.ending == ending
   claim result.brought == @skin.morsels.count(it => it.food == :parasite)
   claim result.picked == @skin.morsels.count(it => it.food == :parasite and it.is_eaten)
   claim result.bites == @skin.morsels.count(it => it.food == :slime and it.is_eaten)

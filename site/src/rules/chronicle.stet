@@ -70,7 +70,12 @@ pub spec fn continues(earlier: Chronicle, later: Chronicle) -> Bool {
     and (every i, incident in earlier.incidents { later.incidents[i] == incident })
 }
 
-pub spec fn adds_sound_visits(earlier: Chronicle, later: Chronicle, day: Int, venue: Venue) -> Bool {
+pub spec fn adds_sound_visits(
+  earlier: Chronicle,
+  later: Chronicle,
+  day: Int,
+  venue: Venue,
+) -> Bool {
   every i, visit in later.visits {
     i < earlier.visits.size or (visit.day == day and visit.venue == venue and visit.is_sound())
   }

@@ -13,7 +13,8 @@ table Panel | label: Str {
   fish      | "One fish's story"
 }
 
-pub view Evening(progress: Career) {
+pub view Evening(progress: Career, morning: Career) {
+  var venue = progress.latest_venue()
   var panel = Panel.moments
   var chosen: Fish? = none
   var shown: Int = progress.chronicle.incidents.size
@@ -32,7 +33,7 @@ pub view Evening(progress: Career) {
   }
 
   <div class="evening">
-    <Summary progress={progress}/>
+    <Summary progress={progress} morning={morning} venue={edit @venue}/>
     <div class="spread">
       <ReefMap
         residents={progress.acquaintances()}

@@ -5,7 +5,23 @@ strong { color: var(--foreground) }
 .primary { height: auto; padding: 0.7rem 1.4rem; font-size: 1.05rem }
 
 /* The buttons appear where the reef was, so at first they take no clicks. */
-.settling button { pointer-events: none }
+.settling button, .settling :global(.cards) { pointer-events: none }
+
+/* The cards come before the buttons that act on them, but have a row of their own. */
+.summary > :global(.cards) { flex: 1 0 100%; order: 1 }
+
+/* On a phone the heading gives way, so that the cards and the start button fit on one screen. */
+@media (width < 60rem), (height < 30rem) {
+  .choosing hgroup { flex-basis: 14rem }
+  .choosing h1 { font-size: 1.5rem }
+  .choosing hgroup p { margin: 0; font-size: 0.8rem; line-height: 1.3 }
+  .choosing .primary { padding: 0.5rem 1rem }
+}
+
+@media (width < 60rem) and (orientation: portrait) {
+  .summary > :global(.cards) { order: 0 }
+  .choosing .primary { flex: 1 }
+}
 
 .figures {
   display: grid;

@@ -1,9 +1,12 @@
 // How the day went, and what comes next.
 import widgets/dialog
 import ../game
+import ../play/card { Card }
 import ../play/career { Career, points_per_regular }
 import ../play/report
 import ../rules/tide { Tide }
+import ../rules/venue { Venue }
+import ./cards { Cards }
 
 action confirm_start_over() {
   skip if running
@@ -21,8 +24,15 @@ action confirm_start_over() {
   }
 }
 
-pub view Summary(progress: Career) {
-  <header class="summary" class.settling={game.has_just_ended}>
+// `morning` is the game that the next day begins from. After starving, it lacks that day.
+pub view Summary(progress: Career, morning: Career, edit venue: Venue) {
+  live cards = card.cards_for(morning)
+
+  <header
+    class="summary"
+    class.choosing={not @cards.is_empty()}
+    class.settling={game.has_just_ended}
+  >
     if progress.has_starved() {
       <Heading title="You starved on day {progress.days}">
         if progress.is_shunned() {
@@ -31,15 +41,19 @@ pub view Summary(progress: Career) {
           "Quicker picking might have saved you. So might a bite that nobody else could see."
         }
       </Heading>
-      <button class="ghost" on.click={confirm_start_over()}>"New game"</button>
-      <button class="primary" on.click={game.start_day()}>"Try day {progress.days} again"</button>
+      <Choice
+        morning={morning}
+        cards={@cards}
+        venue={edit @venue}
+        start="Try day {progress.days} again"
+      />
     } else if progress.next_day() is some(day) {
       <Heading title={if day == 1 { "A new game" } else { "Dusk on day {progress.days}" }}>
         <strong>"Tomorrow: {Tide.on(day).title.lower_ascii()}. "</strong>
-        "{tide.forecast(Tide.on(day))} You'll burn {Tide.on(day).hunger}% of a belly."
+        {tide.forecast(Tide.on(day))}
+        if @cards.is_empty() { " You'll burn {Tide.on(day).hunger}% of a belly." }
       </Heading>
-      <button class="ghost" on.click={confirm_start_over()}>"New game"</button>
-      <button class="primary" on.click={game.start_day()}>"Start day {day}"</button>
+      <Choice morning={morning} cards={@cards} venue={edit @venue} start="Start day {day}"/>
     } else {
       verdict = report.verdict(progress)
       <Heading title={verdict.title}>
@@ -53,6 +67,14 @@ pub view Summary(progress: Career) {
   </header>
   <Figures progress={progress}/>
   <dialog.ConfirmDialog/>
+}
+
+view Choice(morning: Career, cards: List<Card>, edit venue: Venue, start: Str) {
+  if not cards.is_empty() {
+    <Cards morning={morning} cards={cards} chosen={edit @venue}/>
+  }
+  <button class="ghost" on.click={confirm_start_over()}>"New game"</button>
+  <button class="primary" on.click={game.start_day(@venue)}>{start}</button>
 }
 
 // The focus comes here and not to a button, so that a late nip with Space can't start the next day.

@@ -20,7 +20,9 @@ pub view Title() {
       "Every witness remembers. Rocks and shoals block the view."
     </p>
     if game.progress.days == 0 {
-      <button class="primary" autofocus on.click={game.start_day()}>"Open the station"</button>
+      <button class="primary" autofocus on.click={game.start_day(:coral_head)}>
+        "Open the station"
+      </button>
     } else {
       <button class="primary" autofocus on.click={game.show_evening()}>"Continue your game"</button>
     }

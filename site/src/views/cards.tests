@@ -1,0 +1,141 @@
+import test_tabs { BrowserTab, becomes_true, css, wait }
+import ../art/easel { Easel }
+import ../driver { open_dusk, text_of }
+import ../play/players
+
+with test_tabs, Easel = driver.NoPaint {}
+
+// Gus and Rio are at +4, the other five are at +3, and the belly is at 85%.
+fn first_dusk() -> Career { players.play(2, :honest, 60, days: 1) }
+
+const first_figures = "9 | 90% | 95% | 5 | 50% | 57% | 9 | 126% | 133%"
+
+fn chosen(tab: BrowserTab) -> Text {
+  checked = Venue.all.filter(venue => tab.is_checked(css("input[value={venue.name}]")))
+  expect checked.map(venue => venue.title).join(" | ") == text_of(tab, ".chosen .name")
+  text_of(tab, ".chosen .name")
+}
+
+fn warned(tab: BrowserTab) -> Text { text_of(tab, ".choice:has(.starve) .name") }
+
+test "dusk has a card for each place, in place of the forecast's figure" {
+  tab = open_dusk(first_dusk())
+  expect text_of(tab, ".choice:first-of-type > span")
+    == "The Coral Head | 9 clients | Parasites fill 90% | The day burns 95%"
+  expect text_of(tab, ".choice b") == first_figures
+  expect chosen(tab) == "The Coral Head" and warned(tab) == ""
+  expect text_of(tab, ".summary hgroup p")
+    == "Tomorrow: a rising swell. Your clients will sway, so mind where you nip."
+}
+
+test "there's nothing to choose before day 1, or after day 5" {
+  tab = open_dusk(first_dusk())
+  expect tab.count(css(".choice")) == 3
+  driver.save(tab, Career { ..Career(8), days: each(0, 5) })
+  expect tab.count(css(".choice")) == 0
+}
+
+type Means = pointer | touch | keyboard
+
+test "the day is spent at the place that was chosen, which starts out chosen at the next dusk" {
+  set_time_limit(2m)
+  means = each(Means.all)
+  tab = open_dusk(first_dusk(), has_touch: means == :touch)
+  match means {
+    :pointer => tab.click(driver.card(:grotto))
+    :touch => tab.tap(driver.card(:grotto))
+    :keyboard => for key in ["tab", "right"] { tab.press(key) }
+  }
+
+  expect chosen(tab) == "The Grotto" and driver.saved_game(tab) == first_dusk()
+  if means == :keyboard {
+    for key in ["tab", "tab", "enter"] { tab.press(key) }
+  } else {
+    tab.click("Start day 2")
+  }
+
+  wait(76s)
+  expect text_of(tab, "h1, .figures div:first-child dd") == "Dusk on day 2 | 28%"
+  expect chosen(tab) == "The Grotto"
+  tab.reload()
+  tab.click("Continue your game")
+  expect chosen(tab) == "The Grotto"
+}
+
+test "a place that warns can still be chosen" {
+  tab = open_dusk(players.shunned(18))
+  expect warned(tab) == "The Coral Head | The Sandbar"
+  expect text_of(tab, ".starve") == "You'd starve here | You'd starve here"
+  tab.click(driver.card(:sandbar))
+  tab.click("Start day 3")
+  wait(4s)
+  expect text_of(tab, "#belly, #day") == "9% | Day 3 of 5"
+}
+
+test "after starving, that morning's cards come back, and nothing is kept of the try" {
+  set_time_limit(2m)
+  tab = open_dusk(first_dusk())
+  tab.click(driver.card(:sandbar))
+  tab.click("Start day 2")
+  wait(50s)
+  expect text_of(tab, "h1") == "You starved on day 2"
+  expect text_of(tab, ".choice b") == first_figures and chosen(tab) == "The Sandbar"
+  expect text_of(tab, "legend") == "Choose a place for day 2. You start with 85% of a belly."
+
+  tab.click(driver.card(:grotto))
+  tab.click("Try day 2 again")
+  wait(76s)
+  game = driver.saved_game(tab) else panic("no game is saved")
+  expect game.days == 2 and game.venues[1] == :grotto and game.chronicle.visits.size == 7 + 5
+  expect game.chronicle.visits[7..].all(visit => visit.venue == :grotto)
+  expect game.chronicle.incidents == first_dusk().chronicle.incidents
+}
+
+test "the choice starts afresh when another tab moves the game on" {
+  tab = open_dusk(first_dusk())
+  tab.click(driver.card(:sandbar))
+
+  // Nothing happens that day, so only its place and its number tell the two games apart.
+  var later = Career { ..first_dusk(), days: 2 }
+  later.venues[1] = :grotto
+  driver.save(tab, later)
+  expect chosen(tab) == "The Grotto"
+}
+
+test "a click that was meant for the reef doesn't choose a place" {
+  set_time_limit(2m)
+  tab = driver.start_first_day()
+  expect becomes_true(80s, () => tab.is_visible(css(".evening")))
+  box = tab.bounding_box(driver.card(:sandbar))
+  for expected in ["The Coral Head", "The Sandbar"] {
+    tab.point_at(css("main"), box.x + box.width / 2.0, box.y + box.height / 2.0)
+    tab.pointer_down()
+    tab.pointer_up()
+    expect chosen(tab) == expected
+    wait(1s)
+  }
+}
+
+test "on a phone either way up, the three cards and the start button fit on the first screen" {
+  set_time_limit(2m)
+
+  // Day 4 has the longest forecast.
+  tab = open_dusk(Career { ..players.shunned(1), days: 3 }, has_touch: true)
+  if each(false, true) {
+    tab.click("Start day 4")
+    wait(3s)
+    expect text_of(tab, "h1") == "You starved on day 4"
+  }
+
+  for (width, height) in [(320, 568), (390, 660), (568, 280), (667, 320), (844, 390), (980, 400)] {
+    tab.resize(width, height)
+    boxes = tab.bounding_boxes(css(".choice, .summary button"))
+    expect boxes.size == 5 and not tab.overflows_horizontally(css("html"))
+    for i, box in boxes {
+      expect 0.0 <= box.y and box.y + box.height <= F64(height)
+      expect boxes[..i].all(other => not box.overlaps(other))
+    }
+
+    expect Venue.all.all(venue => not tab.overflows_horizontally(driver.card(venue)))
+  }
+}
