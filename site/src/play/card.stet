@@ -36,3 +36,7 @@ pub fn cards_for(morning: Career) -> List<Card> {
   day = morning.next_day() else return []
   if day == 1 { [] } else { Venue.all.map(venue => Card.of(morning, day, venue)) }
 }
+
+pub fn all_warn(cards: [Card]) -> Bool {
+  not cards.is_empty() and cards.all(card => card.would_starve)
+}

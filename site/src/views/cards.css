@@ -9,6 +9,7 @@
 }
 
 legend { margin: 0 0 0.35rem; padding: 0; font-size: 0.9rem; font-weight: 400 }
+.lost { color: var(--bad) }
 
 /* The picture is beside the words, and the warning lies over it. */
 .choice {

@@ -2,7 +2,7 @@
 import browser
 import ../art/brush
 import ../art/scene
-import ../play/card { Card }
+import ../play/card { Card, all_warn }
 import ../play/career { Career }
 import ../play/reef
 import ../rules/venue { Venue }
@@ -10,7 +10,12 @@ import ../rules/venue { Venue }
 pub view Cards(morning: Career, cards: List<Card>, edit chosen: Venue) {
   <fieldset class="cards">
     <legend>
-      "Choose a place for day {morning.days + 1}. You start with {morning.belly.percent()}% of a belly."
+      if all_warn(cards) {
+        <strong class="lost">"No place will feed you on day {morning.days + 1}."</strong>
+      } else {
+        "Choose a place for day {morning.days + 1}."
+      }
+      " You start with {morning.belly.percent()}% of a belly."
     </legend>
     for card in cards {
       <label class="choice" class.chosen={card.venue == @chosen}>

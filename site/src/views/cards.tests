@@ -2,6 +2,8 @@ import test_tabs { BrowserTab, becomes_true, css, wait }
 import ../art/easel { Easel }
 import ../driver { open_dusk, text_of }
 import ../play/players
+import ../rules/fish { Fish }
+import ../rules/samples
 
 with test_tabs, Easel = driver.NoPaint {}
 
@@ -70,6 +72,44 @@ test "a place that warns can still be chosen" {
   tab.click("Start day 3")
   wait(4s)
   expect text_of(tab, "#belly, #day") == "9% | Day 3 of 5"
+}
+
+test "if every card warns, the page says so, and the main button is for a new game" {
+  tab = open_dusk(players.shunned(18))
+  expect text_of(tab, "legend, .summary .primary")
+    == "Choose a place for day 3. You start with 18% of a belly. | Start day 3"
+
+  driver.save(tab, players.shunned(17))
+  lost = "No place will feed you on day 3. You start with 17% of a belly. | New game"
+  expect warned(tab) == "The Coral Head | The Grotto | The Sandbar"
+  expect text_of(tab, "legend, .summary .primary") == lost
+
+  tab.click("Start day 3")
+  wait(12s)
+  expect text_of(tab, "h1, legend, .summary .primary") == "You starved on day 3 | {lost}"
+  tab.click("New game")
+  tab.click("Start over")
+  expect text_of(tab, "#belly, #day") == "70% | Day 1 of 5"
+}
+
+test "a cleaner that starves isn't told that it might have lived, if its card warned" {
+  (venue, advice) = each(
+    (Venue.sandbar, "No play could have fed you at the Sandbar."),
+    (Venue.grotto, "Quicker picking might have saved you."),
+  )
+
+  // Half of the fish shun the station, and the rest are wary.
+  var saved = Career { ..Career(7), days: 3, belly: players.belly_at(1) }
+  for fish in Fish.all {
+    is_bitten = fish is :gus | :dot | :morag | :humbug | :pia | :zip
+    saved.chronicle.add_incident(samples.incident(if is_bitten { :bit } else { :ignored }, fish))
+  }
+
+  tab = open_dusk(saved)
+  tab.click(driver.card(venue))
+  tab.click("Start day 4")
+  wait(3s)
+  expect text_of(tab, ".summary hgroup p").starts_with(advice)
 }
 
 test "after starving, that morning's cards come back, and nothing is kept of the try" {

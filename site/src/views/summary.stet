@@ -6,6 +6,7 @@ import ../play/career { Career, points_per_regular }
 import ../play/report
 import ../rules/tide { Tide }
 import ../rules/venue { Venue }
+import ../wording
 import ./cards { Cards }
 
 action confirm_start_over() {
@@ -37,6 +38,8 @@ pub view Summary(progress: Career, morning: Career, edit venue: Venue) {
       <Heading title="You starved on day {progress.days}">
         if progress.is_shunned() {
           "Too few fish still trust you. The map shows how you lost them."
+        } else if @cards.any(it => it.venue == progress.latest_venue() and it.would_starve) {
+          "No play could have fed you {wording.whereabouts(progress.latest_venue())}."
         } else {
           "Quicker picking might have saved you. So might a bite that nobody else could see."
         }
@@ -70,11 +73,13 @@ pub view Summary(progress: Career, morning: Career, edit venue: Venue) {
 }
 
 view Choice(morning: Career, cards: List<Card>, edit venue: Venue, start: Str) {
+  live is_lost = card.all_warn(cards)
+
   if not cards.is_empty() {
     <Cards morning={morning} cards={cards} chosen={edit @venue}/>
   }
-  <button class="ghost" on.click={confirm_start_over()}>"New game"</button>
-  <button class="primary" on.click={game.start_day(@venue)}>{start}</button>
+  <button class={if @is_lost { "primary" } else { "ghost" }} on.click={confirm_start_over()}>"New game"</button>
+  <button class={if @is_lost { "ghost" } else { "primary" }} on.click={game.start_day(@venue)}>{start}</button>
 }
 
 // The focus comes here and not to a button, so that a late nip with Space can't start the next day.
