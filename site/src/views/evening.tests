@@ -174,6 +174,37 @@ test "tomorrow's line has the keenest first, and says who will stay away" {
   expect column_of(tab, 6) == "2 0 0 0 0 0 0 1 0 1 1"
 }
 
+test "tomorrow's line follows the choice, and tells who can't come from who won't" {
+  tab = driver.open_second_evening()
+  tab.click(driver.card(:grotto))
+  expect text_of(tab, ".roster h2") == "Tomorrow's line in the Grotto"
+  expect column_of(tab, 1) == "Gus Humbug Bertha Slink Morag Zip Rio Sunny Opal Pia Dot"
+  expect column_of(tab, 2) == "1 2 3 4 5 {"Can't come ".repeat(4)}Stays away Stays away"
+  tab.click(driver.card(:sandbar))
+  expect text_of(tab, ".roster h2") == "Tomorrow's line at the Sandbar"
+  expect column_of(tab, 1) == "Gus Humbug Rio Bertha Sunny Slink Opal Zip Morag Pia Dot"
+}
+
+test "a new visitor that couldn't come to the Grotto is still new the next day, and isn't counted" {
+  tab = driver.open_dusk(players.play(2, :honest, 60, days: 2, route: [Venue.grotto; 4]))
+  expect text_of(tab, ".figures div:last-child dd") == "8 of 8" and tab.count(css(".home")) == 8
+  expect tab.is_visible("Pia +3")
+  tab.click(driver.card(:sandbar))
+  expect column_of(tab, 1).ends_with("Sunny Slink Opal")
+  expect column_of(tab, 4).ends_with("Curious New here New here New here")
+}
+
+test "after starving, the line is that of the day to try again" {
+  set_time_limit(2m)
+  tab = driver.open_dusk(players.play(2, :honest, 60, days: 1))
+  tab.click(driver.card(:sandbar))
+  line = text_of(tab, "tbody tr")
+  tab.click("Start day 2")
+  wait(50s)
+  expect text_of(tab, ".roster h2") == "The line for another try at the Sandbar"
+  expect text_of(tab, "tbody tr") == line and tab.count(css("tbody tr")) == 9
+}
+
 fn column_of(tab: BrowserTab, number: Int) -> Text {
   tab.texts(css("tbody tr > :nth-child({number})")).join(" ")
 }

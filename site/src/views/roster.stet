@@ -4,8 +4,10 @@ import viewport
 import extra/data_table { column }
 import ../art/tones
 import ../play/career { Career }
+import ../rules/fish { Fish }
 import ../rules/line
 import ../rules/opinion { Opinion }
+import ../rules/venue { Venue }
 import ../wording
 
 pub data Entry {
@@ -20,11 +22,14 @@ pub data Entry {
 
 pub Entry is fields.Fields
 
-// Those who will stay away are listed after those who will come.
-fn entries(progress: Career) -> List<Entry> {
+// Those who will come are listed first, then those who can't, and then those who will stay away.
+fn entries(progress: Career, venue: Venue) -> List<Entry> {
   tomorrow = progress.days + 1
-  coming = line.clients(tomorrow, :coral_head, progress.chronicle.incidents)
-  absent = progress.acquaintances().filter(fish => not coming.has(fish))
+  coming = line.clients(tomorrow, venue, progress.chronicle.incidents)
+  absent = Fish.all
+    .filter(fish => fish.first_day <= tomorrow and not coming.has(fish))
+    .sorted_by(fish => not opinion.will_return(fish, progress.chronicle.incidents))
+  known = progress.acquaintances()
   var rows = List<Entry>()
   for i, fish in coming + absent {
     trust = opinion.trust_of(fish, progress.chronicle.incidents)
@@ -32,7 +37,7 @@ fn entries(progress: Career) -> List<Entry> {
       place: i + 1,
       name: fish.title,
       kind: fish.kind(),
-      opinion: if fish.first_day == tomorrow { "New here" } else { Opinion.of(trust).label },
+      opinion: if known.has(fish) { Opinion.of(trust).label } else { "New here" },
       trust,
       visits: progress.chronicle.visits_of(fish).size,
       is_coming: i < coming.size,
@@ -42,11 +47,18 @@ fn entries(progress: Career) -> List<Entry> {
   rows
 }
 
-pub view Roster(progress: Career) {
-  live title = if progress.next_day() is none {
+// After starving, `progress` is that morning's game, and `is_retry` is true.
+pub view Roster(progress: Career, chosen: Venue, is_retry: Bool) {
+  live is_over = progress.next_day() is none
+
+  // Once there's no place to choose, the line is the one that leaves nobody out.
+  live venue = if @is_over { Venue.coral_head } else { chosen }
+  live title = if @is_over {
     "The line you'd have tomorrow"
+  } else if is_retry {
+    "The line for another try {wording.whereabouts(chosen)}"
   } else {
-    "Tomorrow's line"
+    "Tomorrow's line {wording.whereabouts(chosen)}"
   }
 
   // On a phone each fish keeps to one line, so two of the columns have to go.
@@ -60,7 +72,7 @@ pub view Roster(progress: Career) {
     column("visits", "Visits", hidden: @is_narrow, numeric: true),
   ]
   live table =
-    data_table.table(entries(progress), entry => entry.name, @columns, default_sort: "place")
+    data_table.table(entries(progress, @venue), entry => entry.name, @columns, default_sort: "place")
 
   <section class="roster" class.compact={@is_narrow}>
     <h2>{@title}</h2>
@@ -68,7 +80,13 @@ pub view Roster(progress: Career) {
     <data_table.Table table={@table} label={@title} cards={false}>
       view cell(entry, field) {
         match field {
-          "place" => if entry.is_coming { "{entry.place}" } else { "Stays away" }
+          "place" => if entry.is_coming {
+            "{entry.place}"
+          } else if Opinion.of(entry.trust) == :shunning {
+            "Stays away"
+          } else {
+            "Can't come"
+          }
           "opinion" => <span style.color={tones.of_opinion(Opinion.of(entry.trust))}>
             {entry.opinion}
           </span>
