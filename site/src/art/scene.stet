@@ -32,13 +32,13 @@ pub fn Still.fits(self, canvas: HTMLCanvasElement, venue: Venue) -> Bool {
 // The place with nobody in it.
 pub fn draw_view(pen: Pen, venue: Venue) {
   draw_still(pen, venue)
-  scenery.draw_swaying(pen, 0.0)
+  scenery.draw_swaying(pen, venue, 0.0)
 }
 
 fn draw_still(pen: Pen, venue: Venue) {
-  scenery.draw_backdrop(pen)
-  for rock in reef.rocks_at(venue) { cover.draw_rock(pen, rock) }
-  scenery.draw_corals(pen)
+  scenery.draw_backdrop(pen, venue)
+  for rock in reef.rocks_at(venue) { cover.draw_rock(pen, rock, venue) }
+  scenery.draw_corals(pen, venue)
 }
 
 // `seconds` only moves things that don't affect the game, such as the seagrass.
@@ -50,7 +50,7 @@ pub fn draw(pen: Pen, still: Still, today: Shift, seconds: F64) {
   }
 
   for shoal in reef.shoals(today.tide(), today.seconds()) { cover.draw_shoal(pen, shoal, seconds) }
-  scenery.draw_swaying(pen, seconds)
+  scenery.draw_swaying(pen, today.venue, seconds)
   draw_dusk(pen, F64(today.ticks) / F64(ticks_per_day))
   if today.exposure() is some(incident) { sightlines.draw(pen, incident) }
   for swimmer in today.swimmers { signs.draw_name_tag(pen, today, swimmer) }

@@ -1,67 +1,31 @@
-// The water and the seabed. None of this blocks anyone's view.
+// The water and the seabed of each place. None of this blocks anyone's view.
 import browser
-import math { pi }
-import ../play/reef { Vector, at, height, width }
-import ./brush { Pen, curve, disc, line, oval, scatter, shape, toward }
+import ../play/reef { at, height, width }
+import ../rules/venue { Venue }
+import ./brush { Pen, disc, scatter }
+import ./coral_head
+import ./grotto
 
-pub fn draw_backdrop(pen: Pen) {
-  pen.fill_style =
-    brush.top_to_bottom(pen, 0.0, height, ["#35b6cf", "#1283ad", "#0b5686", "#0b4269"])
-  pen.fill_rect(0, 0, width, height)
-  draw_ridge(pen, 450.0, 1, "#0a5180")
-  draw_sunbeams(pen)
-  draw_ridge(pen, 575.0, 2, "#083d66")
-  draw_sand(pen)
-  draw_station(pen)
-}
-
-pub fn draw_corals(pen: Pen) {
-  draw_branch(pen, at(90.0, 728.0), -1.5, 34.0, "#f0788f")
-  draw_branch(pen, at(420.0, 730.0), -1.3, 27.0, "#f7a85c")
-  draw_branch(pen, at(885.0, 730.0), -1.8, 30.0, "#b58cf0")
-  draw_branch(pen, at(1205.0, 730.0), -1.6, 33.0, "#f7a85c")
-}
-
-// The things that move with the current.
-pub fn draw_swaying(pen: Pen, seconds: F64) {
-  for i, x in [20.0, 228.0, 450.0, 850.0, 1085.0, 1262.0] { draw_seagrass(pen, x, i, seconds) }
-  draw_anemone(pen, at(175.0, 716.0), seconds, "#4fc9ae", "#d5fff0")
-  draw_anemone(pen, at(510.0, 706.0), seconds + 1.0, "#a57be8", "#efe0ff")
-  draw_anemone(pen, at(782.0, 706.0), seconds + 2.0, "#4fc9ae", "#d5fff0")
-  draw_anemone(pen, at(1120.0, 718.0), seconds + 3.0, "#e06aa6", "#ffd9ee")
-}
-
-// A far wall of the reef, with corals along its top.
-fn draw_ridge(pen: Pen, level: F64, salt: Int, color: Str) {
-  shift = F64(salt) * 2.1
-  crest = curve(
-    64,
-    t => at(t * width, level + 38.0 * (t * 8.0 + shift).sin() + 14.0 * (t * 29.0 + shift).sin()),
-  )
-  shape(pen, crest + [at(width, height), at(0.0, height)], color)
-  for i in 1..crest.size by 4 {
-    size = 12.0 + 14.0 * scatter(i, salt)
-    if i % 3 == 0 {
-      draw_branch(pen, crest[i] + at(0.0, 8.0), -pi / 2.0, size, color)
-    } else {
-      disc(pen, crest[i] + at(0.0, 8.0), size * 1.2, color)
-    }
+pub fn draw_backdrop(pen: Pen, venue: Venue) {
+  match venue {
+    :coral_head | :sandbar => coral_head.draw_backdrop(pen)
+    :grotto => grotto.draw_backdrop(pen)
   }
 }
 
-fn draw_sunbeams(pen: Pen) {
-  pen.fill_style = brush.top_to_bottom(pen, 0.0, 640.0, ["#eaffff2b", "#eaffff0d", "#eaffff00"])
-  for i in 0..8 {
-    x = 90.0 + 160.0 * F64(i) + 40.0 * (F64(i) * 1.9).sin()
-    spread = 25.0 + 60.0 * scatter(i, 3)
-    foot = x + (x - 900.0) * 0.35
-    brush.trace_through(pen, [
-      at(x, 0.0),
-      at(x + spread, 0.0),
-      at(foot + spread * 2.4, 640.0),
-      at(foot, 640.0),
-    ])
-    pen.fill()
+// These grow in front of the rocks.
+pub fn draw_corals(pen: Pen, venue: Venue) {
+  match venue {
+    :coral_head | :sandbar => coral_head.draw_corals(pen)
+    :grotto => grotto.draw_corals(pen)
+  }
+}
+
+// The things that move with the current.
+pub fn draw_swaying(pen: Pen, venue: Venue, seconds: F64) {
+  match venue {
+    :coral_head | :sandbar => coral_head.draw_swaying(pen, seconds)
+    :grotto => grotto.draw_swaying(pen, seconds)
   }
 }
 
@@ -70,58 +34,5 @@ pub fn draw_plankton(pen: Pen, seconds: F64) {
     x = (scatter(i, 4) * width + seconds * (4.0 + 8.0 * scatter(i, 5))).floor_mod(width)
     y = scatter(i, 6) * height + 12.0 * (seconds * 0.5 + F64(i)).sin()
     disc(pen, at(x, y), 0.8 + 1.4 * scatter(i, 7), "#e0fbff48")
-  }
-}
-
-fn draw_sand(pen: Pen) {
-  dunes = curve(40, t => at(t * width, 660.0 + 10.0 * (t * 13.0).sin()))
-  brush.trace_through(pen, dunes + [at(width, height), at(0.0, height)])
-  pen.fill_style = brush.top_to_bottom(pen, 645.0, height, ["#3f8498", "#a9bba4"])
-  pen.fill()
-  for i in 0..40 {
-    oval(pen, at(scatter(i, 8) * width, 678.0 + 40.0 * scatter(i, 9)), at(22.0, 1.5), "#ffffff22")
-  }
-}
-
-// The brain coral that marks the station.
-fn draw_station(pen: Pen) {
-  foot = at(reef.station.x, 700.0)
-  brush.glow(pen, reef.station, 330.0, "#b8fbff", 52)
-  oval(pen, foot, at(175.0, 14.0), "#06304a55")
-  brush.trace_through(pen, curve(32, t => foot + toward(-pi * t) * at(140.0, 105.0)))
-  pen.fill_style = brush.top_to_bottom(pen, 595.0, foot.y, ["#f7b296", "#b45f78"])
-  pen.fill()
-  for fold in 1..=7 {
-    radii = at(140.0, 105.0) * (F64(fold) / 7.7)
-    groove = curve(70, t => foot + toward(-pi * t) * (radii + 3.5 * (t * F64(fold) * 11.0).sin()))
-    line(pen, groove, "#8a3f6066", 4.0)
-  }
-}
-
-fn draw_branch(pen: Pen, root: Vector, angle: F64, length: F64, color: Str, forks: Int = 3) {
-  tip = root + toward(angle) * length
-  line(pen, [root, tip], color, length * 0.36)
-  if forks == 0 { return }
-  draw_branch(pen, tip, angle - 0.5, length * 0.8, color, forks: forks - 1)
-  draw_branch(pen, tip, angle + 0.46, length * 0.72, color, forks: forks - 1)
-}
-
-fn draw_seagrass(pen: Pen, x: F64, salt: Int, seconds: F64) {
-  for blade in 0..6 {
-    tall = 45.0 + 60.0 * scatter(blade, salt)
-    lean = F64(blade - 3) * 7.0 + 13.0 * (seconds * 1.1 + x + F64(blade) * 0.5).sin()
-    stalk = curve(6, t => at(x + F64(blade) * 4.0 + lean * t * t, height - tall * t))
-    line(pen, stalk, if blade % 2 == 0 { "#1f8f78" } else { "#3cb58a" }, 4.5)
-  }
-}
-
-fn draw_anemone(pen: Pen, foot: Vector, seconds: F64, color: Str, tip_color: Str) {
-  for arm in 0..13 {
-    angle = -pi * (0.1 + 0.8 * F64(arm) / 12.0)
-    curl = 0.3 * (seconds * 1.4 + F64(arm) * 0.4).sin()
-    reach = 34.0 + 14.0 * scatter(arm, 10)
-    tentacle = curve(4, t => foot + toward(angle + curl * t) * (reach * t))
-    line(pen, tentacle, color, 6.0)
-    disc(pen, tentacle[4], 3.2, tip_color)
   }
 }

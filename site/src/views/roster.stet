@@ -71,8 +71,12 @@ pub view Roster(progress: Career, chosen: Venue, is_retry: Bool) {
     column("trust", "Trust", numeric: true),
     column("visits", "Visits", hidden: @is_narrow, numeric: true),
   ]
-  live table =
-    data_table.table(entries(progress, @venue), entry => entry.name, @columns, default_sort: "place")
+  live table = data_table.table(
+    entries(progress, @venue),
+    entry => entry.name,
+    @columns,
+    default_sort: "place",
+  )
 
   <section class="roster" class.compact={@is_narrow}>
     <h2>{@title}</h2>

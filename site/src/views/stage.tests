@@ -3,6 +3,7 @@ import test_tabs { BrowserTab, TestColor, css, wait }
 import ../art/signs
 import ../driver { first_day_at, start_first_day }
 import ../play/autopilot
+import ../play/career { Career }
 import ../play/reef { Vector, at }
 import ../play/shift { Shift }
 import ../rules/sight
@@ -84,6 +85,21 @@ test "a client that swims past a rock is drawn in front of it" {
   }
 
   expect color_of(tab, over_rocks[0]) == TestColor { r: 242, g: 37, b: 95, a: 255 }
+}
+
+fn brightness(color: TestColor) -> Int { color.r + color.g + color.b }
+
+test "the Grotto is dim, and each of its rocks stands out" {
+  set_time_limit(2m)
+  tab = driver.open_dusk(Career { ..Career(7), days: 1 })
+  tab.click(driver.card(:grotto))
+  tab.click("Start day 2")
+  wait(250ms)
+  expect brightness(color_of(tab, at(180.0, 280.0))) < 150
+  for rock in reef.rocks_at(:grotto) {
+    stone = color_of(tab, reef.place_of(rock.center) - at(0.0, F64(rock.radius) * 0.4))
+    expect stone.r > 50
+  }
 }
 
 test "only a fish that can see the wrasse has a bright eye over it" {

@@ -78,8 +78,12 @@ view Choice(morning: Career, cards: List<Card>, edit venue: Venue, start: Str) {
   if not cards.is_empty() {
     <Cards morning={morning} cards={cards} chosen={edit @venue}/>
   }
-  <button class={if @is_lost { "primary" } else { "ghost" }} on.click={confirm_start_over()}>"New game"</button>
-  <button class={if @is_lost { "ghost" } else { "primary" }} on.click={game.start_day(@venue)}>{start}</button>
+  <button class={if @is_lost { "primary" } else { "ghost" }} on.click={confirm_start_over()}>
+    "New game"
+  </button>
+  <button class={if @is_lost { "ghost" } else { "primary" }} on.click={game.start_day(@venue)}>
+    {start}
+  </button>
 }
 
 // The focus comes here and not to a button, so that a late nip with Space can't start the next day.
