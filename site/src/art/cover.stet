@@ -12,7 +12,12 @@ const golden_angle = 2.39996
 pub fn draw_rock(pen: Pen, rock: Cover, venue: Venue) {
   is_in_cave = venue == :grotto
   (center, radius) = (reef.place_of(rock.center), F64(rock.radius))
-  shades = if is_in_cave { ["#7a78b4", "#4a4884", "#2e2c60"] } else { ["#6a7fa3", "#3a4c75", "#1f2d52"] }
+  shades = if is_in_cave {
+    ["#7a78b4", "#4a4884", "#2e2c60"]
+  } else {
+    ["#6a7fa3", "#3a4c75", "#1f2d52"]
+  }
+
   pen.fill_style = brush.top_to_bottom(pen, center.y - radius, center.y + radius, shades)
   pen.begin_path()
   pen.arc(center.x, center.y, radius, 0, tau)
@@ -25,7 +30,12 @@ pub fn draw_rock(pen: Pen, rock: Cover, venue: Venue) {
   }
 
   // Sponges and algae crust the side that gets the light.
-  colors = if is_in_cave { ["#5fd6d0", "#8f86dc", "#a79cec", "#4a9fc0"] } else { ["#e98aa0", "#58b89c", "#c99be8", "#3f9c8c"] }
+  colors = if is_in_cave {
+    ["#5fd6d0", "#8f86dc", "#a79cec", "#4a9fc0"]
+  } else {
+    ["#e98aa0", "#58b89c", "#c99be8", "#3f9c8c"]
+  }
+
   for i in 0..26 {
     angle = -0.25 - 2.65 * F64(i) / 25.0
     place = center + toward(angle) * (radius - 4.0 - 9.0 * scatter(i, rock.center.x))

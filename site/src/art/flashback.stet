@@ -16,7 +16,10 @@ pub fn draw(pen: Pen, incident: Incident) {
   place = reef.place_of(incident.place)
   rocks = reef.rocks_at(incident.venue)
   scenery.draw_backdrop(pen, incident.venue)
-  for rock in incident.covers.filter(it => rocks.has(it)) { cover.draw_rock(pen, rock, incident.venue) }
+  for rock in incident.covers.filter(it => rocks.has(it)) {
+    cover.draw_rock(pen, rock, incident.venue)
+  }
+
   for onlooker in incident.onlookers {
     is_cross = incident.impression_on(onlooker.fish) < 0
     client.draw(pen, onlooker.fish, onlooker_pose(onlooker), place, is_cross: is_cross)

@@ -47,7 +47,12 @@ fn draw_vaults(pen: Pen) {
     shape(pen, arch, color)
     for i in 26..66 by 2 {
       if scatter(i, depth) < 0.45 { continue }
-      draw_drip(pen, arch[i] - at(0.0, 8.0), (34.0 + 50.0 * scatter(i, 20)) * radii.y / 640.0, walls[depth])
+      draw_drip(
+        pen,
+        arch[i] - at(0.0, 8.0),
+        (34.0 + 50.0 * scatter(i, 20)) * radii.y / 640.0,
+        walls[depth],
+      )
     }
   }
 }

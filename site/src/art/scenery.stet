@@ -5,27 +5,31 @@ import ../rules/venue { Venue }
 import ./brush { Pen, disc, scatter }
 import ./coral_head
 import ./grotto
+import ./sandbar
 
 pub fn draw_backdrop(pen: Pen, venue: Venue) {
   match venue {
-    :coral_head | :sandbar => coral_head.draw_backdrop(pen)
+    :coral_head => coral_head.draw_backdrop(pen)
     :grotto => grotto.draw_backdrop(pen)
+    :sandbar => sandbar.draw_backdrop(pen)
   }
 }
 
 // These grow in front of the rocks.
 pub fn draw_corals(pen: Pen, venue: Venue) {
   match venue {
-    :coral_head | :sandbar => coral_head.draw_corals(pen)
+    :coral_head => coral_head.draw_corals(pen)
     :grotto => grotto.draw_corals(pen)
+    :sandbar => {}
   }
 }
 
 // The things that move with the current.
 pub fn draw_swaying(pen: Pen, venue: Venue, seconds: F64) {
   match venue {
-    :coral_head | :sandbar => coral_head.draw_swaying(pen, seconds)
+    :coral_head => coral_head.draw_swaying(pen, seconds)
     :grotto => grotto.draw_swaying(pen, seconds)
+    :sandbar => sandbar.draw_swaying(pen, seconds)
   }
 }
 

@@ -47,7 +47,8 @@
   background: var(--glass);
 }
 
-#advice span { background: #ffe08a; color: #2b1d00 }
+/* The rim sets the advice off from the Sandbar's sand. */
+#advice span { background: #ffe08a; color: #2b1d00; box-shadow: inset 0 0 0 1.5px var(--glass) }
 .turn { display: none }
 
 @media (orientation: portrait) {
