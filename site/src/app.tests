@@ -227,6 +227,16 @@ test "the pause screen says who can be won back" {
   )
 }
 
+test "the pause screen explains the places" {
+  tab = start_first_day()
+  tab.press("p")
+  expect tab.texts(css(".places li")) == [
+    "The Coral Head: Locals and visitors come, and rocks hide you from the lower berths.",
+    "The Grotto: Only locals come, and you burn 40% less. Rocks hide the station's middle from five of the six berths.",
+    "The Sandbar: Each client brings 2 more parasites, up to 7, but you burn 40% more. There are no rocks.",
+  ]
+}
+
 test "leaving the tab pauses the game, as the button does" {
   tab = start_first_day()
   tab.click("Pause")

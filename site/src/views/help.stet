@@ -6,6 +6,7 @@ import ../game
 import ../rules/belly { Food }
 import ../rules/incident { Deed }
 import ../rules/opinion { shunning_trust }
+import ../rules/venue { Venue, most_parasites }
 import ../wording { signed }
 
 pub view Help() {
@@ -40,8 +41,27 @@ pub view Help() {
       "A local still swims past and can be won back, and a visitor only until it has left the picture. "
       "The more a fish trusts you, the earlier it comes and the more parasites it brings."
     </p>
+    <h3>"The places"</h3>
+    <p>"Day 1 is at the Coral Head, and at each dusk you choose where to set up next."</p>
+    <ul class="places">
+      for venue in Venue.all { <li><strong>"{venue.title}: "</strong>{about(venue)}</li> }
+    </ul>
+    <p>
+      "A card says “You'd starve here” if every parasite and every bite couldn't get you to dusk. "
+      "A visitor that misses a day holds no grudge."
+    </p>
     <shortcuts.Sheet commands={controls.commands}/>
   </dialog.Dialog>
+}
+
+fn about(venue: Venue) -> Text {
+  match venue {
+    :coral_head => "Locals and visitors come, and rocks hide you from the lower berths."
+    :grotto => "Only locals come, and you burn {100 - venue.effort}% less. "
+      + "Rocks hide the station's middle from five of the six berths."
+    :sandbar => "Each client brings {venue.extra_parasites} more parasites, up to {most_parasites}, "
+      + "but you burn {venue.effort - 100}% more. There are no rocks."
+  }
 }
 
 table deed_label(deed: Deed) -> Str {
