@@ -2,8 +2,9 @@
 // what's proved of each step holds from morning to dusk.
 import ../rules/chronicle { adds_sound_visits, continues }
 import ../rules/fish { Fish }
-import ../rules/opinion { will_return }
+import ../rules/opinion { trust_of, will_return }
 import ../rules/venue { Venue }
+import ./card { Card }
 import ./career { Career }
 import ./shift { Shift }
 import ./wrasse { Order }
@@ -22,6 +23,30 @@ pub type Attempt { pub readonly morning: Career, pub readonly today: Shift }
       @today.is_away(fish) and not will_return(fish, @today.chronicle.incidents)
     }
   }
+  // A visitor misses a day in the Grotto, and has the same trust and the same visits after it.
+  claim every fish: Fish {
+    if not fish.is_local() and @today.venue == :grotto {
+      @today.is_away(fish)
+        and trust_of(fish, @today.chronicle.incidents)
+          == trust_of(fish, @morning.chronicle.incidents)
+        and @today.chronicle.visits.count(it => it.fish == fish)
+          == @morning.chronicle.visits.count(it => it.fish == fish)
+    }
+  }
+  // The day has just the clients, the parasites and the hunger that its card gave.
+  claim every fish: Fish {
+    @today.visits_by_dusk(fish) - @morning.chronicle.visits.count(visit => visit.fish == fish)
+      == Int(card_of(@morning, @today).clients.has(fish))
+  }
+  claim 2
+      * (@today.parasites_by_dusk() - @morning.chronicle.visits.sum(visit => Int(visit.brought)))
+    == card_of(@morning, @today).food
+  claim @today.venue.hunger(@today.tide()) == card_of(@morning, @today).burn
+  // No play survives a place that's marked "You'd starve here".
+  claim if card_of(@morning, @today).would_starve { @today.is_doomed() }
+  claim if card_of(@morning, @today).would_starve and @today.is_over() { @today.belly.is_empty() }
+
+spec fn card_of(morning: Career, today: Shift) -> Card { Card.of(morning, today.day, today.venue) }
 
 // This is none once the game is over. Day 1 is at the Coral Head, whatever was chosen.
 pub fn Attempt.begin(morning: Career, chosen: Venue) -> Attempt? {

@@ -1,6 +1,6 @@
 // One day at the station, which moves on a tick at a time. It knows nothing about the page.
 import random { Rng }
-import ../rules/belly { Belly, Food }
+import ../rules/belly { Belly, Food, crumbs_per_percent }
 import ../rules/chronicle { Chronicle, Ending, adds_sound_visits, bites_to_bolt, continues }
 import ../rules/fish { Fish }
 import ../rules/incident { Deed, Incident, Onlooker }
@@ -122,6 +122,23 @@ pub type Shift {
     if (old self).spares_slime() {
       @spares_slime() and @bites_taken() == (old self).bites_taken()
     }
+  }
+  // A fish learns nothing before it comes, so it brings the parasites that were counted at dawn.
+  claim every method {
+    every arrival in @expected {
+      opinion.trust_of(arrival.fish, @chronicle.incidents)
+        == opinion.trust_of(arrival.fish, old @chronicle.incidents)
+    }
+  }
+  claim every method { @parasites_by_dusk() == (old self).parasites_by_dusk() }
+  // Nothing adds to the food that's left, so a cleaner that can't reach dusk never comes to.
+  claim every method except [step, nip, eat] { @food_left() <= (old self).food_left() }
+  claim every method except [step, tick] { @ticks == old @ticks }
+  claim every method except [step, tick] {
+    if (old self).is_settled() { @most_crumbs() <= (old self).most_crumbs() }
+  }
+  claim every method except [nip, eat] {
+    if (old self).is_settled() and (old self).is_doomed() { @is_doomed() }
   }
   // A visitor's 12 seconds start as it gets the station, and only a tick or a nip moves them.
   claim every swimmer in @swimmers {
@@ -281,6 +298,9 @@ fn Shift.tick(edit self) {
   // The end of the day leaves no visit unrecorded.
   claim if @is_over() and not (old self).is_over() { @swimmers.all(it => not it.is_client()) }
 
+  // The day's hunger is spread evenly over its ticks.
+  claim (old self).is_over() or @belly.crumbs == max(old @belly.crumbs - @venue.hunger(@tide()), 0)
+
   // One fish comes at each tick at which one can.
   spec is_one_due = not (old self).is_over() and (old self).can_admit()
   claim @expected.size == old @expected.size - if is_one_due { 1 } else { 0 }
@@ -358,6 +378,9 @@ fn Shift.eat(edit self, index: Size, morsel: Size, place: Vector) {
   food = @swimmers[index].skin.feed(morsel, edit @belly) else return
   prove @food_taken() == (old self).food_taken() + food.worth
   prove keep_their_skins(old self, self)
+  prove @parasites_by_dusk() == (old self).parasites_by_dusk()
+  prove if (old self).is_settled() { @food_left() == (old self).food_left() - food.worth }
+  prove if (old self).is_settled() { @most_crumbs() <= (old self).most_crumbs() }
   @cues.push(Cue { event: :ate(food), place })
   if food == :slime { return @answer_bite(index, place) }
   @swimmers[index].neglected = 0
@@ -531,8 +554,30 @@ fn Shift.record(edit self, deed: Deed, client: Fish, place: Vector) {
     @cues.push(Cue { event, place: swimmer.eye() })
   }
 
+  // Those who are still to come saw none of it.
+  prove every arrival in @expected { @swimmers.all(it => it.fish != arrival.fish) }
+  prove every arrival in @expected { not incident.is_known_to(arrival.fish) }
+  prove every fish in clients_among(@expected) { @expected.any(it => it.fish == fish) }
+  prove every fish in clients_among(@expected) { @swimmers.all(it => it.fish != fish) }
+  prove every fish in clients_among(@expected) { not incident.is_known_to(fish) }
   @chronicle.add_incident(incident)
+  prove every fish in clients_among(@expected) {
+    opinion.trust_of(fish, @chronicle.incidents) == opinion.trust_of(fish, old @chronicle.incidents)
+  }
+
+  prove every arrival in @expected {
+    opinion.trust_of(arrival.fish, @chronicle.incidents)
+      == opinion.trust_of(arrival.fish, old @chronicle.incidents)
+  }
+
+  prove @parasites_to_come() == (old self).parasites_to_come()
+  prove @parasites_by_dusk() == (old self).parasites_by_dusk()
+  prove @food_left() == (old self).food_left()
   @let_disgusted_go(client)
+  prove @parasites_by_dusk() == (old self).parasites_by_dusk()
+  prove @food_left() <= (old self).food_left()
+  prove @most_crumbs() <= (old self).most_crumbs()
+  prove if (old self).is_doomed() { @is_doomed() }
 }
 
 // A visitor that has seen enough of how `client` is treated doesn't stay for its own turn.

@@ -137,10 +137,44 @@ spec fn Shift.spares_slime(self) -> Bool {
 }
 
 // Counts a fish's visits that have ended, that are under way, and that are still to come today.
-spec fn Shift.visits_by_dusk(self, fish: Fish) -> Int {
+pub spec fn Shift.visits_by_dusk(self, fish: Fish) -> Int {
   @chronicle.visits.count(visit => visit.fish == fish)
     + @swimmers.count(swimmer => swimmer.fish == fish and swimmer.is_client())
     + @expected.count(arrival => arrival.is_visit_by(fish))
+}
+
+// Counts the parasites of those same visits, for all the fish.
+pub spec fn Shift.parasites_by_dusk(self) -> Int {
+  @chronicle.visits.sum(visit => Int(visit.brought))
+    + @swimmers.sum(it => if it.is_client() { Int(it.skin.brought(:parasite)) } else { 0 })
+    + @parasites_to_come()
+}
+
+spec fn Shift.parasites_to_come(self) -> Int {
+  clients_among(@expected).sum(fish => Int(@venue.parasites(@opinion_of(fish), @tide())))
+}
+
+// The worth of every parasite that's here or still to come, and of every bite that a client would
+// stand.
+spec fn Shift.food_left(self) -> Int {
+  claim result >= 0
+
+  here = @swimmers.sum(it => if it.is_client() {
+    2 * it.skin.parasites_left() + 10 * max(bites_to_bolt(it.fish) - it.skin.eaten(:slime), 0)
+  } else {
+    0
+  })
+
+  here + 2 * @parasites_to_come() + 10 * clients_among(@expected).sum(fish => bites_to_bolt(fish))
+}
+
+spec fn Shift.most_crumbs(self) -> Int { @belly.crumbs + crumbs_per_percent * @food_left() }
+
+// The cleaner has starved, or the rest of the day burns all that it has and all that it could get.
+pub spec fn Shift.is_doomed(self) -> Bool {
+  claim if result and @ticks >= ticks_per_day { @belly.is_empty() }
+
+  @belly.is_empty() or @most_crumbs() <= @venue.hunger(@tide()) * (ticks_per_day - @ticks)
 }
 
 // What has to have happened for a client's visit to end this way.

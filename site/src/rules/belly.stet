@@ -10,12 +10,12 @@ pub table Food | worth: u8 {
 }
 
 // With a crumb for each tick of the day, a day's hunger divides evenly among its ticks.
-const crumbs_per_percent = ticks_per_day
+pub const crumbs_per_percent = ticks_per_day
 const full = 100 * crumbs_per_percent
 
 type Crumbs = Int where 0 <= it <= full
 
-pub type Belly { crumbs: Crumbs }
+pub type Belly { pub readonly crumbs: Crumbs }
 
 pub Belly is Json
 

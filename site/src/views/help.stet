@@ -59,8 +59,9 @@ fn about(venue: Venue) -> Text {
     :coral_head => "Locals and visitors come, and rocks hide you from the lower berths."
     :grotto => "Only locals come, and you burn {100 - venue.effort}% less. "
       + "Rocks hide the station's middle from five of the six berths."
-    :sandbar => "Each client brings {venue.extra_parasites} more parasites, up to {most_parasites}, "
-      + "but you burn {venue.effort - 100}% more. There are no rocks."
+    :sandbar =>
+      "Each client brings {venue.extra_parasites} more parasites, up to {most_parasites}, "
+        + "but you burn {venue.effort - 100}% more. There are no rocks."
   }
 }
 
