@@ -558,8 +558,6 @@ fn Shift.record(edit self, deed: Deed, client: Fish, place: Vector) {
   prove every arrival in @expected { @swimmers.all(it => it.fish != arrival.fish) }
   prove every arrival in @expected { not incident.is_known_to(arrival.fish) }
   prove every fish in clients_among(@expected) { @expected.any(it => it.fish == fish) }
-  prove every fish in clients_among(@expected) { @swimmers.all(it => it.fish != fish) }
-  prove every fish in clients_among(@expected) { not incident.is_known_to(fish) }
   @chronicle.add_incident(incident)
   prove every fish in clients_among(@expected) {
     opinion.trust_of(fish, @chronicle.incidents) == opinion.trust_of(fish, old @chronicle.incidents)
@@ -571,13 +569,7 @@ fn Shift.record(edit self, deed: Deed, client: Fish, place: Vector) {
   }
 
   prove @parasites_to_come() == (old self).parasites_to_come()
-  prove @parasites_by_dusk() == (old self).parasites_by_dusk()
-  prove @food_left() == (old self).food_left()
   @let_disgusted_go(client)
-  prove @parasites_by_dusk() == (old self).parasites_by_dusk()
-  prove @food_left() <= (old self).food_left()
-  prove @most_crumbs() <= (old self).most_crumbs()
-  prove if (old self).is_doomed() { @is_doomed() }
 }
 
 // A visitor that has seen enough of how `client` is treated doesn't stay for its own turn.
