@@ -67,14 +67,14 @@ canvas {
   text-align: center;
 }
 
-@media (width < 60rem) and (orientation: portrait) {
+@media (width < 35rem) and (orientation: portrait) {
   .cards { grid-template-columns: minmax(0, 1fr); gap: 0.35rem }
   legend { font-size: 0.8rem }
   .choice { padding: 0.3rem; font-size: 0.85rem; line-height: 1.3 }
 }
 
 /* Three narrow cards have their pictures on top. */
-@media (width < 60rem) and (orientation: landscape) {
+@media (35rem <= width < 60rem), (width < 35rem) and (orientation: landscape) {
   .choice {
     grid-template: clamp(2.2rem, 100dvh - 16rem, 7rem) repeat(4, auto) / minmax(0, 1fr);
     padding: 0.3rem;

@@ -159,8 +159,9 @@ test "a click that was meant for the reef doesn't choose a place" {
 test "on a phone either way up, the three cards and the start button fit on the first screen" {
   set_time_limit(2m)
 
-  // Day 4 has the longest forecast.
-  tab = open_dusk(Career { ..players.shunned(1), days: 3 }, has_touch: true)
+  // Day 4 has the longest forecast. One game has every warning, and the other the longest advice.
+  saved = each(players.shunned(1), Career { ..Career(7), belly: players.belly_at(1) })
+  tab = open_dusk(Career { ..saved, days: 3 }, has_touch: true)
   if each(false, true) {
     tab.click("Start day 4")
     wait(3s)

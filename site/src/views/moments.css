@@ -15,6 +15,7 @@ canvas { border-radius: 0.6rem }
 
 input { width: 100%; margin: 0 }
 .steps { --gap: 0.4rem; font-size: 0.8rem }
+#when { flex: 1; line-height: 1.25 }
 h2 { margin: 0.6rem 0 0.1rem; font-size: 1.3rem }
 .account { margin: 0; padding: 0; list-style: none }
 .account li { margin: 0 }

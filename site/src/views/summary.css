@@ -18,7 +18,7 @@ strong { color: var(--foreground) }
   .choosing .primary { padding: 0.5rem 1rem }
 }
 
-@media (width < 60rem) and (orientation: portrait) {
+@media (width < 35rem) and (orientation: portrait) {
   .summary > :global(.cards) { order: 0 }
   .choosing .primary { flex: 1 }
 }
