@@ -93,7 +93,7 @@ test "a cleaner that starves can try the day again" {
   tab = driver.open_saved(saved)
   tab.click("Continue your game")
   tab.click("Start day 5")
-  wait(25s)
+  wait(28s)
   expect driver.saved_game(tab) == saved
   tab.click("Try day 5 again")
   expect text_of(tab, "#belly, #day") == "{saved.belly.percent()}% | Day 5 of 5"
@@ -159,7 +159,7 @@ test "a tab in which the cleaner starved doesn't hide a game that another tab ha
   tab = driver.open_saved(players.play(2, :honest, 60, days: 4))
   tab.click("Continue your game")
   tab.click("Start day 5")
-  wait(25s)
+  wait(28s)
   expect text_of(tab, "h1") == "You starved on day 5"
   driver.save(tab, players.play(7, :honest, 60, days: 3))
   expect text_of(tab, "h1") == "Dusk on day 3"

@@ -8,7 +8,7 @@ with test_tabs, Easel = driver.NoPaint {}
 
 type Screen = dusk | starved | verdict
 
-// The cleaner starves within 25 seconds.
+// The cleaner starves within 27 seconds.
 fn start_hungry_day() -> BrowserTab {
   tab = open_evening(4)
   tab.click("Start day 5")
@@ -26,7 +26,7 @@ fn open_at(screen: Screen) -> BrowserTab {
     :dusk => open_evening(4)
     :starved => {
       tab = start_hungry_day()
-      wait(25s)
+      wait(28s)
       tab
     }
     :verdict => open_evening(5)

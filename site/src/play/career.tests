@@ -1,5 +1,6 @@
 import codec
 import sha256
+import ../rules/belly { crumbs_per_percent }
 import ../rules/line
 import ../rules/opinion
 import ./autopilot
@@ -113,9 +114,16 @@ test "a quick and honest cleaner mostly survives day 4 at the Sandbar, and score
     > forty_games(48, [Venue.coral_head; 4]).sum(game => game.score())
 }
 
+test "an honest cleaner that nips every 0.4 s always survives, with more than 20% on average" {
+  set_time_limit(2m)
+  games = forty_games(24, [Venue.coral_head; 4])
+  expect games.all(game => game.days == 5 and not game.has_starved())
+  expect games.sum(game => game.belly.crumbs + game.belly.reserve) > 40 * 20 * crumbs_per_percent
+}
+
 // A digest of every figure that was recorded before there were places to choose from.
 fn fingerprint(game: Career) -> Text {
-  var account = "{game.days} {json.encode(game.belly)} {game.score()}"
+  var account = "{game.days} \{\"crumbs\":{game.belly.crumbs}} {game.score()}"
   for it in game.chronicle.incidents {
     account.add(" {it.day} {it.deed.name} {it.client.name} {json.encode(it.place)}")
     account.add(" {json.encode(it.onlookers)} {json.encode(it.covers)}")
@@ -128,6 +136,7 @@ fn fingerprint(game: Career) -> Text {
   codec.hex(sha256.sha256(account)[..8])
 }
 
+// Only the greedy game has changed since, as its reserve takes it further into day 3.
 test "a game at the Coral Head goes as it did when that was the only place" {
   (seed, habit, pace, as_it_went) = each(
     (2, players.Habit.honest, 48, "ce28222bc61afe5f"),
@@ -135,7 +144,7 @@ test "a game at the Coral Head goes as it did when that was the only place" {
     (2, players.Habit.sly, 75, "d172ec02d6fc2633"),
     (5, players.Habit.honest, 75, "2ec8a8b236d6ce11"),
     (5, players.Habit.sly, 48, "b0390289025c6d9b"),
-    (5, players.Habit.greedy, 120, "965aec6f4f6f02cc"),
+    (5, players.Habit.greedy, 120, "cc43c471118f58c6"),
   )
   expect fingerprint(players.play(seed, habit, pace)) == as_it_went
 }

@@ -141,21 +141,29 @@ fn ending_of(client: Swimmer, before: Shift, after: Shift) -> Ending {
 }
 
 // At most one morsel goes at a step, from the fish at the station, and right by the wrasse's mouth.
+// Food and hunger are counted a crumb at a time, and there are 4500 to a percent.
 fn check_meals(before: Shift, after: Shift) {
-  var belly = copy before.belly, meals = 0
+  var belly = Int(before.belly.crumbs), reserve = Int(before.belly.reserve), meals = 0
   for (was, now) in changes(before, after) {
     expect now.skin.morsels.size == was.skin.morsels.size
     for i, morsel in was.skin.morsels {
       if now.skin.morsels[i] == morsel { continue }
       expect now.skin.morsels[i] == Morsel { ..morsel, is_eaten: true } and was.errand == :served
       expect (was.place_of(morsel) - after.wrasse.position).length() <= 28.0
-      belly.fill(morsel.food)
+      for _ in 0..4500 * if morsel.food == :slime { 10 } else { 2 } {
+        if belly < 4500 * 100 { belly += 1 } else if reserve < 4500 * 20 { reserve += 1 }
+      }
+
       meals += 1
     }
   }
 
-  for _ in before.ticks..after.ticks { belly.burn_for_a_tick(Tide.on(before.day), before.venue) }
-  expect meals <= 1 and after.belly == belly
+  for _ in 0..(after.ticks - before.ticks) * before.venue.hunger(Tide.on(before.day)) {
+    if belly > 0 { belly -= 1 }
+    if belly == 0 { (belly, reserve) = (reserve, 0) }
+  }
+
+  expect meals <= 1 and after.belly.crumbs == belly and after.belly.reserve == reserve
 }
 
 // No fish comes or goes within the picture, and one that has swum out of it stays out.
@@ -285,7 +293,7 @@ fn mixed_day(day: Day, venue: Venue, edit rng: Rng) -> Shift {
     for _ in 0..rng.below(5) { chronicle.add_incident(samples.incident(deed, fish, day: 0)) }
   }
 
-  for _ in 0..rng.below(4) { belly.fill(:slime) }
+  for _ in 0..rng.below(6) { belly.fill(:slime) }
   Shift(day, venue, chronicle, belly, rng.below(1000))
 }
 

@@ -34,3 +34,14 @@ test "whatever is read has figures that add up" (visit: Visit, copies: u8) {
   expect game.score() == Int(copies) * (2 * visit.picked + 10 * visit.bites) + 20 * Int(copies > 0)
   expect report.tally(game, visit.day).parasites == Int(copies) * visit.picked
 }
+
+test "a save with a reserve that no game could have is refused" {
+  (belly, is_sound) = each(
+    (`{"crumbs":1,"reserve":90000}`, true),
+    (`{"crumbs":1,"reserve":90001}`, false),
+    (`{"crumbs":1,"reserve":-1}`, false),
+    (`{"crumbs":0,"reserve":1}`, false),
+  )
+  text = json.encode(Save { career: Career(7) }).replace(json.encode(Career(7).belly), belly)
+  expect (Save.parse(text) is not none) == is_sound
+}

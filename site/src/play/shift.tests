@@ -1,6 +1,8 @@
 import ../rules/samples
 import ../wording
 import ./autopilot
+import ./career { Career }
+import ./players
 
 fn run(edit shift: Shift, seconds: Int) {
   for _ in 0..seconds * ticks_per_second { shift.step() }
@@ -531,4 +533,40 @@ test "whatever is nipped, a client has one true visit, and then never waits or i
   }
 
   expect clients(shift).is_empty() and shift.chronicle.visits.size == came.size
+}
+
+test "a bite on a full belly tops up the reserve, and scores 10 all the same" {
+  var shift = first_day()
+  run(edit shift, 3)
+  shift.belly = samples.fed(100, reserve: 15)
+  slime = shift.swimmers[0].skin.morsels.find_where(it => it.food == :slime) else panic("no slime")
+  shift.eat(0, slime, copy shift.wrasse.position)
+  expect shift.belly == samples.fed(100, reserve: 20)
+  run(edit shift, 75)
+  expect Career(7).after(shift).food_eaten() == 10
+}
+
+fn after_a_perfect_day(venue: Venue, belly: Belly) -> Shift {
+  Career { ..players.play(2, :honest, 60, days: 1), belly }.open(2, venue)
+}
+
+test "a belly of 40 and a reserve of 20 last just as long as a belly of 60" {
+  var shift = after_a_perfect_day(:coral_head, samples.fed(40, reserve: 20))
+  while shift.seconds() < 30.0 { shift.step() }
+  expect shift.belly == samples.fed(2, reserve: 20)
+  for _ in 0..96 { shift.step() }
+  expect shift.belly.percent() == 20 and shift.belly.reserve == 0
+  run(edit shift, 45)
+  expect shift.belly.is_empty() and shift.seconds().to_fixed(1) == "47.4"
+
+  var lean = after_a_perfect_day(:coral_head, samples.fed(60))
+  run(edit lean, 75)
+  expect lean.ticks == shift.ticks
+}
+
+test "the reserve moves into the belly even at the day's last instant" {
+  reserve = each(10, 0)
+  var shift = after_a_perfect_day(:grotto, samples.fed(57, reserve: reserve))
+  run(edit shift, 75)
+  expect shift.ticks == ticks_per_day and shift.belly == samples.fed(reserve)
 }

@@ -13,9 +13,17 @@ pub table Food | worth: u8 {
 pub const crumbs_per_percent = ticks_per_day
 const full = 100 * crumbs_per_percent
 
-type Crumbs = Int where 0 <= it <= full
+// How much of a full belly of 100 the reserve holds.
+pub const most_reserve = 20
+const full_reserve = most_reserve * crumbs_per_percent
 
-pub type Belly { pub readonly crumbs: Crumbs }
+type Crumbs = Int where 0 <= it <= full
+type Reserve = Int where 0 <= it <= full_reserve
+
+// The reserve is the fat that's kept from what didn't fit. Games saved without one have none.
+pub type Belly { pub readonly crumbs: Crumbs, pub readonly reserve: Reserve = 0 }
+  // So the cleaner starves only when both are empty.
+  claim @crumbs > 0 or @reserve == 0
 
 pub Belly is Json
 
@@ -28,14 +36,25 @@ pub fn Belly.percent(self) -> Int {
   @crumbs.ceil_div(crumbs_per_percent)
 }
 
+pub fn Belly.reserve_percent(self) -> Int { @reserve.ceil_div(crumbs_per_percent) }
+
 pub fn Belly.is_empty(self) -> Bool { @crumbs == 0 }
 
 pub fn Belly.fill(edit self, food: Food) {
   claim @percent() == min(old @percent() + food.worth, 100)
 
-  @crumbs = min(@crumbs + Int(food.worth) * crumbs_per_percent, full)
+  offered = @crumbs + Int(food.worth) * crumbs_per_percent
+  @crumbs = min(offered, full)
+  @reserve = min(@reserve + offered - @crumbs, full_reserve)
 }
 
 pub fn Belly.burn_for_a_tick(edit self, tide: Tide, venue: Venue) {
-  @crumbs = max(@crumbs - venue.hunger(tide), 0)
+  left = @crumbs - venue.hunger(tide)
+  if left > 0 {
+    @crumbs = left
+  } else {
+    // The belly may run out partway through the tick, and the reserve then pays for the rest of it.
+    @crumbs = max(left + @reserve, 0)
+    @reserve = 0
+  }
 }

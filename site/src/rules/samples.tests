@@ -1,4 +1,6 @@
-// Incidents and visits for tests to share.
+// Incidents, visits and bellies for tests to share.
+import json
+import ./belly { Belly, crumbs_per_percent }
 import ./chronicle { Visit }
 import ./fish { Fish }
 import ./incident { Deed, Incident, Onlooker }
@@ -28,4 +30,10 @@ pub fn incident(
 // A visit on day 1 in which nothing was eaten.
 pub fn visit(fish: Fish) -> Visit {
   Visit { fish, day: 1, brought: 5, picked: 0, bites: 0, ending: :closed }
+}
+
+// A belly and a reserve of exactly these percentages.
+pub fn fed(percent: Int, reserve: Int = 0) -> Belly {
+  (crumbs, fat) = (percent * crumbs_per_percent, reserve * crumbs_per_percent)
+  json.try_decode<Belly>("\{\"crumbs\":{crumbs},\"reserve\":{fat}}") else panic("no such belly")
 }

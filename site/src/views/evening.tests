@@ -210,7 +210,8 @@ fn column_of(tab: BrowserTab, number: Int) -> Text {
 }
 
 test "a cleaner that starves for want of clients is told so" {
-  tab = driver.open_saved(players.play(2, :greedy, 60, days: 1))
+  greedy = players.play(2, :greedy, 60, days: 1)
+  tab = driver.open_saved(Career { ..greedy, belly: samples.fed(greedy.belly.percent()) })
   tab.click("Continue your game")
   tab.click("Start day 2")
   wait(70s)
