@@ -15,9 +15,11 @@ pub fn Card.of(morning: Career, day: Day, venue: Venue) -> Card {
   claim result.venue == venue
   claim result.clients == line.clients(day, venue, morning.chronicle.incidents)
 
-  // It warns just when every parasite, and every bite that the clients would stand, isn't enough.
+  // It warns just when the belly, the reserve, every parasite and every bite that the clients would
+  // stand aren't enough.
   claim result.would_starve
     == (morning.belly.percent()
+        + morning.belly.reserve_percent()
         + result.food
         + result.clients.sum(fish => if fish.is_local() { 20 } else { 10 })
       <= result.burn)
@@ -27,7 +29,7 @@ pub fn Card.of(morning: Career, day: Day, venue: Venue) -> Card {
   parasites = clients.sum(fish => Int(venue.parasites(opinion_of(fish, past), tide)))
   bites = clients.sum(fish => if fish.is_local() { 2 } else { 1 })
   (food, burn) = (parasites * Food.parasite.worth, venue.hunger(tide))
-  most = morning.belly.percent() + food + bites * Food.slime.worth
+  most = morning.belly.percent() + morning.belly.reserve_percent() + food + bites * Food.slime.worth
   Card { venue, clients, food, burn, would_starve: most <= burn }
 }
 

@@ -1,3 +1,4 @@
+import ../rules/samples
 import ./players
 
 fn figures(morning: Career) -> Text {
@@ -16,6 +17,18 @@ test "a card warns when all that could be eaten comes to no more than it burns" 
   expect figures(players.shunned(18)) == "3 28 125, 2 18 75, 3 40 175"
   expect warnings(players.shunned(18)) == [true, false, true]
   expect warnings(players.shunned(17)) == [true, true, true]
+}
+
+test "a card counts the reserve with the belly" {
+  morning = players.shunned(1)
+  expect warnings(Career { ..morning, belly: samples.fed(5, reserve: 13) }) == [true, false, true]
+  expect warnings(Career { ..morning, belly: samples.fed(5, reserve: 12) }) == [true, true, true]
+}
+
+test "a place where only the reserve gets the cleaner to dusk doesn't warn" {
+  morning = Career { ..players.shunned(1), belly: samples.fed(17, reserve: 20) }
+  expect not players.play_day(morning, :greedy, 30, venue: :grotto).evening().has_starved()
+  expect warnings(morning) == [true, false, true]
 }
 
 test "there are no cards for day 1, or after day 5" {
@@ -43,8 +56,14 @@ test "a day has just the clients and parasites that its card counted, and burns 
   expect idle.ticks == min((4500 * 100).ceil_div(card.burn), 4500)
 }
 
-test "no player survives a place whose card warns" (belly: u8, habit: players.Habit, venue: Venue) {
-  morning = players.shunned(1 + Int(belly) % 50)
+test "no player survives a place whose card warns" (
+  belly: u8,
+  reserve: u8,
+  habit: players.Habit,
+  venue: Venue,
+) {
+  fed = samples.fed(1 + Int(belly) % 50, reserve: Int(reserve) % 21)
+  morning = Career { ..players.shunned(1), belly: fed }
   if not cards_for(morning)[Int(venue)].would_starve { return }
   expect players.play_day(morning, habit, 30, venue: venue).evening().has_starved()
 }

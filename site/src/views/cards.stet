@@ -15,7 +15,9 @@ pub view Cards(morning: Career, cards: List<Card>, edit chosen: Venue) {
       } else {
         "Choose a place for day {morning.days + 1}."
       }
-      " You start with {morning.belly.percent()}% of a belly."
+      " You start with {morning.belly.percent()}% of a belly"
+      if morning.belly.reserve > 0 { " and {morning.belly.reserve_percent()}% in reserve" }
+      "."
     </legend>
     for card in cards {
       <label class="choice" class.chosen={card.venue == @chosen}>

@@ -7,7 +7,7 @@ import ../rules/samples
 
 with test_tabs, Easel = driver.NoPaint {}
 
-// Gus and Rio are at +4, the other five are at +3, and the belly is at 85%.
+// Gus and Rio are at +4, the other five are at +3, the belly is at 85%, and the reserve at 1%.
 fn first_dusk() -> Career { players.play(2, :honest, 60, days: 1) }
 
 const first_figures = "9 | 90% | 95% | 5 | 50% | 57% | 9 | 126% | 133%"
@@ -92,6 +92,13 @@ test "if every card warns, the page says so, and the main button is for a new ga
   expect text_of(tab, "#belly, #day") == "70% | Day 1 of 5"
 }
 
+test "the cards count the reserve, and say so" {
+  tab = open_dusk(Career { ..players.shunned(1), belly: samples.fed(17, reserve: 1) })
+  expect warned(tab) == "The Coral Head | The Sandbar"
+  expect text_of(tab, "legend, .summary .primary")
+    == "Choose a place for day 3. You start with 17% of a belly and 1% in reserve. | Start day 3"
+}
+
 test "a cleaner that starves isn't told that it might have lived, if its card warned" {
   (venue, advice) = each(
     (Venue.sandbar, "No play could have fed you at the Sandbar."),
@@ -120,7 +127,8 @@ test "after starving, that morning's cards come back, and nothing is kept of the
   wait(50s)
   expect text_of(tab, "h1") == "You starved on day 2"
   expect text_of(tab, ".choice b") == first_figures and chosen(tab) == "The Sandbar"
-  expect text_of(tab, "legend") == "Choose a place for day 2. You start with 85% of a belly."
+  expect text_of(tab, "legend")
+    == "Choose a place for day 2. You start with 85% of a belly and 1% in reserve."
 
   tab.click(driver.card(:grotto))
   tab.click("Try day 2 again")
@@ -160,11 +168,12 @@ test "on a phone either way up, the three cards and the start button fit on the 
   set_time_limit(2m)
 
   // Day 4 has the longest forecast. One game has every warning, and the other the longest advice.
-  saved = each(players.shunned(1), Career { ..Career(7), belly: players.belly_at(1) })
-  tab = open_dusk(Career { ..saved, days: 3 }, has_touch: true)
+  saved = each(players.shunned(1), Career(7))
+  belly = samples.fed(1, reserve: each(0, 10))
+  tab = open_dusk(Career { ..saved, days: 3, belly }, has_touch: true)
   if each(false, true) {
     tab.click("Start day 4")
-    wait(3s)
+    wait(9s)
     expect text_of(tab, "h1") == "You starved on day 4"
   }
 
