@@ -3,6 +3,7 @@ import ../art/easel { Easel }
 import ../driver { text_of }
 import ../play/career { Career }
 import ../play/players
+import ../rules/belly { Belly }
 import ../rules/samples
 import ../rules/venue { Venue }
 
@@ -13,6 +14,49 @@ test "the figures at dusk are for that day alone" {
   expect text_of(tab, "h1") == "Dusk on day 2"
   expect text_of(tab, ".figures dd") == "70% | 7 | 1 of 3 | 2 | 1 | 2 of 4"
   expect text_of(tab, ".summary p").starts_with("Tomorrow: a cold current.")
+}
+
+const first_two_figures = ".figures div:nth-child(-n + 2) > *"
+
+fn start_in_the_grotto(belly: Belly) -> BrowserTab {
+  tab = driver.open_dusk(Career { ..players.play(2, :honest, 60, days: 1), belly })
+  tab.click(driver.card(:grotto))
+  tab.click("Start day 2")
+  tab
+}
+
+test "a belly that runs out at the day's last instant is saved by a reserve, and only by one" {
+  set_time_limit(2m)
+  (reserve, shown) = each(
+    (10, "Dusk on day 2 | Belly | 10% | Parasites today | 0"),
+    (0, "You starved on day 2 | Belly | 0% | Parasites in all | 35"),
+  )
+  tab = start_in_the_grotto(samples.fed(57, reserve: reserve))
+  wait(76s)
+  expect text_of(tab, "h1, {first_two_figures}") == shown
+}
+
+test "dusk shows the reserve beside the belly, and it's saved with the day" {
+  set_time_limit(2m)
+  tab = start_in_the_grotto(samples.fed(80, reserve: 12))
+  wait(76s)
+  expect text_of(tab, first_two_figures) == "Belly | 23% | Reserve | 12%"
+  tab.reload()
+  tab.click("Continue your game")
+  expect text_of(tab, first_two_figures) == "Belly | 23% | Reserve | 12%"
+  expect driver.saved_game(tab)?.belly == samples.fed(23, reserve: 12)
+}
+
+test "a game that was saved before there was a reserve opens with none" {
+  tab = driver.open_saved(Career(7))
+  saved = `{"career":{"seed":7,"days":3,"belly":{"crumbs":342000},`
+    + `"chronicle":{"incidents":[],"visits":[]},`
+    + `"venues":["coral_head","grotto","sandbar","coral_head","coral_head"]},"best_score":700}`
+  tab.store(:local, "cleaning-station", saved)
+  tab.reload()
+  tab.click("Continue your game")
+  expect text_of(tab, "h1, {first_two_figures}")
+    == "Dusk on day 3 | Belly | 76% | Parasites today | 0"
 }
 
 test "a new game has to be confirmed" {
@@ -31,7 +75,7 @@ test "the last evening gives a verdict and a score" {
   expect text_of(tab, "h1") == "The Saint of the Reef"
 
   // There were 35, 45, 63, 35 and 55 parasites, on 7, 9, 11, 12 and 12 clients.
-  expect text_of(tab, ".figures dd") == "21% | 233 | 51 of 51 | 0 | 0 | 12 of 12"
+  expect text_of(tab, ".figures dd") == "21% | 6% | 233 | 51 of 51 | 0 | 0 | 12 of 12"
   expect text_of(tab, ".summary p").contains("You scored 706: 466 for food")
   tab.click("Play again")
   expect text_of(tab, "#belly, #day") == "70% | Day 1 of 5"

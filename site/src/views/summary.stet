@@ -101,6 +101,9 @@ view Figures(progress: Career) {
 
   <dl class="figures">
     <div><dt>"Belly"</dt><dd>"{progress.belly.percent()}%"</dd></div>
+    if progress.belly.reserve > 0 {
+      <div><dt>"Reserve"</dt><dd>"{progress.belly.reserve_percent()}%"</dd></div>
+    }
     <div><dt>"Parasites {@period}"</dt><dd>{@tally.parasites}</dd></div>
     <div><dt>"Left spotless"</dt><dd>"{@tally.spotless} of {@tally.clients}"</dd></div>
     <div><dt>"Bites {@period}"</dt><dd>{@tally.bites}</dd></div>
