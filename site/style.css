@@ -17,6 +17,7 @@
   --glass: #061c2edb;
   --good: #5ff0b8;
   --bad: #ff6f7d;
+  --reserve: #d3b8ff;
 }
 
 main { display: grid; grid-template-columns: minmax(0, 1fr); min-height: 100dvh }

@@ -61,7 +61,7 @@ pub fn audience(today: Shift) -> Text? {
 
 pub fn advice(today: Shift) -> Text? {
   if today.wrasse.is_dazed() { return "Groupers and eels bite back." }
-  if today.belly.percent() <= 12 { return "You're starving!" }
+  if today.belly.percent() <= 12 and today.belly.reserve == 0 { return "You're starving!" }
   if not today.swimmers[try today.served()].fish.is_local() { return none }
   restless =
     try today.swimmers.find_where(swimmer => swimmer.patience_left() is some(left) and left < 0.6)

@@ -44,7 +44,8 @@ test "dusk shows the reserve beside the belly, and it's saved with the day" {
   tab.reload()
   tab.click("Continue your game")
   expect text_of(tab, first_two_figures) == "Belly | 23% | Reserve | 12%"
-  expect driver.saved_game(tab)?.belly == samples.fed(23, reserve: 12)
+  tab.click("Start day 3")
+  expect text_of(tab, "#belly, #reserve, #day") == "23% | 12% | Day 3 of 5"
 }
 
 test "a game that was saved before there was a reserve opens with none" {

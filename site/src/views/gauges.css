@@ -5,9 +5,6 @@
 
 .gauge {
   flex: 0 1 12em;
-  display: grid;
-  grid-template-columns: 1fr auto;
-  gap: 0.15em 0.5em;
   padding: 0.4em 0.8em 0.65em;
   border-radius: 0.8em;
   background: var(--glass);
@@ -16,8 +13,34 @@
   --fill: #ffe08a;
 }
 
-.belly { flex-basis: 21em; --fill: var(--good) }
+.meter { display: grid; grid-template-columns: 1fr auto; gap: 0.15em 0.5em }
+
+/* The reserve shares this gauge and never makes it larger, so it covers nothing and moves nothing. */
+.belly {
+  container-type: inline-size;
+  flex-basis: 21em;
+  min-width: 7.6em;
+  display: flex;
+  gap: 0.6em;
+  --fill: var(--good);
+}
+
+.belly .meter:first-child { flex: 1 }
 .belly.low { --fill: var(--bad); outline: 2px solid var(--bad) }
+
+.reserve { min-width: 2.5em; color: var(--reserve); --fill: var(--reserve) }
+
+/* As the gauge narrows, a plus sign stands for the reserve's name, and then the belly's goes too. */
+@container (width < 14em) {
+  .reserve { column-gap: 0 }
+  .reserve span { font-size: 0 }
+  .reserve b::before { content: "+" }
+}
+
+@container (width < 9em) {
+  .belly:has(.reserve) .meter { column-gap: 0 }
+  .belly:has(.reserve) span { font-size: 0 }
+}
 
 .bar {
   grid-column: span 2;

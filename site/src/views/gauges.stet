@@ -1,21 +1,32 @@
 // What the player needs to know while a day is under way.
 import ../game
+import ../rules/belly { most_reserve }
 import ../rules/tide { last_day, ticks_per_day, ticks_per_second }
 import ../wording
 
 pub view Gauges() {
   live belly = game.attempt.today.belly.percent()
+  live reserve = game.attempt.today.belly.reserve_percent()
   live seconds_left = (ticks_per_day - game.attempt.today.ticks).ceil_div(ticks_per_second)
   live audience = wording.audience(game.attempt.today)
   live advice = wording.advice(game.attempt.today)
 
   <header class="gauges">
     <div class="gauge belly" class.low={@belly <= 25}>
-      <span>"Belly"</span>
-      <b id="belly">"{@belly}%"</b>
-      <div class="bar"><div style.width="{@belly}%"></div></div>
+      <div class="meter">
+        <span>"Belly"</span>
+        <b id="belly">"{@belly}%"</b>
+        <div class="bar"><div style.width="{@belly}%"></div></div>
+      </div>
+      if @reserve > 0 {
+        <div class="meter reserve">
+          <span>"Reserve"</span>
+          <b id="reserve">"{@reserve}%"</b>
+          <div class="bar"><div style.width="{@reserve * 100 / most_reserve}%"></div></div>
+        </div>
+      }
     </div>
-    <div class="gauge">
+    <div class="gauge meter">
       <span id="day">"Day {game.attempt.today.day} of {last_day}"</span>
       <b id="daylight">"{@seconds_left} s"</b>
       <div class="bar">

@@ -1,11 +1,13 @@
-// These tests look at where the gauges and remarks lie over the reef.
-import test_tabs { BoundingBox, css, wait }
+// These tests read the gauges, and look at where they and the remarks lie over the reef.
+import test_tabs { BoundingBox, BrowserTab, css, wait }
 import ../art/easel { Easel }
 import ../art/signs
 import ../driver { first_day_at, text_of }
 import ../play/career { Career }
+import ../play/players
 import ../play/reef { Vector, at }
 import ../play/swimmer { Swimmer }
+import ../rules/belly { Belly, Food }
 import ../rules/samples
 
 with test_tabs, Easel = driver.NoPaint {}
@@ -89,4 +91,64 @@ test "nothing covers the patience bar of a visitor at the station" {
 
   expect text_of(tab, "#advice, #audience") == "You're starving! | Gus can see you."
   expect twin.served() == 0 and twin.swimmers[0].fish == :pia
+}
+
+fn start_second_day(belly: Belly) -> BrowserTab {
+  tab = driver.open_dusk(Career { ..players.play(2, :honest, 60, days: 1), belly })
+  tab.click("Start day 2")
+  tab
+}
+
+test "the gauge shows a reserve only while there is one, rounded up" {
+  (percent, food, shown) =
+    each((100, Food.parasite, "Belly | 100% | Reserve | 2%"), (90, Food.slime, "Belly | 100%"))
+  var belly = samples.fed(percent)
+  for _ in 0..60 { belly.burn_for_a_tick(:calm, :coral_head) }
+  belly.fill(food)
+  expect text_of(start_second_day(belly), ".belly span, .belly b") == shown
+}
+
+test "the cleaner isn't starving until the reserve is gone, and another try has it back" {
+  set_time_limit(2m)
+  tab = start_second_day(samples.fed(40, reserve: 20))
+  wait(30s)
+  expect text_of(tab, "#belly, #reserve") == "2% | 20%" and not tab.is_visible("You're starving!")
+  wait(1750ms)
+  expect text_of(tab, "#belly, #reserve") == "20%" and not tab.is_visible("You're starving!")
+  wait(15500ms)
+  expect text_of(tab, "#belly, #advice") == "1% | You're starving!"
+  wait(250ms)
+  expect text_of(tab, "h1") == "You starved on day 2"
+  wait(1s)
+  tab.click("Try day 2 again")
+  expect text_of(tab, "#belly, #reserve") == "40% | 20%"
+  wait(50s)
+  tab.click("New game")
+  tab.click("Start over")
+  expect text_of(tab, "#belly, #reserve") == "70%"
+}
+
+test "in any window, the reserve fits inside the belly's gauge, and moves nothing" {
+  set_time_limit(2m)
+  (lean, fat) =
+    (start_second_day(samples.fed(100)), start_second_day(samples.fed(100, reserve: 20)))
+  layout = css("#reef, .gauge, .toolbar button")
+  upright = [(320, 568), (360, 640), (390, 800), (430, 900), (820, 1100)]
+  for (width, height) in upright[..] + [(568, 260), (667, 375), (932, 430), (1920, 1080)] {
+    for tab in [lean, fat] { tab.resize(width, height) }
+    expect fat.bounding_boxes(layout) == lean.bounding_boxes(layout)
+
+    gauge = fat.bounding_box(css(".belly"))
+    parts = fat.bounding_boxes(css(".belly span, .belly b, .belly .bar"))
+    for i, part in parts {
+      expect gauge.x < part.x and part.x + part.width < gauge.x + gauge.width
+      expect parts[..i].all(other => not part.overlaps(other))
+    }
+
+    expect text_of(fat, "#belly, #reserve") == "100% | 20%"
+    expect fat.bounding_box(css(".reserve .bar div")).width >= 20.0
+    for other in fat.bounding_boxes(css(".gauge:not(.belly), .toolbar button")) {
+      expect not other.overlaps(gauge)
+    }
+  }
 }
