@@ -23,6 +23,7 @@ pub fn play(event: Event) {
     :finished => for i, pitch in [659.0, 784.0, 1047.0] {
       slide(pitch, pitch, 0.5, delay: 0.09 * F64(i + 1))
     }
+    :refilled => slide(220.0, 440.0, 0.5, wave: :triangle)
     :judged(impression) => if impression < 0 { slide(196.0, 165.0, 0.45, delay: 0.15) }
   }
 }

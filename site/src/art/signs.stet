@@ -62,6 +62,7 @@ pub fn draw_cue(pen: Pen, cue: Cue) {
       draw_burst(pen, cue.place, eased, 210.0, tones.good)
       write(pen, "Spotless!", above - at(0.0, 80.0), 32, "#ffffff")
     }
+    :refilled => {}  // The belly's gauge shows this, where it can't cover a parasite.
     :judged(impression) => write(
       pen,
       "{wording.signed(impression)} trust",

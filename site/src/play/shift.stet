@@ -21,7 +21,15 @@ part shift_terms
 const quiet_pace = 6
 
 // Something that has just happened, for the page to show and sound.
-pub type Event = ate(Food) | missed | called | snapped | judged(impression: Int) | finished
+pub type Event =
+  | ate(Food)
+  | missed
+  | called
+  | snapped
+  | judged(impression: Int)
+  | finished
+  | refilled
+
 pub data Cue { event: Event, place: Vector, age: Int = 0 }
 pub const cue_lifetime = 90
 
@@ -317,7 +325,12 @@ fn Shift.tick(edit self) {
   @admit_next()
   @serve_next()
   @ticks += 1
+  had_reserve = @belly.reserve > 0
   @belly.burn_for_a_tick(@tide(), @venue)
+  if had_reserve and @belly.reserve == 0 {
+    @cues.push(Cue { event: :refilled, place: @wrasse.position })
+  }
+
   @move_swimmers()
   @let_impatient_go()
   if @is_over() { @close() }

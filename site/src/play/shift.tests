@@ -570,3 +570,17 @@ test "the reserve moves into the belly even at the day's last instant" {
   run(edit shift, 75)
   expect shift.ticks == ticks_per_day and shift.belly == samples.fed(reserve)
 }
+
+test "there's one cue when the reserve moves into the belly, and none if there's no reserve" {
+  (reserve, times) = each((20, "31.6"), (0, ""))
+  var shift = after_a_perfect_day(:coral_head, samples.fed(40, reserve: reserve))
+  var cued = ""
+  while not shift.is_over() {
+    shift.step()
+    for cue in shift.cues {
+      if cue.age == 0 and cue.event == :refilled { cued.add(shift.seconds().to_fixed(1)) }
+    }
+  }
+
+  expect cued == times
+}

@@ -27,6 +27,7 @@
 
 .belly .meter:first-child { flex: 1 }
 .belly.low { --fill: var(--bad); outline: 2px solid var(--bad) }
+.belly.refilling { outline: 2px solid var(--reserve) }
 
 .reserve { min-width: 2.5em; color: var(--reserve); --fill: var(--reserve) }
 
@@ -43,6 +44,7 @@
 }
 
 .bar {
+  position: relative;
   grid-column: span 2;
   height: 0.55em;
   border-radius: 1em;
@@ -51,6 +53,7 @@
 }
 
 .bar div { height: 100%; border-radius: 1em; background: var(--fill); transition: width 150ms }
+.refill { position: absolute; top: 0; --fill: var(--reserve) }
 
 .remarks {
   grid-area: bottom;

@@ -152,3 +152,18 @@ test "in any window, the reserve fits inside the belly's gauge, and moves nothin
     }
   }
 }
+
+test "the reserve is seen sliding into the belly, and the cue is soon gone" {
+  set_time_limit(2m)
+  tab = start_second_day(samples.fed(1, reserve: 20))
+  tab.click("Mute")  // This turns the sound back on, so that it's played too.
+  wait(500ms)
+  expect tab.count(css(".refill")) == 0
+  wait(500ms)
+  (bar, setting_out) = (tab.bounding_box(css(".belly .bar")), tab.bounding_box(css(".refill")))
+  expect setting_out.x > bar.x + bar.width / 3.0 and setting_out.y == bar.y
+  wait(750ms)
+  expect tab.bounding_box(css(".refill")).x == bar.x
+  wait(750ms)
+  expect tab.count(css(".refill")) == 0
+}
