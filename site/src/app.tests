@@ -227,6 +227,15 @@ test "the pause screen says who can be won back" {
   )
 }
 
+test "the pause screen explains the reserve" {
+  tab = start_first_day()
+  tab.press("p")
+  expect text_of(tab, "#about-reserve")
+    == "What doesn't fit in your belly is kept as fat, up to 20% of a belly, and any more is wasted. "
+      + "When your belly runs out, the whole reserve moves into it. "
+      + "You keep it overnight, and starve only when both are empty."
+}
+
 test "the pause screen explains the places" {
   tab = start_first_day()
   tab.press("p")

@@ -3,7 +3,7 @@ import widgets/dialog
 import widgets/shortcuts
 import ../controls
 import ../game
-import ../rules/belly { Food }
+import ../rules/belly { Food, most_reserve }
 import ../rules/incident { Deed }
 import ../rules/opinion { shunning_trust }
 import ../rules/venue { Venue, most_parasites }
@@ -24,6 +24,12 @@ pub view Help() {
     <p>
       "Point to swim, and click or tap to nip. Or swim with the arrows or WASD, and nip with Space. "
       "A parasite fills {Food.parasite.worth}% of your belly, and slime {Food.slime.worth}%."
+    </p>
+    <h3>"The reserve"</h3>
+    <p id="about-reserve">
+      "What doesn't fit in your belly is kept as fat, up to {most_reserve}% of a belly, and any more is wasted. "
+      "When your belly runs out, the whole reserve moves into it. "
+      "You keep it overnight, and starve only when both are empty."
     </p>
     <h3>"The line"</h3>
     <p>
@@ -47,7 +53,7 @@ pub view Help() {
       for venue in Venue.all { <li><strong>"{venue.title}: "</strong>{about(venue)}</li> }
     </ul>
     <p>
-      "A card says “You'd starve here” if every parasite and every bite couldn't get you to dusk. "
+      "A card says “You'd starve here” if your belly, your reserve, every parasite and every bite couldn't get you to dusk. "
       "A visitor that misses a day holds no grudge."
     </p>
     <shortcuts.Sheet commands={controls.commands}/>
