@@ -62,7 +62,14 @@ pub fn Attempt.begin(morning: Career, chosen: Venue) -> Attempt? {
   }
 
   day = try morning.next_day()
-  Attempt { morning, today: morning.open(day, if day == 1 { :coral_head } else { chosen }) }
+  today = morning.open(day, if day == 1 { :coral_head } else { chosen })
+  spec card = card_of(morning, today)
+  prove today.parasites_by_dusk() - morning.chronicle.visits.sum(visit => Int(visit.brought))
+    == card.clients.sum(fish => Int(today.venue.parasites(today.opinion_of(fish), today.tide())))
+  prove card.food
+    == 2
+      * card.clients.sum(fish => Int(today.venue.parasites(today.opinion_of(fish), today.tide())))
+  Attempt { morning, today }
 }
 
 pub fn Attempt.order(edit self, order: Order) { @today.order(order) }

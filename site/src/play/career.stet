@@ -22,6 +22,8 @@ pub data Career is Json {
 }
 
 pub fn Career.new(seed: Int) -> Career {
+  claim result.belly.reserve == 0
+
   Career { seed, days: 0, belly: Belly(), chronicle: Chronicle() }
 }
 

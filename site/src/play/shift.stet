@@ -113,9 +113,10 @@ pub type Shift {
       }
     }
   }
-  // The belly gains no more than the worth of what's taken from the clients' skins.
+  // The belly and the reserve gain no more than the worth of what's taken from the clients' skins.
   claim every method {
-    @belly.percent() - (old @belly).percent() <= @food_taken() - (old self).food_taken()
+    @belly.total() - (old @belly).total()
+      <= crumbs_per_percent * (@food_taken() - (old self).food_taken())
   }
   // Only a nip takes anything, and only that and hunger change the belly.
   claim every method except [step, nip, eat] {
@@ -293,13 +294,26 @@ fn Shift.quarry_place(self) -> Vector? {
 // Moves on by a sixtieth of a second of the player's time. The cues that this adds have an age
 // of 0.
 pub fn Shift.step(edit self) {
+  claim food_adds_up(old self, self)
+
   if @is_over() { return }
   @age_last_press()
   for edit cue in @cues { cue.age += 1 }
   @cues.retain(cue => cue.age < cue_lifetime)
   if @quarry_place() is some(place) { @wrasse.adjust_aim(place) }
   if @wrasse.swim() { @nip(@wrasse.position) }
-  for _ in 0..if @is_quiet() { quiet_pace } else { 1 } { @tick() }
+  prove @belly.total() == (old @belly).total_after(@food_taken() - (old self).food_taken())
+  spec fed = @belly.total()
+  spec taken = @food_taken()
+  spec hunger = @venue.hunger(@tide())
+  prove hunger >= 0
+  for _ in 0..if @is_quiet() { quiet_pace } else { 1 } {
+    invariant @food_taken() == taken
+    invariant @venue.hunger(@tide()) == hunger
+    invariant @belly.total() == max(fed - hunger * (@ticks - old @ticks), 0)
+
+    @tick()
+  }
 }
 
 fn Shift.tick(edit self) {
@@ -307,7 +321,12 @@ fn Shift.tick(edit self) {
   claim if @is_over() and not (old self).is_over() { @swimmers.all(it => not it.is_client()) }
 
   // The day's hunger is spread evenly over its ticks.
-  claim (old self).is_over() or @belly.crumbs == max(old @belly.crumbs - @venue.hunger(@tide()), 0)
+  claim @ticks == old @ticks + Int(not (old self).is_over())
+  spec hunger = if (old self).is_over() { 0 } else { (old @venue).hunger((old self).tide()) }
+  claim @belly.total() == max((old @belly).total() - hunger, 0)
+
+  // It leaves the reserve alone until the belly runs out, even if that's at the day's last tick.
+  claim @belly.reserve == if old @belly.crumbs > hunger { old @belly.reserve } else { 0 }
 
   // One fish comes at each tick at which one can.
   spec is_one_due = not (old self).is_over() and (old self).can_admit()
@@ -348,6 +367,7 @@ fn Shift.move_swimmers(edit self) {
 
 fn Shift.nip(edit self, place: Vector) {
   proved require identical(place, @wrasse.position)
+  claim @belly.total() == (old @belly).total_after(@food_taken() - (old self).food_taken())
 
   if @served() is some(index) and @quarry is some(quarry) and @swimmers[index].fish == quarry.fish {
     @eat(index, quarry.morsel, place)
@@ -369,10 +389,11 @@ fn Shift.eat(edit self, index: Size, morsel: Size, place: Vector) {
   proved require index < @swimmers.size and @swimmers[index].errand == :served
   proved require identical(place, @wrasse.position)
 
-  // The morsel that was nipped goes into the belly, unless it has gone already.
+  // The morsel that was nipped goes into the belly and the reserve, unless it has gone already.
   claim if (old @swimmers[index].skin.morsels).get(morsel) is some(nipped) {
     worth = if nipped.is_eaten { 0 } else { Int(nipped.food.worth) }
     @belly.percent() == min((old @belly).percent() + worth, 100)
+      and @belly.total() == (old @belly).total_after(worth)
       and @swimmers[index].skin.morsels
         == (old @swimmers[index].skin.morsels).with_item_at(morsel, Morsel {
           ..nipped,

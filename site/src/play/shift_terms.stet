@@ -111,6 +111,12 @@ spec fn Shift.food_taken(self) -> Int {
     })
 }
 
+// The cleaner has kept all that it ate and had room for, and lost just the hunger of each tick.
+spec fn food_adds_up(before: Shift, now: Shift) -> Bool {
+  fed = before.belly.total_after(now.food_taken() - before.food_taken())
+  now.belly.total() == max(fed - before.venue.hunger(before.tide()) * (now.ticks - before.ticks), 0)
+}
+
 spec fn Shift.bites_taken(self) -> Int {
   @chronicle.visits.sum(visit => Int(visit.bites))
     + @swimmers.sum(it => if it.is_client() { Int(it.skin.eaten(:slime)) } else { 0 })
@@ -168,7 +174,7 @@ spec fn Shift.food_left(self) -> Int {
   here + 2 * @parasites_to_come() + 10 * clients_among(@expected).sum(fish => bites_to_bolt(fish))
 }
 
-spec fn Shift.most_crumbs(self) -> Int { @belly.crumbs + crumbs_per_percent * @food_left() }
+spec fn Shift.most_crumbs(self) -> Int { @belly.total() + crumbs_per_percent * @food_left() }
 
 // The cleaner has starved, or the rest of the day burns all that it has and all that it could get.
 pub spec fn Shift.is_doomed(self) -> Bool {

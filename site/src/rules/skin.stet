@@ -27,7 +27,9 @@ pub fn Skin.feed(edit self, index: Size, edit belly: Belly) -> Food? {
   claim if morsel.is_eaten {
     result is none and belly == old belly
   } else {
-    result == morsel.food and belly.percent() == min((old belly).percent() + morsel.food.worth, 100)
+    result == morsel.food
+      and belly.percent() == min((old belly).percent() + morsel.food.worth, 100)
+      and belly.total() == (old belly).total_after(morsel.food.worth)
   }
 
   claim @morsels[index] == Morsel { ..morsel, is_eaten: true }
