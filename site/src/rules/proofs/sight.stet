@@ -67,6 +67,8 @@ proof fn stays_above_zero(length: Int, along: Int, clearance: Int, step: Int, st
 
   if 0 < along < length {
     offset = length * step - along * steps
+
+    // This part is a square.
     prove offset * offset >= 0
 
     // This part is how far the lowest point is above zero.
