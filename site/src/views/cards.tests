@@ -167,8 +167,10 @@ test "a click that was meant for the reef doesn't choose a place" {
 test "on a phone either way up, the three cards and the start button fit on the first screen" {
   set_time_limit(2m)
 
-  // Day 4 has the longest forecast. One game has every warning, and the other the longest advice.
-  saved = each(players.shunned(1), Career(7))
+  // Day 4 has the longest forecast. The games have two warnings, all three, and the longest advice.
+  var lost = players.shunned(1)
+  for fish in Fish.all { lost.chronicle.add_incident(samples.incident(:bit, fish)) }
+  saved = each(players.shunned(1), lost, Career(7))
   belly = samples.fed(1, reserve: each(0, 10))
   tab = open_dusk(Career { ..saved, days: 3, belly }, has_touch: true)
   if each(false, true) {
