@@ -17,16 +17,22 @@ import ./signs
 
 // The part of the picture that never moves. Painting it just once nearly halves the time of a
 // frame. The rocks are in it, so they're behind every fish and never cover a client.
-pub type Still { venue: Venue, canvas: HTMLCanvasElement }
+pub type Still { venue: Venue? = none, canvas: HTMLCanvasElement }
 
-pub fn Still.new(venue: Venue) -> Still {
+pub fn Still.new() -> Still {
   canvas = document.create_element("canvas")
-  if brush.prepare(canvas, reef.width, reef.height) is some(pen) { draw_still(pen, venue) }
-  Still { venue, canvas }
+
+  // A reset of the graphics wipes it. With no width it fits nothing, so it's painted again.
+  canvas.on_contextrestored(_ => canvas.width = 0)
+  Still { canvas }
 }
 
-pub fn Still.fits(self, canvas: HTMLCanvasElement, venue: Venue) -> Bool {
-  @canvas.width == canvas.width and @venue == venue
+// Paints it, unless it already shows this place at the size of that canvas.
+pub fn Still.fit(edit self, canvas: HTMLCanvasElement, venue: Venue) {
+  if @canvas.width == canvas.width and @venue == venue { return }
+  pen = brush.prepare(@canvas, reef.width, reef.height) else return
+  draw_still(pen, venue)
+  @venue = venue
 }
 
 // The place with nobody in it.

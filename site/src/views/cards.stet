@@ -25,7 +25,7 @@ pub view Cards(morning: Career, cards: List<Card>, edit chosen: Venue) {
           width="320"
           height="180"
           aria-hidden="true"
-          on.mount={paint(element, card.venue)}
+          on.mount={keep_painted(element, card.venue)}
         ></canvas>
         <span class="name">
           <input
@@ -49,6 +49,11 @@ pub view Cards(morning: Career, cards: List<Card>, edit chosen: Venue) {
 }
 
 const picture_scale = 0.25
+
+fn keep_painted(canvas: HTMLCanvasElement, venue: Venue) {
+  paint(canvas, venue)
+  canvas.on_contextrestored(_ => paint(canvas, venue))
+}
 
 fn paint(canvas: HTMLCanvasElement, venue: Venue) {
   pen = brush.prepare(canvas, reef.width * picture_scale, reef.height * picture_scale) else return

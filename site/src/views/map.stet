@@ -16,10 +16,14 @@ pub view ReefMap(
   chosen: Fish?,
   on.choose: Fish?,
 ) {
-  task paint {
+  task follow_changes {
     restart on residents, incidents, chosen
 
     await next_draw()
+    paint()
+  }
+
+  fn paint() {
     canvas = document.element("canvas#map")
     pen = brush.prepare(canvas, chart.width, chart.height) else return
     drawing.draw(pen, residents, incidents, chosen)
@@ -34,6 +38,7 @@ pub view ReefMap(
           height="640"
           role="img"
           aria-label="Threads run to each fish from what it felt or saw"
+          on.mount={element.on_contextrestored(_ => paint())}
         ></canvas>
         for fish in residents {
           trust = opinion.trust_of(fish, incidents)

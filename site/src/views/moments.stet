@@ -74,10 +74,14 @@ pub view Moments(incidents: List<Incident>, edit shown: Int) {
 }
 
 view Flashback(incident: Incident) {
-  task paint {
+  task follow_changes {
     restart on incident
 
     await next_draw()
+    paint()
+  }
+
+  fn paint() {
     pen = brush.prepare(document.element("canvas#flashback"), reef.width, reef.height) else return
     flashback.draw(pen, incident)
   }
@@ -88,6 +92,7 @@ view Flashback(incident: Incident) {
     height="720"
     role="img"
     aria-label="Who could see it"
+    on.mount={element.on_contextrestored(_ => paint())}
   ></canvas>
 }
 

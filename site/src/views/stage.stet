@@ -11,12 +11,11 @@ import ./title { Title }
 import ./toolbar { Toolbar }
 
 fn animate(canvas: HTMLCanvasElement) {
-  var still = scene.Still(game.attempt.today.venue)
+  var still = scene.Still()
   loop {
     now = await Window.next_frame()
     pen = brush.prepare(canvas, reef.width, reef.height) else return
-    venue = game.attempt.today.venue
-    if not still.fits(canvas, venue) { still = scene.Still(venue) }
+    still.fit(canvas, game.attempt.today.venue)
     scene.draw(pen, still, game.attempt.today, now / 1000.0)
   }
 }
