@@ -1,4 +1,6 @@
 import ../rules/samples
+import ./attempt { Attempt }
+import ./autopilot
 import ./players
 
 fn figures(morning: Career) -> Text {
@@ -29,6 +31,45 @@ test "a place where only the reserve gets the cleaner to dusk doesn't warn" {
   morning = Career { ..players.shunned(1), belly: samples.fed(17, reserve: 20) }
   expect not players.play_day(morning, :greedy, 30, venue: :grotto).evening().has_starved()
   expect warnings(morning) == [true, false, true]
+}
+
+test "a card doesn't count both a client's last parasite and its last bite" {
+  expect figures(players.left_with_newcomers(39)) == "3 30 125, 1 10 75, 3 42 175"
+  expect warnings(players.left_with_newcomers(each(39, 41))) == [true, false, true]
+  expect warnings(players.left_with_newcomers(42)) == [false, false, true]
+}
+
+// Nips the next of these mouthfuls whenever it can be had, until the day is over.
+fn eat_in_turn(morning: Career, venue: Venue, meal: [Food]) -> Career {
+  var attempt = Attempt.begin(morning, venue) else panic("the game is over"), eaten = 0
+  while not attempt.today.is_over() {
+    if meal.get(eaten) is some(food) and autopilot.places_of(attempt.today, food) is [place, ..] {
+      attempt.order(:nip_at(place))
+    }
+
+    for _ in 0..45 {
+      attempt.step()
+      eaten += attempt.today.cues.count(cue => cue.age == 0 and cue.event is :ate(_))
+    }
+  }
+
+  attempt.evening()
+}
+
+test "four of Slink's parasites and two bites see the cleaner through the Grotto" {
+  meal = List.filled(4, Food.parasite) + [:slime, :slime]
+  expect eat_in_turn(players.left_with_newcomers(39), :grotto, meal).belly.percent() == 87 - 75
+}
+
+test "a card warns if the belly and the reserve would be gone before the first nip" {
+  (belly, expected) = each(
+    (samples.fed(1), [false, false, true]),
+    (samples.fed(2), [false, false, false]),
+    (samples.fed(1, reserve: 1), [false, false, false]),
+    (samples.with_crumbs(1500), [true, true, true]),
+  )
+  expect cards_for(players.well_liked(belly))[0].clients.size == 11
+  expect warnings(players.well_liked(belly)) == expected
 }
 
 test "there are no cards for day 1, or after day 5" {

@@ -34,6 +34,9 @@ pub fn visit(fish: Fish) -> Visit {
 
 // A belly and a reserve of exactly these percentages.
 pub fn fed(percent: Int, reserve: Int = 0) -> Belly {
-  (crumbs, fat) = (percent * crumbs_per_percent, reserve * crumbs_per_percent)
-  json.try_decode<Belly>("\{\"crumbs\":{crumbs},\"reserve\":{fat}}") else panic("no such belly")
+  with_crumbs(percent * crumbs_per_percent, reserve: reserve * crumbs_per_percent)
+}
+
+pub fn with_crumbs(crumbs: Int, reserve: Int = 0) -> Belly {
+  json.try_decode<Belly>("\{\"crumbs\":{crumbs},\"reserve\":{reserve}}") else panic("no such belly")
 }

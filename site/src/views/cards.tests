@@ -119,6 +119,22 @@ test "a cleaner that starves isn't told that it might have lived, if its card wa
   expect text_of(tab, ".summary hgroup p").starts_with(advice)
 }
 
+test "a cleaner that starves before it can nip anyone was warned, and isn't blamed" {
+  tab = open_dusk(players.well_liked(samples.fed(1)))
+  expect warned(tab) == "The Sandbar"
+  tab.click(driver.card(:sandbar))
+  tab.click("Start day 3")
+  wait(2s)
+  expect text_of(tab, "h1, .summary hgroup p")
+    == "You starved on day 3 | No play could have fed you at the Sandbar."
+}
+
+test "with a third of 1%, every card warns, and the main button is for a new game" {
+  tab = open_dusk(players.well_liked(samples.with_crumbs(1500)))
+  expect warned(tab) == "The Coral Head | The Grotto | The Sandbar"
+  expect text_of(tab, ".summary .primary") == "New game"
+}
+
 test "after starving, that morning's cards come back, and nothing is kept of the try" {
   set_time_limit(2m)
   tab = open_dusk(first_dusk())
