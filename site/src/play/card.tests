@@ -108,3 +108,62 @@ test "no player survives a place whose card warns" (
   if not cards_for(morning)[Int(venue)].would_starve { return }
   expect players.play_day(morning, habit, 30, venue: venue).evening().has_starved()
 }
+
+test "a card counts just as much of a client as the best play can eat" (
+  fish: Fish,
+  is_wary: Bool,
+  venue: Venue,
+) {
+  set_time_limit(2m)
+  day = each(2, 3, 4, 5)
+  var morning = Career { ..Career(7), days: day - 1, belly: samples.fed(100) }
+  for other in Fish.all {
+    if other != fish {
+      morning.chronicle.add_incident(samples.incident(:bit, other))
+    }
+  }
+
+  if is_wary {
+    morning.chronicle.add_incident(samples.incident(:ignored, fish))
+  }
+
+  // The player takes some parasites, then some bites, and then any parasites that are left.
+  var most = 0
+  for first in 0..=7 {
+    for bites in 0..=2 {
+      meal = List.filled(first, Food.parasite) + List.filled(bites, Food.slime)
+      evening = eat_in_turn(morning, venue, meal + List.filled(7, Food.parasite))
+      most = max(most, evening.food_eaten())
+    }
+  }
+
+  for percent in 2..=120 {
+    belly = samples.fed(min(percent, 100), reserve: max(percent - 100, 0))
+    card = Card.of(Career { ..morning, belly }, day, venue)
+    expect card.would_starve == (percent + most <= card.burn)
+  }
+}
+
+fn starves_before_any_food(morning: Career, day: Day, venue: Venue) -> Bool {
+  var today = morning.open(day, venue)
+  while not today.is_over() and autopilot.places_of(today, :parasite).is_empty() { today.step() }
+  today.belly.is_empty()
+}
+
+test "where there's plenty, a card warns just when the cleaner starves before it can nip" (
+  seed: u8,
+  venue: Venue,
+) {
+  day = each(2, 3, 4, 5)
+  burn = venue.hunger(Tide.on(day))
+  for ticks in 1..=60 {
+    for crumbs in [ticks * burn, ticks * burn + 1] {
+      for reserve in [0, crumbs / 2, crumbs - 1] {
+        belly = samples.with_crumbs(crumbs - reserve, reserve: reserve)
+        morning = Career { ..Career(seed), days: day - 1, belly }
+        expect Card.of(morning, day, venue).would_starve
+          == starves_before_any_food(morning, day, venue)
+      }
+    }
+  }
+}
