@@ -236,6 +236,15 @@ test "the pause screen explains the reserve" {
       + "You keep it overnight, and starve only when both are empty."
 }
 
+test "the pause screen says when a card warns" {
+  tab = start_first_day()
+  tab.press("p")
+  expect text_of(tab, "#about-warning").starts_with(
+    "A card says “You'd starve here” if your belly, your reserve, every parasite and every bite, less one parasite for each client, couldn't get you to dusk. "
+      + "It also says so if your belly and your reserve would be gone by the time that you can nip the first client, about half a second into the day."
+  )
+}
+
 test "the pause screen explains the places" {
   tab = start_first_day()
   tab.press("p")

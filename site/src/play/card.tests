@@ -16,15 +16,15 @@ test "after a perfect first day, each card has its own figures and none warns" {
 }
 
 test "a card warns when all that could be eaten comes to no more than it burns" {
-  expect figures(players.shunned(18)) == "3 28 125, 2 18 75, 3 40 175"
-  expect warnings(players.shunned(18)) == [true, false, true]
-  expect warnings(players.shunned(17)) == [true, true, true]
+  expect figures(players.shunned(22)) == "3 28 125, 2 18 75, 3 40 175"
+  expect warnings(players.shunned(22)) == [true, false, true]
+  expect warnings(players.shunned(21)) == [true, true, true]
 }
 
 test "a card counts the reserve with the belly" {
   morning = players.shunned(1)
-  expect warnings(Career { ..morning, belly: samples.fed(5, reserve: 13) }) == [true, false, true]
-  expect warnings(Career { ..morning, belly: samples.fed(5, reserve: 12) }) == [true, true, true]
+  expect warnings(Career { ..morning, belly: samples.fed(5, reserve: 17) }) == [true, false, true]
+  expect warnings(Career { ..morning, belly: samples.fed(5, reserve: 16) }) == [true, true, true]
 }
 
 test "a place where only the reserve gets the cleaner to dusk doesn't warn" {

@@ -22,6 +22,9 @@ const station_patience = 12 * ticks_per_second
 // Fish that aren't being cleaned are further off, and so look smaller.
 pub const distant_scale = 0.4
 
+// How long the day's first client takes to come close enough to be nipped.
+pub const approach_ticks = 29
+
 pub type Errand = waiting(berth: Size) | served | leaving | passing
 
 pub data Swimmer {

@@ -30,7 +30,7 @@ pub Belly is Json
 pub fn Belly.new() -> Belly { Belly { crumbs: 70 * crumbs_per_percent } }
 
 // All the crumbs that the cleaner has to live on.
-pub spec fn Belly.total(self) -> Int { Int(@crumbs) + @reserve }
+pub fn Belly.total(self) -> Int { Int(@crumbs) + @reserve }
 
 // The total after eating this much of a full belly of 100.
 pub spec fn Belly.total_after(self, worth: Int) -> Int {

@@ -65,27 +65,27 @@ test "the day is spent at the place that was chosen, which starts out chosen at 
 }
 
 test "a place that warns can still be chosen" {
-  tab = open_dusk(players.shunned(18))
+  tab = open_dusk(players.shunned(22))
   expect warned(tab) == "The Coral Head | The Sandbar"
   expect text_of(tab, ".starve") == "You'd starve here | You'd starve here"
   tab.click(driver.card(:sandbar))
   tab.click("Start day 3")
   wait(4s)
-  expect text_of(tab, "#belly, #day") == "9% | Day 3 of 5"
+  expect text_of(tab, "#belly, #day") == "13% | Day 3 of 5"
 }
 
 test "if every card warns, the page says so, and the main button is for a new game" {
-  tab = open_dusk(players.shunned(18))
+  tab = open_dusk(players.shunned(22))
   expect text_of(tab, "legend, .summary .primary")
-    == "Choose a place for day 3. You start with 18% of a belly. | Start day 3"
+    == "Choose a place for day 3. You start with 22% of a belly. | Start day 3"
 
-  driver.save(tab, players.shunned(17))
-  lost = "No place will feed you on day 3. You start with 17% of a belly. | New game"
+  driver.save(tab, players.shunned(21))
+  lost = "No place will feed you on day 3. You start with 21% of a belly. | New game"
   expect warned(tab) == "The Coral Head | The Grotto | The Sandbar"
   expect text_of(tab, "legend, .summary .primary") == lost
 
   tab.click("Start day 3")
-  wait(12s)
+  wait(14s)
   expect text_of(tab, "h1, legend, .summary .primary") == "You starved on day 3 | {lost}"
   tab.click("New game")
   tab.click("Start over")
@@ -93,10 +93,10 @@ test "if every card warns, the page says so, and the main button is for a new ga
 }
 
 test "the cards count the reserve, and say so" {
-  tab = open_dusk(Career { ..players.shunned(1), belly: samples.fed(17, reserve: 1) })
+  tab = open_dusk(Career { ..players.shunned(1), belly: samples.fed(21, reserve: 1) })
   expect warned(tab) == "The Coral Head | The Sandbar"
   expect text_of(tab, "legend, .summary .primary")
-    == "Choose a place for day 3. You start with 17% of a belly and 1% in reserve. | Start day 3"
+    == "Choose a place for day 3. You start with 21% of a belly and 1% in reserve. | Start day 3"
 }
 
 test "a cleaner that starves isn't told that it might have lived, if its card warned" {

@@ -52,8 +52,9 @@ pub view Help() {
     <ul class="places">
       for venue in Venue.all { <li><strong>"{venue.title}: "</strong>{about(venue)}</li> }
     </ul>
-    <p>
-      "A card says “You'd starve here” if your belly, your reserve, every parasite and every bite couldn't get you to dusk. "
+    <p id="about-warning">
+      "A card says “You'd starve here” if your belly, your reserve, every parasite and every bite, less one parasite for each client, couldn't get you to dusk. "
+      "It also says so if your belly and your reserve would be gone by the time that you can nip the first client, about half a second into the day. "
       "A visitor that misses a day holds no grudge."
     </p>
     <shortcuts.Sheet commands={controls.commands}/>
