@@ -1,6 +1,6 @@
 // One try at a game's next day. It keeps the day together with the game that it began from, so that
 // what's proved of each step holds from morning to dusk.
-import ../rules/chronicle { adds_sound_visits, continues }
+import ../rules/chronicle { adds_sound_visits, bites_to_bolt, continues }
 import ../rules/fish { Fish }
 import ../rules/opinion { trust_of, will_return }
 import ../rules/venue { Venue }
@@ -69,6 +69,9 @@ pub fn Attempt.begin(morning: Career, chosen: Venue) -> Attempt? {
   prove card.food
     == 2
       * card.clients.sum(fish => Int(today.venue.parasites(today.opinion_of(fish), today.tide())))
+  prove card.clients.sum(fish => 10 * bites_to_bolt(fish) - 2)
+    == card.clients.sum(fish => if fish.is_local() { 20 } else { 10 }) - 2 * card.clients.size
+  prove today.food_left() == card.food + card.clients.sum(fish => 10 * bites_to_bolt(fish) - 2)
   Attempt { morning, today }
 }
 

@@ -80,7 +80,8 @@ pub fn shunned(belly: Int) -> Career {
   game
 }
 
-// It's dusk on day 2, with 20% in reserve. Only Sunny, Slink and Opal will come, and each is curious.
+// It's dusk on day 2, with 20% in reserve. Only Sunny, Slink and Opal will come, and each is
+// curious.
 pub fn left_with_newcomers(belly: Int) -> Career {
   var game = Career { ..Career(7), days: 2, belly: samples.fed(belly, reserve: 20) }
   for fish in Fish.all[..8] { game.chronicle.add_incident(samples.incident(:bit, fish)) }

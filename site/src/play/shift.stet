@@ -12,7 +12,7 @@ import ../rules/tide { Day, Tide, ticks_per_day, ticks_per_second }
 import ../rules/venue { Venue }
 import ./reef { Vector }
 import ./schedule { Arrival, clients_among, is_in_time_order }
-import ./swimmer { Errand, Swimmer }
+import ./swimmer { Errand, Swimmer, approach_ticks }
 import ./wrasse { Order, Wrasse }
 
 part shift_terms
@@ -147,7 +147,14 @@ pub type Shift {
     if (old self).is_settled() { @most_crumbs() <= (old self).most_crumbs() }
   }
   claim every method except [nip, eat] {
-    if (old self).is_settled() and (old self).is_doomed() { @is_doomed() }
+    if (old self).is_settled() and (old self).lacks_food() { @lacks_food() }
+  }
+  // No client is near enough to be nipped in the day's first ticks, so no nip has a quarry.
+  claim @ticks >= 0 and every swimmer in @swimmers { swimmer.is_approaching(@ticks) }
+  claim @ticks >= approach_ticks or @quarry is none
+  // So a cleaner that can't last that long gets nothing to eat.
+  claim every method except [nip, eat] {
+    if (old self).lacks_time() { @lacks_time() }
   }
   // A visitor's 12 seconds start as it gets the station, and only a tick or a nip moves them.
   claim every swimmer in @swimmers {
@@ -303,6 +310,7 @@ pub fn Shift.step(edit self) {
   if @quarry_place() is some(place) { @wrasse.adjust_aim(place) }
   if @wrasse.swim() { @nip(@wrasse.position) }
   prove @belly.total() == (old @belly).total_after(@food_taken() - (old self).food_taken())
+  prove if @ticks < approach_ticks { @belly == old @belly }
   spec fed = @belly.total()
   spec taken = @food_taken()
   spec hunger = @venue.hunger(@tide())
@@ -356,18 +364,21 @@ fn Shift.tick(edit self) {
 }
 
 fn Shift.move_swimmers(edit self) {
+  proved require every swimmer in @swimmers { swimmer.is_approaching(@ticks - 1) }
   claim every was in old @swimmers {
     if was.errand == :served { @neglect_of(was.fish) == (old self).neglect_of(was.fish) + 1 }
   }
 
   (tide, seconds) = (@tide(), @seconds())
   for edit swimmer in @swimmers { swimmer.swim(tide, seconds) }
+  prove every swimmer in @swimmers { swimmer.is_approaching(@ticks) }
   @swimmers.retain(swimmer => not swimmer.has_gone())
 }
 
 fn Shift.nip(edit self, place: Vector) {
   proved require identical(place, @wrasse.position)
   claim @belly.total() == (old @belly).total_after(@food_taken() - (old self).food_taken())
+  claim if @ticks < approach_ticks { @belly == old @belly }
 
   if @served() is some(index) and @quarry is some(quarry) and @swimmers[index].fish == quarry.fish {
     @eat(index, quarry.morsel, place)

@@ -161,26 +161,40 @@ spec fn Shift.parasites_to_come(self) -> Int {
 }
 
 // The worth of every parasite that's here or still to come, and of every bite that a client would
-// stand.
-spec fn Shift.food_left(self) -> Int {
+// stand. Each client leaves before the last of those mouthfuls, which is worth at least 2.
+pub spec fn Shift.food_left(self) -> Int {
   claim result >= 0
 
   here = @swimmers.sum(it => if it.is_client() {
-    2 * it.skin.parasites_left() + 10 * max(bites_to_bolt(it.fish) - it.skin.eaten(:slime), 0)
+    bites_left = max(bites_to_bolt(it.fish) - it.skin.eaten(:slime), 0)
+    max(2 * it.skin.parasites_left() + 10 * bites_left - 2, 0)
   } else {
     0
   })
 
-  here + 2 * @parasites_to_come() + 10 * clients_among(@expected).sum(fish => bites_to_bolt(fish))
+  here
+    + 2 * @parasites_to_come()
+    + clients_among(@expected).sum(fish => 10 * bites_to_bolt(fish) - 2)
 }
 
 spec fn Shift.most_crumbs(self) -> Int { @belly.total() + crumbs_per_percent * @food_left() }
 
 // The cleaner has starved, or the rest of the day burns all that it has and all that it could get.
+spec fn Shift.lacks_food(self) -> Bool {
+  @belly.is_empty() or @most_crumbs() <= @venue.hunger(@tide()) * (ticks_per_day - @ticks)
+}
+
+// It has starved, or will by the time that it can nip anyone.
+spec fn Shift.lacks_time(self) -> Bool {
+  @belly.is_empty()
+    or (@ticks < approach_ticks
+      and @belly.total() <= @venue.hunger(@tide()) * (approach_ticks - @ticks))
+}
+
 pub spec fn Shift.is_doomed(self) -> Bool {
   claim if result and @ticks >= ticks_per_day { @belly.is_empty() }
 
-  @belly.is_empty() or @most_crumbs() <= @venue.hunger(@tide()) * (ticks_per_day - @ticks)
+  @lacks_food() or @lacks_time()
 }
 
 // What has to have happened for a client's visit to end this way.

@@ -114,6 +114,17 @@ pub fn Swimmer.place_of(self, morsel: Morsel) -> Vector {
 // It takes a client a moment to come close enough to be cleaned.
 pub fn Swimmer.is_ready(self) -> Bool { @errand == :served and @pose.scale > 0.9 }
 
+// No fish looks larger than this at each of the day's first ticks. It starts at 0.4 and closes at most 6% of
+// the gap to 1 at each, and these figures leave a little room for rounding.
+const largest_scales = List.filled_by(approach_ticks, ticks => 1.0 - 0.59 * 0.9392.powi(ticks))
+
+// It's no nearer than a fish could have come, this many ticks into the day.
+pub spec fn Swimmer.is_approaching(self, ticks: Int) -> Bool {
+  claim if result and ticks < approach_ticks { not @is_ready() }
+
+  ticks >= approach_ticks or (ticks >= 0 and 0.0 <= @pose.scale <= largest_scales[ticks])
+}
+
 // The position of the morsel that a nip here would take. If a parasite is in reach, it's never
 // slime.
 pub fn Swimmer.morsel_at(self, place: Vector) -> Size? {
@@ -178,6 +189,9 @@ pub fn Swimmer.visit(self, day: Int, venue: Venue, ending: Ending) -> Visit {
 pub fn Swimmer.swim(edit self, tide: Tide, seconds: F64) {
   claim @waited == old @waited + Int(@errand is :waiting(_)) and @patience == old @patience
   claim @neglected == old @neglected + Int(@errand == :served)
+  claim every ticks: Int {
+    if (old self).is_approaching(ticks) { @is_approaching(ticks + 1) }
+  }
 
   if @errand == :served { @neglected += 1 }
   if @errand is :waiting(berth) {
@@ -187,10 +201,16 @@ pub fn Swimmer.swim(edit self, tide: Tide, seconds: F64) {
 
   @velocity = @velocity.mix(@wanted_velocity(tide, seconds), 0.2)
   @pose.center += @velocity / F64(ticks_per_second)
-  @pose.scale += ((if @errand == :served { 1.0 } else { distant_scale }) - @pose.scale) * 0.06
+  @pose.scale = next_scale(@pose.scale, @errand == :served)
   @pose.facing += (@heading - @pose.facing) * 0.12
   @pose.tilt += ((@velocity.y * @heading / 700.0).clamp(-0.5, 0.5) - @pose.tilt) * 0.1
   @pose.stroke += 0.04 + @velocity.length() / 3500.0
+}
+
+fn next_scale(scale: F64, is_served: Bool) -> F64 {
+  claim if 0.0 <= scale <= 1.0 { 0.0 <= result <= 0.94 * scale + 0.060001 }
+
+  scale + ((if is_served { 1.0 } else { distant_scale }) - scale) * 0.06
 }
 
 fn Swimmer.wanted_velocity(self, tide: Tide, seconds: F64) -> Vector {
