@@ -4,6 +4,7 @@ import ./driver { first_day_at, nip, start_first_day, text_of }
 import ./play/autopilot
 import ./play/career { Career }
 import ./play/players
+import ./play/reef { at }
 import ./rules/chronicle { Visit }
 
 with test_tabs, Easel = driver.NoPaint {}
@@ -249,10 +250,27 @@ test "the pause screen explains the places" {
   tab = start_first_day()
   tab.press("p")
   expect tab.texts(css(".places li")) == [
-    "The Coral Head: Locals and visitors come, and rocks hide you from the lower berths.",
+    "The Coral Head: Locals and visitors come. Rocks give only some cover from the lower berths, so watch the beams.",
     "The Grotto: Only locals come, and you burn 40% less. Rocks hide the station's middle from five of the six berths.",
     "The Sandbar: Each client brings 2 more parasites, up to 7, but you burn 40% more. There are no rocks.",
   ]
+}
+
+test "a fish at the lowest berth on the left can see a bite, as the pause screen allows" {
+  set_time_limit(2m)
+  tab = driver.open_saved(Career(8))
+  tab.click("Open the station")
+  wait(8s)
+  nip(tab, at(587.0, 368.0))
+  tab.press("p")
+  about = text_of(tab, ".places li:first-child")
+  tab.press("p")
+  wait(70s)
+  tab.type("Moment", "1")
+  expect text_of(tab, "#deed, .home:nth-of-type(3)") == "Dot −5 | You bit Gus"
+  dot = driver.saved_game(tab)?.chronicle.incidents[0].onlookers.first_where(it => it.fish == :dot)
+  expect dot is some(onlooker) and (reef.place_of(onlooker.eye) - reef.berths[4]).length() < 100.0
+  expect about.contains("only some cover from the lower berths")
 }
 
 test "leaving the tab pauses the game, as the button does" {
