@@ -1,6 +1,7 @@
 import ../rules/fish { Fish }
 import ./body
-import ./swimmer { Errand, Swimmer }
+import ./poses { hovering }
+import ./swimmer { Swimmer }
 
 test "the picture takes in its edges, and nothing beyond them" {
   expect is_in_view(at(0.0, 0.0)) and is_in_view(at(1280.0, 720.0))
@@ -18,17 +19,6 @@ test "each shoal keeps its size, and stays in the picture and clear of the stati
     expect shoal.radius == 62 and is_in_view(center - 62.0) and is_in_view(center + 62.0)
     expect 249.0 <= (center - station).length() <= 351.0
   }
-}
-
-// The fish at every tenth of a second for 40 seconds, once it has settled. Day 2 sways the most.
-fn hovering(fish: Fish, errand: Errand, heading: F64) -> List<Swimmer> {
-  var swimmer = Swimmer { ..Swimmer.passer_by(fish), errand, heading }, poses = List<Swimmer>()
-  for tick in 0..44 * 60 {
-    swimmer.swim(:swell, F64(tick) / 60.0)
-    if tick >= 4 * 60 and tick % 6 == 0 { poses.push(swimmer) }
-  }
-
-  poses
 }
 
 test "the Grotto's rocks hide the station's middle from five berths, and the Sandbar's from none" {
