@@ -27,7 +27,7 @@ pub table rocks_at(venue: Venue) -> [Cover] {
   :sandbar    => []
 }
 
-// The high berths have a fine view, and the low ones are behind these.
+// The high berths have a fine view, and these block only some of the view from the low ones.
 const coral_head_rocks = [
   boulder(352, 522, 36),
   boulder(318, 572, 50),

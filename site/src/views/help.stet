@@ -63,7 +63,8 @@ pub view Help() {
 
 fn about(venue: Venue) -> Text {
   match venue {
-    :coral_head => "Locals and visitors come, and rocks hide you from the lower berths."
+    :coral_head => "Locals and visitors come. "
+      + "Rocks give only some cover from the lower berths, so watch the beams."
     :grotto => "Only locals come, and you burn {100 - venue.effort}% less. "
       + "Rocks hide the station's middle from five of the six berths."
     :sandbar =>
