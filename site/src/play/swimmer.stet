@@ -114,8 +114,8 @@ pub fn Swimmer.place_of(self, morsel: Morsel) -> Vector {
 // It takes a client a moment to come close enough to be cleaned.
 pub fn Swimmer.is_ready(self) -> Bool { @errand == :served and @pose.scale > 0.9 }
 
-// No fish looks larger than this at each of the day's first ticks. It starts at 0.4 and closes at most 6% of
-// the gap to 1 at each, and these figures leave a little room for rounding.
+// No fish looks larger than this at each of the day's first ticks. It starts at 0.4 and closes at
+// most 6% of the gap to 1 at each, and these figures leave a little room for rounding.
 const largest_scales = List.filled_by(approach_ticks, ticks => 1.0 - 0.59 * 0.9392.powi(ticks))
 
 // It's no nearer than a fish could have come, this many ticks into the day.

@@ -1,0 +1,79 @@
+// A save that can't be read is never dropped without a word.
+import json
+import test_tabs { BrowserTab, css }
+import ../art/easel { Easel }
+import ../driver { text_of }
+import ../play/career { Career }
+import ../play/players
+import ../rules/chronicle { Visit }
+import ../rules/samples
+
+with test_tabs, Easel = driver.NoPaint {}
+
+const notice = "Your saved game and best score couldn't be read. Opening the station starts afresh."
+
+fn save_of(career: Career) -> Text { "\{\"career\":{json.encode(career)},\"best_score\":700}" }
+
+fn sound_save() -> Text { save_of(players.play(2, :honest, 60, days: 2)) }
+
+fn cut_save() -> Text {
+  whole = sound_save()
+  Text(whole.first_bytes(whole.size - 20))
+}
+
+fn overeaten_save() -> Text {
+  var career = Career { ..Career(7), days: 1 }
+  career.chronicle.add_visit(Visit { ..samples.visit(:gus), brought: 9, picked: 9, bites: 2 })
+  save_of(career)
+}
+
+fn open_with(saved: Str?, has_touch: Bool = false) -> BrowserTab {
+  tab = test_tabs.open_blank_tab()
+  if has_touch { tab.add_touch_screen() }
+  tab.set_frame_rate(4)
+  tab.store(:local, "cleaning-station", saved)
+  tab.visit("/")
+  tab
+}
+
+test "the first screen says that a save couldn't be read, until a new game starts" {
+  tab = open_with(each(cut_save(), overeaten_save()))
+  expect tab.is_visible(notice)
+  tab.reload()
+  expect tab.is_visible(notice)
+  tab.click("Open the station")
+  expect text_of(tab, "#day") == "Day 1 of 5" and not tab.screen().contains("couldn't be read")
+  tab.reload()
+  expect tab.is_visible("Open the station") and not tab.is_visible(notice)
+}
+
+test "there's no notice with nothing saved, or with a sound save of any age" {
+  from_before_the_reserve = `{"career":{"seed":7,"days":3,"belly":{"crumbs":342000},`
+    + `"chronicle":{"incidents":[],"visits":[]}},"best_score":700}`
+  saved = each(none, some(sound_save()), some(from_before_the_reserve))
+  tab = open_with(saved)
+  expect tab.is_visible(if saved is none { "Open the station" } else { "Continue your game" })
+  expect not tab.screen().contains("couldn't be read")
+}
+
+test "the notice covers nothing, and is on the screen with the button, even on a phone" {
+  set_time_limit(2m)
+  tab = open_with(cut_save(), has_touch: each(false, true))
+  for (width, height) in [(320, 568), (568, 320), (390, 660), (844, 390), (1280, 720)] {
+    tab.resize(width, height)
+    tab.reload()
+    expect text_of(tab, ".notice") == notice and not tab.overflows_horizontally(css("html"))
+    words = tab.bounding_box(css(".notice"))
+    others = tab.bounding_boxes(css("canvas, .masthead, .briefing"))
+    expect others.size == 3 and others.all(box => not box.overlaps(words))
+    expect not others[1].overlaps(others[2])
+
+    // Only an upright screen has to be scrolled for the tips.
+    for box in [
+      words,
+      if width > height { others[2] } else { tab.bounding_box("Open the station") },
+    ] {
+      expect 0.0 <= box.y and box.y + box.height <= F64(height)
+    }
+  }
+}
