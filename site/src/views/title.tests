@@ -1,6 +1,6 @@
 // A save that can't be read is never dropped without a word.
 import json
-import test_tabs { BrowserTab, css }
+import test_tabs { BrowserTab, css, wait }
 import ../art/easel { Easel }
 import ../driver { text_of }
 import ../play/career { Career }
@@ -76,4 +76,69 @@ test "the notice covers nothing, and is on the screen with the button, even on a
       expect 0.0 <= box.y and box.y + box.height <= F64(height)
     }
   }
+}
+
+test "however a save is damaged, the first screen either offers its game or has the notice" {
+  set_time_limit(2m)
+  whole = overeaten_save().replace(`"picked":9`, `"picked":5`)
+  tab = open_with(whole)
+  expect tab.is_visible("Continue your game")
+  for at in 0..whole.size {
+    (start, rest) = (whole[..at], whole[at + 1..])
+    for damaged in ["{start}", "{start}x{rest}"] {
+      tab.store(:local, "cleaning-station", damaged)
+      expect tab.is_visible("Continue your game") != tab.is_visible(notice)
+    }
+  }
+}
+
+type Screen = first | day | pause | dusk | verdict
+
+fn open_at(screen: Screen) -> BrowserTab {
+  days = if screen == :verdict { 5 } else if screen == :dusk { 1 } else { 0 }
+  tab = open_with(save_of(Career { ..Career(7), days, belly: samples.fed(100) }))
+  tab.press("m")
+  if screen != :first { tab.click(css(".briefing button")) }
+  if screen == :pause { tab.press("p") }
+  tab
+}
+
+test "wherever the player is when a save goes bad, they're told once, by the time it's replaced" {
+  set_time_limit(2m)
+  tab = open_at(each(Screen.all))
+  tab.store(:local, "cleaning-station", cut_save(), is_heard: each(true, false))
+
+  // The player may be away for a while, and then plays on until something is saved.
+  wait(20s)
+  var times_told = tab.count(css("p.notice"))
+  while tab.stored(:local, "cleaning-station") == cut_save() {
+    if tab.is_visible(css(".primary")) { tab.click(css(".primary")) } else { wait(1s) }
+  }
+
+  times_told += tab.screen().split_text("couldn't be read").list().size - 1
+  expect times_told == 1
+}
+
+test "a player at dusk is told as soon as the save goes bad" {
+  tab = open_at(:dusk)
+  tab.store(:local, "cleaning-station", cut_save())
+  expect text_of(tab, "h1") == "Dusk on day 1" and tab.screen().contains("couldn't be read")
+}
+
+test "opening the station starts afresh, even if the save went bad after the page was opened" {
+  tab = open_with(each(save_of(Career(7)), sound_save()))
+  tab.store(:local, "cleaning-station", cut_save())
+  expect tab.is_visible(notice)
+  tab.click("Open the station")
+  expect text_of(tab, "#day") == "Day 1 of 5" and driver.saved_game(tab)?.days == 0
+}
+
+test "a new game goes on over a save that can't be read, even if it can't be saved" {
+  set_time_limit(2m)
+  tab = open_with(cut_save())
+  tab.press("m")
+  tab.set_storage_full(true)
+  tab.click("Open the station")
+  wait(76s)
+  expect text_of(tab, "h1") == "Dusk on day 1" and not tab.screen().contains("couldn't be read")
 }
