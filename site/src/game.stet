@@ -9,6 +9,7 @@ import ./play/wrasse { Order }
 import ./rules/tide { ticks_per_second }
 import ./rules/venue { Venue }
 import ./sound
+import ./wording
 
 const step_ms = 1000.0 / F64(ticks_per_second)
 
@@ -33,6 +34,26 @@ live has_starved = @attempt.today.belly.is_empty() and @attempt.morning == @curr
 
 pub live progress: Career = if @has_starved { @attempt.evening() } else { @current }
 pub live best_score = @saved.value.best_score
+pub live is_save_unreadable = @saved.is_unreadable
+
+// The first screen has a notice of its own.
+task report_unreadable_save {
+  restart on @is_save_unreadable
+
+  if @is_save_unreadable and @phase != :title { say_save_is_unreadable() }
+}
+
+// A tab that was asleep may not have heard that the save it's about to replace can't be read.
+fn look_before_saving() {
+  was_told = @is_save_unreadable
+  @saved.read_again()
+  if @is_save_unreadable and not was_told { say_save_is_unreadable() }
+}
+
+// This stays until it's dismissed, since the player may be in another tab.
+fn say_save_is_unreadable() {
+  toasts.show(wording.unreadable_save, kind: :warning, duration: 0s)
+}
 
 fn demonstration() -> Attempt {
   Attempt.begin(Career(12), :coral_head) else panic("a new game has a first day")
@@ -45,6 +66,9 @@ pub fn start_day(venue: Venue) {
     open_station(venue)
   }
 }
+
+// The slot goes on holding the last game that this tab could read, if there was one.
+pub fn replace_unreadable_save() { start_over(copy @saved.value.career) }
 
 fn open_station(venue: Venue) {
   @attempt = Attempt.begin(@current, venue) else return show_evening()
@@ -60,6 +84,7 @@ pub fn start_over(given_up: Career?) {
 
 fn save_new_game(given_up: Career?) -> Bool {
   seed = Random.below(1_000_000)
+  look_before_saving()
   @saved.change(it => it.start_game(given_up, seed))
 }
 
@@ -140,6 +165,7 @@ action let_late_nips_pass() {
 fn save_day(finished: Attempt) {
   proved require finished.today.is_over() and not finished.today.belly.is_empty()
 
+  look_before_saving()
   is_saved = @saved.change(it => it.add_day(finished))
   if not is_saved {
     toasts.show("The game moved on in another tab, so this day doesn't count.")

@@ -5,6 +5,8 @@ import ./rules/fish { Fish }
 import ./rules/incident { Deed, Incident }
 import ./rules/venue { Venue }
 
+pub const unreadable_save = "Your saved game and best score couldn't be read."
+
 pub fn signed(number: Int) -> Text {
   if number > 0 { "+{number}" } else if number < 0 { "−{-number}" } else { "0" }
 }

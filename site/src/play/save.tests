@@ -45,3 +45,9 @@ test "a save with a reserve that no game could have is refused" {
   text = json.encode(Save { career: Career(7) }).replace(json.encode(Career(7).belly), belly)
   expect (Save.parse(text) is not none) == is_sound
 }
+
+test "a save whose game has lost its name is refused, and one that just has no game isn't" {
+  text = json.encode(Save { career: Career(7), best_score: 700 })
+  expect Save.parse(text.replace("career", "xareer")) is none
+  expect Save.parse(`{"career":null,"best_score":700}`) == Save { best_score: 700 }
+}

@@ -21,7 +21,7 @@ fn animate(canvas: HTMLCanvasElement) {
 }
 
 pub view Stage() {
-  <div class="stage">
+  <div class="stage" class.with-notice={game.phase == :title and game.is_save_unreadable}>
     <canvas
       id="reef"
       width="1280"

@@ -1,3 +1,17 @@
+.notice {
+  grid-area: notice;
+  display: grid;
+  place-items: center;
+  min-height: var(--notice-height);
+  margin: 0;
+  padding: 0.25rem 1rem;
+  background: #ffe08a;
+  color: #2b1d00;
+  font-size: max(0.8rem, 1.3cqw);
+  line-height: 1.25;
+  text-align: center;
+}
+
 .masthead {
   grid-area: top;
   padding: 2.5cqw 1rem 1rem;
@@ -39,4 +53,7 @@ button { height: auto; padding: 0.9em 1.3em; font-size: 1.15em }
 
 @media (orientation: portrait) {
   .briefing { grid-template-columns: 1fr; font-size: 0.95rem }
+
+  /* The button has the focus, and a small phone would scroll the notice away to reach it. */
+  .notice ~ .briefing button { order: -1 }
 }

@@ -1,7 +1,13 @@
 // The first screen, which lies over a day that plays by itself.
 import ../game
+import ../wording
 
 pub view Title() {
+  if game.is_save_unreadable {
+    <p class="notice" role="alert">
+      "{wording.unreadable_save} Opening the station starts afresh."
+    </p>
+  }
   <hgroup class="masthead">
     <h1>"The Cleaning Station"</h1>
     <p>"Five days on a reef where everyone in line is watching."</p>
@@ -19,7 +25,11 @@ pub view Title() {
       <strong class="sight">"Mind who can see"</strong>
       "Every witness remembers. Rocks and shoals block the view."
     </p>
-    if game.progress.days == 0 {
+    if game.is_save_unreadable {
+      <button class="primary" autofocus on.click={game.replace_unreadable_save()}>
+        "Open the station"
+      </button>
+    } else if game.progress.days == 0 {
       <button class="primary" autofocus on.click={game.start_day(:coral_head)}>
         "Open the station"
       </button>
