@@ -358,8 +358,12 @@ fn Shift.tick(edit self) {
     @cues.push(Cue { event: :refilled, place: @wrasse.position })
   }
 
+  // Without these steps, the proof that each fish keeps its skin needs a far longer search.
+  prove skins_are_untouched(old self, self)
   @move_swimmers()
+  prove skins_are_untouched(old self, self)
   @let_impatient_go()
+  prove skins_are_untouched(old self, self)
   if @is_over() { @close() }
 }
 
@@ -372,6 +376,7 @@ fn Shift.move_swimmers(edit self) {
   (tide, seconds) = (@tide(), @seconds())
   for edit swimmer in @swimmers { swimmer.swim(tide, seconds) }
   prove every swimmer in @swimmers { swimmer.is_approaching(@ticks) }
+  prove if (old self).spares_slime() { @spares_slime() }
   @swimmers.retain(swimmer => not swimmer.has_gone())
 }
 
@@ -426,6 +431,7 @@ fn Shift.eat(edit self, index: Size, morsel: Size, place: Vector) {
   prove @parasites_by_dusk() == (old self).parasites_by_dusk()
   prove if (old self).is_settled() { @food_left() == (old self).food_left() - food.worth }
   prove if (old self).is_settled() { @most_crumbs() <= (old self).most_crumbs() }
+  prove if (old self).is_settled() and food == :slime { not @swimmers[index].is_clean() }
   @cues.push(Cue { event: :ate(food), place })
   if food == :slime { return @answer_bite(index, place) }
   @swimmers[index].neglected = 0
