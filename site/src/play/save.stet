@@ -11,13 +11,15 @@ pub Save is Json
 
 pub fn Save.new() -> Save { Save {} }
 
-// A save is damaged if more was eaten in a visit than a fish has room for.
+// A save is damaged if more was eaten in a visit than a fish has room for, or if it holds a game
+// that wasn't read, as when the game's name is misspelled.
 pub fn Save.parse(text: Str) -> Save? {
   saved = try json.try_decode<Save>(text)
+  is_damaged = match saved.career {
+    some(game) => game.chronicle.visits.any(visit => visit.picked + visit.bites > body.site_count)
+    none => text.contains(`"chronicle"`)
+  }
 
-  // With no game in it, a field that isn't known may be the game under a damaged name.
-  game = saved.career else return json.decode_strict<Save>(text) catch _ { none }
-  is_damaged = game.chronicle.visits.any(visit => visit.picked + visit.bites > body.site_count)
   if is_damaged { none } else { saved }
 }
 
