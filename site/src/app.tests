@@ -6,6 +6,7 @@ import ./play/career { Career }
 import ./play/players
 import ./play/reef { at }
 import ./rules/chronicle { Visit }
+import ./rules/samples
 
 with test_tabs, Easel = driver.NoPaint {}
 
@@ -70,8 +71,7 @@ test "a later day is saved on top of the earlier ones, just as it was played" {
   set_time_limit(2m)
 
   // A full belly lasts the second day with no nips.
-  var morning = players.play(2, :honest, 60, days: 1)
-  for _ in 0..2 { morning.belly.fill(:slime) }
+  morning = Career { ..players.play(2, :honest, 60, days: 1), belly: samples.fed(100, reserve: 5) }
   tab = driver.open_saved(morning)
   tab.click("Continue your game")
   tab.click("Start day 2")

@@ -86,8 +86,7 @@ pub fn open_story_at_dusk(tab: BrowserTab, fish: Fish) {
 
 // This plays the first 24 seconds. With a full belly, their three bites last until dusk.
 pub fn last_out_fifth_day() -> BrowserTab {
-  var morning = players.play(2, :honest, 60, days: 4)
-  for _ in 0..10 { morning.belly.fill(:slime) }
+  morning = Career { ..players.play(2, :honest, 60, days: 4), belly: samples.fed(100, reserve: 20) }
   tab = open_saved(morning)
   tab.click("Continue your game")
   tab.click("Start day 5")

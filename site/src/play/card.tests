@@ -1,4 +1,4 @@
-import ../rules/samples
+import ../rules/samples { fed }
 import ./attempt { Attempt }
 import ./autopilot
 import ./players
@@ -16,27 +16,27 @@ test "after a perfect first day, each card has its own figures and none warns" {
 }
 
 test "a card warns when all that could be eaten comes to no more than it burns" {
-  expect figures(players.shunned(22)) == "3 28 125, 2 18 75, 3 40 175"
-  expect warnings(players.shunned(22)) == [true, false, true]
-  expect warnings(players.shunned(21)) == [true, true, true]
+  expect figures(players.shunned(fed(22))) == "3 28 125, 2 18 75, 3 40 175"
+  expect warnings(players.shunned(fed(22))) == [true, false, true]
+  expect warnings(players.shunned(fed(21))) == [true, true, true]
 }
 
 test "a card counts the reserve with the belly" {
-  morning = players.shunned(1)
-  expect warnings(Career { ..morning, belly: samples.fed(5, reserve: 17) }) == [true, false, true]
-  expect warnings(Career { ..morning, belly: samples.fed(5, reserve: 16) }) == [true, true, true]
+  expect warnings(players.shunned(fed(5, reserve: 17))) == [true, false, true]
+  expect warnings(players.shunned(fed(5, reserve: 16))) == [true, true, true]
 }
 
 test "a place where only the reserve gets the cleaner to dusk doesn't warn" {
-  morning = Career { ..players.shunned(1), belly: samples.fed(17, reserve: 20) }
+  morning = players.shunned(fed(17, reserve: 20))
   expect not players.play_day(morning, :greedy, 30, venue: :grotto).evening().has_starved()
   expect warnings(morning) == [true, false, true]
 }
 
 test "a card doesn't count both a client's last parasite and its last bite" {
-  expect figures(players.left_with_newcomers(39)) == "3 30 125, 1 10 75, 3 42 175"
-  expect warnings(players.left_with_newcomers(each(39, 41))) == [true, false, true]
-  expect warnings(players.left_with_newcomers(42)) == [false, false, true]
+  expect figures(players.left_with_newcomers(fed(39, reserve: 20))) == "3 30 125, 1 10 75, 3 42 175"
+  expect warnings(players.left_with_newcomers(fed(each(39, 41), reserve: 20)))
+    == [true, false, true]
+  expect warnings(players.left_with_newcomers(fed(42, reserve: 20))) == [false, false, true]
 }
 
 // Nips the next of these mouthfuls whenever it can be had, until the day is over.
@@ -58,14 +58,16 @@ fn eat_in_turn(morning: Career, venue: Venue, meal: [Food]) -> Career {
 
 test "four of Slink's parasites and two bites see the cleaner through the Grotto" {
   meal = List.filled(4, Food.parasite) + [:slime, :slime]
-  expect eat_in_turn(players.left_with_newcomers(39), :grotto, meal).belly.percent() == 87 - 75
+  expect eat_in_turn(players.left_with_newcomers(fed(39, reserve: 20)), :grotto, meal).belly
+      .percent()
+    == 87 - 75
 }
 
 test "a card warns if the belly and the reserve would be gone before the first nip" {
   (belly, expected) = each(
-    (samples.fed(1), [false, false, true]),
-    (samples.fed(2), [false, false, false]),
-    (samples.fed(1, reserve: 1), [false, false, false]),
+    (fed(1), [false, false, true]),
+    (fed(2), [false, false, false]),
+    (fed(1, reserve: 1), [false, false, false]),
     (samples.with_crumbs(1500), [true, true, true]),
   )
   expect cards_for(players.well_liked(belly))[0].clients.size == 11
@@ -91,7 +93,7 @@ test "a day has just the clients and parasites that its card counted, and burns 
   }
 
   // Left alone, a full belly is empty as soon as 100 of the card's burn has gone.
-  var idle = Career { ..morning, belly: players.belly_at(100) }.open(played.day, venue)
+  var idle = Career { ..morning, belly: fed(100) }.open(played.day, venue)
   while not idle.is_over() { idle.step() }
   expect idle.belly.percent() == max(100 - card.burn, 0)
   expect idle.ticks == min((4500 * 100).ceil_div(card.burn), 4500)
@@ -103,8 +105,7 @@ test "no player survives a place whose card warns" (
   habit: players.Habit,
   venue: Venue,
 ) {
-  fed = samples.fed(1 + Int(belly) % 50, reserve: Int(reserve) % 21)
-  morning = Career { ..players.shunned(1), belly: fed }
+  morning = players.shunned(fed(1 + Int(belly) % 50, reserve: Int(reserve) % 21))
   if not cards_for(morning)[Int(venue)].would_starve { return }
   expect players.play_day(morning, habit, 30, venue: venue).evening().has_starved()
 }
@@ -116,7 +117,7 @@ test "a card counts just as much of a client as the best play can eat" (
 ) {
   set_time_limit(2m)
   day = each(2, 3, 4, 5)
-  var morning = Career { ..Career(7), days: day - 1, belly: samples.fed(100) }
+  var morning = Career { ..Career(7), days: day - 1, belly: fed(100) }
   for other in Fish.all {
     if other != fish {
       morning.chronicle.add_incident(samples.incident(:bit, other))
@@ -138,8 +139,7 @@ test "a card counts just as much of a client as the best play can eat" (
   }
 
   for percent in 2..=120 {
-    belly = samples.fed(min(percent, 100), reserve: max(percent - 100, 0))
-    card = Card.of(Career { ..morning, belly }, day, venue)
+    card = Card.of(Career { ..morning, belly: samples.fed_in_all(percent) }, day, venue)
     expect card.would_starve == (percent + most <= card.burn)
   }
 }

@@ -63,16 +63,9 @@ pub fn play(
   game
 }
 
-pub fn belly_at(percent: Int) -> Belly {
-  var belly = Belly()
-  while belly.percent() < percent { belly.fill(:slime) }
-  while belly.percent() > percent { belly.burn_for_a_tick(:calm, :coral_head) }
-  belly
-}
-
 // It's dusk on day 2. Gus is wary, and the other eight shun the station.
-pub fn shunned(belly: Int) -> Career {
-  var game = Career { ..Career(7), days: 2, belly: belly_at(belly) }
+pub fn shunned(belly: Belly) -> Career {
+  var game = Career { ..Career(7), days: 2, belly }
   for fish in Fish.all[..9] {
     game.chronicle.add_incident(samples.incident(if fish == :gus { :ignored } else { :bit }, fish))
   }
@@ -80,10 +73,9 @@ pub fn shunned(belly: Int) -> Career {
   game
 }
 
-// It's dusk on day 2, with 20% in reserve. Only Sunny, Slink and Opal will come, and each is
-// curious.
-pub fn left_with_newcomers(belly: Int) -> Career {
-  var game = Career { ..Career(7), days: 2, belly: samples.fed(belly, reserve: 20) }
+// It's dusk on day 2. Only Sunny, Slink and Opal will come, and each is curious.
+pub fn left_with_newcomers(belly: Belly) -> Career {
+  var game = Career { ..Career(7), days: 2, belly }
   for fish in Fish.all[..8] { game.chronicle.add_incident(samples.incident(:bit, fish)) }
   game
 }

@@ -1,7 +1,7 @@
 // A referee that watches whole days from outside. From what it sees before and after each step, it
 // works out what should have been recorded. It shares none of the day's helpers or claims.
 import random { Rng }
-import ../rules/belly { Belly, Food }
+import ../rules/belly { Food }
 import ../rules/chronicle { Chronicle, Ending, Visit }
 import ../rules/fish { Fish }
 import ../rules/incident { Deed, Incident, Onlooker }
@@ -287,13 +287,13 @@ fn second_try(nips: Nips, edit rng: Rng) -> Order? {
 
 // The reef begins with every kind of opinion.
 fn mixed_day(day: Day, venue: Venue, edit rng: Rng) -> Shift {
-  var chronicle = Chronicle(), belly = Belly()
+  var chronicle = Chronicle()
   for fish in Fish.all {
     deed = if rng.below(2) == 0 { Deed.cleaned } else { Deed.ignored }
     for _ in 0..rng.below(5) { chronicle.add_incident(samples.incident(deed, fish, day: 0)) }
   }
 
-  for _ in 0..rng.below(6) { belly.fill(:slime) }
+  belly = samples.fed_in_all(70 + 10 * rng.below(6))
   Shift(day, venue, chronicle, belly, rng.below(1000))
 }
 

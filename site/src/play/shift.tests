@@ -163,10 +163,9 @@ test "the last parasite ends the visit, and the next in line comes forward" {
 
 test "a client hangs back while every berth is taken, and keeps its place in the line" {
   locals = Fish.all.filter(fish => fish.is_local())
-  var chronicle = Chronicle(), belly = Belly()
+  var chronicle = Chronicle()
   chronicle.add_incident(samples.incident(:cleaned, :gus, seen_by: locals))
-  for _ in 0..3 { belly.fill(:slime) }
-  var shift = Shift(4, :coral_head, chronicle, belly, 7)
+  var shift = Shift(4, :coral_head, chronicle, samples.fed(100), 7)
 
   // Everyone is due by now, but the seven locals fill the station and its six berths.
   run(edit shift, 55)

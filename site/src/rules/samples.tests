@@ -37,6 +37,10 @@ pub fn fed(percent: Int, reserve: Int = 0) -> Belly {
   with_crumbs(percent * crumbs_per_percent, reserve: reserve * crumbs_per_percent)
 }
 
+// This much in all, of which the reserve has whatever is over 100%.
+pub fn fed_in_all(percent: Int) -> Belly { fed(min(percent, 100), reserve: max(percent - 100, 0)) }
+
+// There are 4,500 crumbs to a percent.
 pub fn with_crumbs(crumbs: Int, reserve: Int = 0) -> Belly {
   json.try_decode<Belly>("\{\"crumbs\":{crumbs},\"reserve\":{reserve}}") else panic("no such belly")
 }

@@ -3,7 +3,7 @@ import ../art/easel { Easel }
 import ../driver { open_dusk, text_of }
 import ../play/players
 import ../rules/fish { Fish }
-import ../rules/samples
+import ../rules/samples { fed }
 
 with test_tabs, Easel = driver.NoPaint {}
 
@@ -65,7 +65,7 @@ test "the day is spent at the place that was chosen, which starts out chosen at 
 }
 
 test "a place that warns can still be chosen" {
-  tab = open_dusk(players.shunned(22))
+  tab = open_dusk(players.shunned(fed(22)))
   expect warned(tab) == "The Coral Head | The Sandbar"
   expect text_of(tab, ".starve") == "You'd starve here | You'd starve here"
   tab.click(driver.card(:sandbar))
@@ -75,11 +75,11 @@ test "a place that warns can still be chosen" {
 }
 
 test "if every card warns, the page says so, and the main button is for a new game" {
-  tab = open_dusk(players.shunned(22))
+  tab = open_dusk(players.shunned(fed(22)))
   expect text_of(tab, "legend, .summary .primary")
     == "Choose a place for day 3. You start with 22% of a belly. | Start day 3"
 
-  driver.save(tab, players.shunned(21))
+  driver.save(tab, players.shunned(fed(21)))
   lost = "No place will feed you on day 3. You start with 21% of a belly. | New game"
   expect warned(tab) == "The Coral Head | The Grotto | The Sandbar"
   expect text_of(tab, "legend, .summary .primary") == lost
@@ -93,7 +93,7 @@ test "if every card warns, the page says so, and the main button is for a new ga
 }
 
 test "the cards count the reserve, and say so" {
-  tab = open_dusk(Career { ..players.shunned(1), belly: samples.fed(21, reserve: 1) })
+  tab = open_dusk(players.shunned(fed(21, reserve: 1)))
   expect warned(tab) == "The Coral Head | The Sandbar"
   expect text_of(tab, "legend, .summary .primary")
     == "Choose a place for day 3. You start with 21% of a belly and 1% in reserve. | Start day 3"
@@ -106,7 +106,7 @@ test "a cleaner that starves isn't told that it might have lived, if its card wa
   )
 
   // Half of the fish shun the station, and the rest are wary.
-  var saved = Career { ..Career(7), days: 3, belly: players.belly_at(1) }
+  var saved = Career { ..Career(7), days: 3, belly: fed(1) }
   for fish in Fish.all {
     is_bitten = fish is :gus | :dot | :morag | :humbug | :pia | :zip
     saved.chronicle.add_incident(samples.incident(if is_bitten { :bit } else { :ignored }, fish))
@@ -120,7 +120,7 @@ test "a cleaner that starves isn't told that it might have lived, if its card wa
 }
 
 test "a cleaner that starves before it can nip anyone was warned, and isn't blamed" {
-  tab = open_dusk(players.well_liked(samples.fed(1)))
+  tab = open_dusk(players.well_liked(fed(1)))
   expect warned(tab) == "The Sandbar"
   tab.click(driver.card(:sandbar))
   tab.click("Start day 3")
@@ -184,11 +184,11 @@ test "on a phone either way up, the three cards and the start button fit on the 
   set_time_limit(2m)
 
   // Day 4 has the longest forecast. The games have two warnings, all three, and the longest advice.
-  var lost = players.shunned(1)
+  belly = fed(1, reserve: each(0, 10))
+  var lost = players.shunned(belly)
   for fish in Fish.all { lost.chronicle.add_incident(samples.incident(:bit, fish)) }
-  saved = each(players.shunned(1), lost, Career(7))
-  belly = samples.fed(1, reserve: each(0, 10))
-  tab = open_dusk(Career { ..saved, days: 3, belly }, has_touch: true)
+  saved = each(players.shunned(belly), lost, Career { ..Career(7), belly })
+  tab = open_dusk(Career { ..saved, days: 3 }, has_touch: true)
   if each(false, true) {
     tab.click("Start day 4")
     wait(9s)

@@ -7,7 +7,7 @@ import ../play/career { Career }
 import ../play/players
 import ../play/reef { Vector, at }
 import ../play/swimmer { Swimmer }
-import ../rules/belly { Belly, Food }
+import ../rules/belly { Belly }
 import ../rules/samples
 
 with test_tabs, Easel = driver.NoPaint {}
@@ -72,9 +72,8 @@ test "in any window, what lies over the reef covers neither a client's name tag 
 test "nothing covers the patience bar of a visitor at the station" {
   set_time_limit(2m)
   (width, height) = each((568, 260), (667, 375), (980, 700), (390, 800))
-  var saved = Career { ..Career(7), days: 1 }
+  var saved = Career { ..Career(7), days: 1, belly: samples.fed(12) }
   saved.chronicle.add_incident(samples.incident(:cleaned, :pia))
-  while saved.belly.percent() > 12 { saved.belly.burn_for_a_tick(:swell, :coral_head) }
   tab = driver.open_saved(saved)
   tab.click("Continue your game")
   tab.click("Start day 2")
@@ -100,11 +99,11 @@ fn start_second_day(belly: Belly) -> BrowserTab {
 }
 
 test "the gauge shows a reserve only while there is one, rounded up" {
-  (percent, food, shown) =
-    each((100, Food.parasite, "Belly | 100% | Reserve | 2%"), (90, Food.slime, "Belly | 100%"))
-  var belly = samples.fed(percent)
-  for _ in 0..60 { belly.burn_for_a_tick(:calm, :coral_head) }
-  belly.fill(food)
+  // The first has a reserve of 1.3%, and the second a belly of 99.3%.
+  (belly, shown) = each(
+    (samples.with_crumbs(450_000, reserve: 5700), "Belly | 100% | Reserve | 2%"),
+    (samples.with_crumbs(446_700), "Belly | 100%"),
+  )
   expect text_of(start_second_day(belly), ".belly span, .belly b") == shown
 }
 
