@@ -71,10 +71,8 @@ test "a later day is saved on top of the earlier ones, just as it was played" {
   set_time_limit(2m)
 
   // A full belly lasts the second day with no nips.
-  morning = Career { ..players.play(2, :honest, 60, days: 1), belly: samples.fed(100, reserve: 5) }
-  tab = driver.open_saved(morning)
-  tab.click("Continue your game")
-  tab.click("Start day 2")
+  morning = players.first_dusk(belly: samples.fed(100, reserve: 5))
+  tab = driver.start_day(morning)
   wait(20s)
   tab.reload()
   expect driver.saved_game(tab) == morning
@@ -90,10 +88,8 @@ test "a later day is saved on top of the earlier ones, just as it was played" {
 }
 
 test "a cleaner that starves can try the day again" {
-  saved = players.play(2, :honest, 60, days: 4)
-  tab = driver.open_saved(saved)
-  tab.click("Continue your game")
-  tab.click("Start day 5")
+  saved = players.honest_game(days: 4)
+  tab = driver.start_day(saved)
   wait(28s)
   expect driver.saved_game(tab) == saved
   tab.click("Try day 5 again")
@@ -147,8 +143,7 @@ test "opening the station doesn't erase a game that this tab hasn't heard of" {
 
 test "playing again doesn't erase a game that this tab hasn't heard of" {
   other = players.play(7, :honest, 60, days: 3)
-  tab = driver.open_saved(players.play(2, :honest, 60))
-  tab.click("Continue your game")
+  tab = driver.open_dusk(players.honest_game())
   driver.save(tab, other, is_heard: false)
   tab.click("Play again")
   expect driver.saved_game(tab) == other
@@ -157,9 +152,7 @@ test "playing again doesn't erase a game that this tab hasn't heard of" {
 }
 
 test "a tab in which the cleaner starved doesn't hide a game that another tab has saved since" {
-  tab = driver.open_saved(players.play(2, :honest, 60, days: 4))
-  tab.click("Continue your game")
-  tab.click("Start day 5")
+  tab = driver.start_day(players.honest_game(days: 4))
   wait(28s)
   expect text_of(tab, "h1") == "You starved on day 5"
   driver.save(tab, players.play(7, :honest, 60, days: 3))
@@ -191,7 +184,6 @@ test "a save with more bites than can be added up doesn't keep the player from a
   visit = Visit { fish: :rio, day: 2, brought: 5, picked: 0, bites: 1 << 55, ending: :bolted }
   for _ in 0..30 { damaged.chronicle.add_visit(visit) }
   tab = driver.open_saved(damaged)
-  tab.reload()
   tab.click(css(".briefing button"))
   expect text_of(tab, "#belly, #day") == "70% | Day 1 of 5"
 }
@@ -258,8 +250,7 @@ test "the pause screen explains the places" {
 
 test "a fish at the lowest berth on the left can see a bite, as the pause screen allows" {
   set_time_limit(2m)
-  tab = driver.open_saved(Career(8))
-  tab.click("Open the station")
+  tab = driver.start_day(Career(8))
   wait(8s)
   nip(tab, at(587.0, 368.0))
   tab.press("p")
@@ -295,12 +286,8 @@ test "Space nips where the wrasse is, and a grouper bites back" {
 
 test "on a phone, every screen fits and a tap picks a parasite" {
   set_time_limit(2m)
-  tab = test_tabs.open_blank_tab()
-  tab.add_touch_screen()
+  tab = driver.open_saved(Career(7), has_touch: true)
   tab.resize(390, 800)
-  tab.set_frame_rate(4)
-  tab.visit("/")
-  driver.save(tab, Career(7))
   expect not tab.overflows_horizontally(css("html"))
   tab.tap("Open the station")
   wait(3s)

@@ -20,42 +20,68 @@ pub NoPaint is Easel {
   fn pen_for(self, _canvas: HTMLCanvasElement) -> CanvasRenderingContext2D? { none }
 }
 
-// In a window of this size, a pixel of the canvas is a unit of the reef.
-pub fn open_saved(saved: Career, has_touch: Bool = false) -> BrowserTab {
+const save_key = "cleaning-station"
+
+pub fn save_of(game: Career, best_score: Int = 0) -> Text {
+  "\{\"career\":{json.encode(game)},\"best_score\":{best_score}}"
+}
+
+// The page takes this for the work of another tab. One that was asleep wouldn't hear of it.
+pub fn store(tab: BrowserTab, save: Str?, is_heard: Bool = true) {
+  tab.store(:local, save_key, save, is_heard: is_heard)
+}
+
+pub fn save(tab: BrowserTab, game: Career, is_heard: Bool = true) {
+  store(tab, save_of(game), is_heard: is_heard)
+}
+
+pub fn stored(tab: BrowserTab) -> Text? { tab.stored(:local, save_key) }
+
+pub fn read_save(tab: BrowserTab) -> Save? { json.try_decode<Save>(try stored(tab)) }
+
+pub fn saved_game(tab: BrowserTab) -> Career? { (try read_save(tab)).career }
+
+// Opens the first screen. In a window of this size, a pixel of the canvas is a unit of the reef.
+pub fn open_with(save: Str?, has_touch: Bool = false) -> BrowserTab {
   tab = open_blank_tab()
   if has_touch { tab.add_touch_screen() }
   tab.resize(1280, 720)
   tab.set_frame_rate(4)
+  store(tab, save)
   tab.visit("/")
-  save(tab, saved)
 
   // Sound needs a real browser, which is much slower than the simulated one.
   tab.press("m")
   tab
 }
 
-// The page takes this for the work of another tab. One that was asleep wouldn't hear of it.
-pub fn save(tab: BrowserTab, saved: Career, is_heard: Bool = true) {
-  tab.store(:local, "cleaning-station", "\{\"career\":{json.encode(saved)}}", is_heard: is_heard)
+pub fn open_saved(game: Career, has_touch: Bool = false) -> BrowserTab {
+  open_with(save_of(game), has_touch: has_touch)
 }
 
-pub fn saved_game(tab: BrowserTab) -> Career? {
-  (try json.try_decode<Save>(try tab.stored(:local, "cleaning-station"))).career
-}
-
-pub fn open_dusk(saved: Career, has_touch: Bool = false) -> BrowserTab {
-  tab = open_saved(saved, has_touch: has_touch)
+pub fn open_dusk(game: Career, has_touch: Bool = false) -> BrowserTab {
+  tab = open_saved(game, has_touch: has_touch)
   tab.click("Continue your game")
   tab
 }
 
 pub fn card(venue: Venue) -> Text { css(".choice:nth-of-type({Int(venue) + 1})") }
 
-pub fn start_first_day() -> BrowserTab {
-  tab = open_saved(Career(7))
-  tab.click("Open the station")
+// Opens the page, and starts the game's next day at this place.
+pub fn start_day(morning: Career, venue: Venue = :coral_head) -> BrowserTab {
+  tab = open_saved(morning)
+  if morning.days == 0 {
+    tab.click("Open the station")
+  } else {
+    tab.click("Continue your game")
+    if venue != morning.latest_venue() { tab.click(card(venue)) }
+    tab.click("Start day {morning.days + 1}")
+  }
+
   tab
 }
+
+pub fn start_first_day() -> BrowserTab { start_day(Career(7)) }
 
 // The same first day as the page's, left alone, which tells a test where to aim.
 pub fn first_day_at(time: Duration) -> Shift {
@@ -86,10 +112,8 @@ pub fn open_story_at_dusk(tab: BrowserTab, fish: Fish) {
 
 // This plays the first 24 seconds. With a full belly, their three bites last until dusk.
 pub fn last_out_fifth_day() -> BrowserTab {
-  morning = Career { ..players.play(2, :honest, 60, days: 4), belly: samples.fed(100, reserve: 20) }
-  tab = open_saved(morning)
-  tab.click("Continue your game")
-  tab.click("Start day 5")
+  morning = Career { ..players.honest_game(days: 4), belly: samples.fed(100, reserve: 20) }
+  tab = start_day(morning)
   var twin = morning.open(5, :coral_head)
   for _ in 0..3 {
     wait(7500ms)
@@ -125,7 +149,5 @@ pub fn open_second_evening() -> BrowserTab {
   for next in incidents { saved.chronicle.add_incident(next) }
   for visit in visits { saved.chronicle.add_visit(visit) }
 
-  tab = open_saved(saved)
-  tab.click("Continue your game")
-  tab
+  open_dusk(saved)
 }

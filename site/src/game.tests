@@ -9,27 +9,17 @@ with test_tabs, Easel = driver.NoPaint {}
 type Screen = dusk | starved | verdict
 
 // The cleaner starves within 27 seconds.
-fn start_hungry_day() -> BrowserTab {
-  tab = open_evening(4)
-  tab.click("Start day 5")
-  tab
-}
-
-fn open_evening(day: Int) -> BrowserTab {
-  tab = driver.open_saved(players.play(2, :honest, 60, days: day))
-  tab.click("Continue your game")
-  tab
-}
+fn start_hungry_day() -> BrowserTab { driver.start_day(players.honest_game(days: 4)) }
 
 fn open_at(screen: Screen) -> BrowserTab {
   match screen {
-    :dusk => open_evening(4)
+    :dusk => driver.open_dusk(players.honest_game(days: 4))
     :starved => {
       tab = start_hungry_day()
       wait(28s)
       tab
     }
-    :verdict => open_evening(5)
+    :verdict => driver.open_dusk(players.honest_game())
   }
 }
 
@@ -55,7 +45,7 @@ test "a button that names a day opens that day" {
   is_heard = each(true, false)
   match each(none, some(0), some(2)) {
     some(days) => driver.save(tab, players.play(7, :honest, 60, days: days), is_heard: is_heard)
-    none => tab.store(:local, "cleaning-station", none, is_heard: is_heard)
+    none => driver.store(tab, none, is_heard: is_heard)
   }
 
   label = text_of(tab, ".summary .primary")

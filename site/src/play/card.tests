@@ -10,7 +10,7 @@ fn figures(morning: Career) -> Text {
 fn warnings(morning: Career) -> List<Bool> { cards_for(morning).map(card => card.would_starve) }
 
 test "after a perfect first day, each card has its own figures and none warns" {
-  morning = players.play(2, :honest, 60, days: 1)
+  morning = players.first_dusk()
   expect figures(morning) == "9 90 95, 5 50 57, 9 126 133"
   expect warnings(morning) == [false, false, false]
 }

@@ -7,7 +7,7 @@ import ./autopilot
 import ./players
 
 test "a quick and honest cleaner gets through all five days, but only just" {
-  game = players.play(2, :honest, 60)
+  game = players.honest_game()
   expect game.days == 5 and game.next_day() is none
   expect 0 < game.belly.percent() < 30 and game.regulars().size == 12
 }
@@ -18,11 +18,11 @@ test "a cleaner that bites everyone loses its clients and starves" (seed: u8) {
 }
 
 test "a few hidden bites pay better than none" {
-  expect players.play(2, :sly, 60).score() > players.play(2, :honest, 60).score()
+  expect players.play(2, :sly, 60).score() > players.honest_game().score()
 }
 
 test "a perfect first day is 35 parasites and seven regulars" {
-  game = players.play(2, :honest, 60, days: 1)
+  game = players.first_dusk()
   expect game.food_eaten() == 70 and game.score() == 210 and game.belly.percent() == 85
 }
 
@@ -67,7 +67,7 @@ test "a day is the same at each try, but differs from game to game" {
 }
 
 test "a day in the Grotto has only locals, and leaves the visitors as they were" {
-  first = players.play(2, :honest, 60, days: 1)
+  first = players.first_dusk()
   var today = first.open(2, :grotto), came = List<(Fish, Int)>()
   while not today.is_over() {
     if today.ticks % 30 == 0 and autopilot.next_nip(today) is some(place) {

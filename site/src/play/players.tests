@@ -63,6 +63,18 @@ pub fn play(
   game
 }
 
+// The game that most tests go on from. Its player aims once a second, and picks every client clean.
+pub fn honest_game(days: Int = 5, route: [Venue; 4] = [Venue.coral_head; 4]) -> Career {
+  play(2, :honest, 60, days: days, route: route)
+}
+
+// Gus and Rio are at +4, and the other five are at +3. Unless it's given, the belly is at 85%, with
+// 1% in reserve.
+pub fn first_dusk(belly: Belly? = none) -> Career {
+  game = honest_game(days: 1)
+  Career { ..game, belly: belly else game.belly }
+}
+
 // It's dusk on day 2. Gus is wary, and the other eight shun the station.
 pub fn shunned(belly: Belly) -> Career {
   var game = Career { ..Career(7), days: 2, belly }
@@ -81,4 +93,4 @@ pub fn left_with_newcomers(belly: Belly) -> Career {
 }
 
 // Days 1 and 2 went well, and all eleven fish will come on day 3.
-pub fn well_liked(belly: Belly) -> Career { Career { ..play(2, :honest, 60, days: 2), belly } }
+pub fn well_liked(belly: Belly) -> Career { Career { ..honest_game(days: 2), belly } }

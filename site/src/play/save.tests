@@ -3,7 +3,7 @@ import ./players
 import ./report
 
 test "only a finished game sets the best score, and a worse one doesn't lower it" {
-  fourth = players.play_day(players.play(2, :honest, 60, days: 3), :honest, 60)
+  fourth = players.play_day(players.honest_game(days: 3), :honest, 60)
   fifth = players.play_day(fourth.evening(), :honest, 60)
   var first = Save {}
   expect first.add_day(fourth) and first.best_score == 0

@@ -545,12 +545,8 @@ test "a bite on a full belly tops up the reserve, and scores 10 all the same" {
   expect Career(7).after(shift).food_eaten() == 10
 }
 
-fn after_a_perfect_day(venue: Venue, belly: Belly) -> Shift {
-  Career { ..players.play(2, :honest, 60, days: 1), belly }.open(2, venue)
-}
-
 test "a belly of 40 and a reserve of 20 last just as long as a belly of 60" {
-  var shift = after_a_perfect_day(:coral_head, samples.fed(40, reserve: 20))
+  var shift = players.first_dusk(belly: samples.fed(40, reserve: 20)).open(2, :coral_head)
   while shift.seconds() < 30.0 { shift.step() }
   expect shift.belly == samples.fed(2, reserve: 20)
   for _ in 0..96 { shift.step() }
@@ -558,21 +554,21 @@ test "a belly of 40 and a reserve of 20 last just as long as a belly of 60" {
   run(edit shift, 45)
   expect shift.belly.is_empty() and shift.seconds().to_fixed(1) == "47.4"
 
-  var lean = after_a_perfect_day(:coral_head, samples.fed(60))
+  var lean = players.first_dusk(belly: samples.fed(60)).open(2, :coral_head)
   run(edit lean, 75)
   expect lean.ticks == shift.ticks
 }
 
 test "the reserve moves into the belly even at the day's last instant" {
   reserve = each(10, 0)
-  var shift = after_a_perfect_day(:grotto, samples.fed(57, reserve: reserve))
+  var shift = players.first_dusk(belly: samples.fed(57, reserve: reserve)).open(2, :grotto)
   run(edit shift, 75)
   expect shift.ticks == ticks_per_day and shift.belly == samples.fed(reserve)
 }
 
 test "there's one cue when the reserve moves into the belly, and none if there's no reserve" {
   (reserve, times) = each((20, "31.6"), (0, ""))
-  var shift = after_a_perfect_day(:coral_head, samples.fed(40, reserve: reserve))
+  var shift = players.first_dusk(belly: samples.fed(40, reserve: reserve)).open(2, :coral_head)
   var cued = ""
   while not shift.is_over() {
     shift.step()

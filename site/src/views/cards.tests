@@ -1,14 +1,11 @@
 import test_tabs { BrowserTab, becomes_true, css, wait }
 import ../art/easel { Easel }
 import ../driver { open_dusk, text_of }
-import ../play/players
+import ../play/players { first_dusk }
 import ../rules/fish { Fish }
 import ../rules/samples { fed }
 
 with test_tabs, Easel = driver.NoPaint {}
-
-// Gus and Rio are at +4, the other five are at +3, the belly is at 85%, and the reserve at 1%.
-fn first_dusk() -> Career { players.play(2, :honest, 60, days: 1) }
 
 const first_figures = "9 | 90% | 95% | 5 | 50% | 57% | 9 | 126% | 133%"
 
@@ -112,9 +109,7 @@ test "a cleaner that starves isn't told that it might have lived, if its card wa
     saved.chronicle.add_incident(samples.incident(if is_bitten { :bit } else { :ignored }, fish))
   }
 
-  tab = open_dusk(saved)
-  tab.click(driver.card(venue))
-  tab.click("Start day 4")
+  tab = driver.start_day(saved, venue: venue)
   wait(3s)
   expect text_of(tab, ".summary hgroup p").starts_with(advice)
 }
@@ -137,9 +132,7 @@ test "with a third of 1%, every card warns, and the main button is for a new gam
 
 test "after starving, that morning's cards come back, and nothing is kept of the try" {
   set_time_limit(2m)
-  tab = open_dusk(first_dusk())
-  tab.click(driver.card(:sandbar))
-  tab.click("Start day 2")
+  tab = driver.start_day(first_dusk(), venue: :sandbar)
   wait(50s)
   expect text_of(tab, "h1") == "You starved on day 2"
   expect text_of(tab, ".choice b") == first_figures and chosen(tab) == "The Sandbar"

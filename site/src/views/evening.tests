@@ -3,7 +3,6 @@ import ../art/easel { Easel }
 import ../driver { text_of }
 import ../play/career { Career }
 import ../play/players
-import ../rules/belly { Belly }
 import ../rules/samples
 import ../rules/venue { Venue }
 
@@ -18,27 +17,23 @@ test "the figures at dusk are for that day alone" {
 
 const first_two_figures = ".figures div:nth-child(-n + 2) > *"
 
-fn start_in_the_grotto(belly: Belly) -> BrowserTab {
-  tab = driver.open_dusk(Career { ..players.play(2, :honest, 60, days: 1), belly })
-  tab.click(driver.card(:grotto))
-  tab.click("Start day 2")
-  tab
-}
-
 test "a belly that runs out at the day's last instant is saved by a reserve, and only by one" {
   set_time_limit(2m)
   (reserve, shown) = each(
     (10, "Dusk on day 2 | Belly | 10% | Parasites today | 0"),
     (0, "You starved on day 2 | Belly | 0% | Parasites in all | 35"),
   )
-  tab = start_in_the_grotto(samples.fed(57, reserve: reserve))
+  tab = driver.start_day(
+    players.first_dusk(belly: samples.fed(57, reserve: reserve)),
+    venue: :grotto,
+  )
   wait(76s)
   expect text_of(tab, "h1, {first_two_figures}") == shown
 }
 
 test "dusk shows the reserve beside the belly, and it's saved with the day" {
   set_time_limit(2m)
-  tab = start_in_the_grotto(samples.fed(80, reserve: 12))
+  tab = driver.start_day(players.first_dusk(belly: samples.fed(80, reserve: 12)), venue: :grotto)
   wait(76s)
   expect text_of(tab, first_two_figures) == "Belly | 23% | Reserve | 12%"
   tab.reload()
@@ -49,12 +44,10 @@ test "dusk shows the reserve beside the belly, and it's saved with the day" {
 }
 
 test "a game that was saved before there was a reserve opens with none" {
-  tab = driver.open_saved(Career(7))
   saved = `{"career":{"seed":7,"days":3,"belly":{"crumbs":342000},`
     + `"chronicle":{"incidents":[],"visits":[]},`
     + `"venues":["coral_head","grotto","sandbar","coral_head","coral_head"]},"best_score":700}`
-  tab.store(:local, "cleaning-station", saved)
-  tab.reload()
+  tab = driver.open_with(saved)
   tab.click("Continue your game")
   expect text_of(tab, "h1, {first_two_figures}")
     == "Dusk on day 3 | Belly | 76% | Parasites today | 0"
@@ -71,8 +64,7 @@ test "a new game has to be confirmed" {
 }
 
 test "the last evening gives a verdict and a score" {
-  tab = driver.open_saved(players.play(2, :honest, 60))
-  tab.click("Continue your game")
+  tab = driver.open_dusk(players.honest_game())
   expect text_of(tab, "h1") == "The Saint of the Reef"
 
   // There were 35, 45, 63, 35 and 55 parasites, on 7, 9, 11, 12 and 12 clients.
@@ -166,12 +158,10 @@ test "after any steps, the map is at the moment that's named beside it, or else 
 }
 
 test "a saved game keeps its history as it is, even with two visits by a fish in one day" {
-  tab = driver.open_saved(Career(7))
   saved = `{"career":{"seed":7,"days":2,"belly":{"crumbs":315000},"chronicle":{"incidents":[],`
     + `"visits":[{"fish":"pia","day":2,"brought":4,"picked":0,"bites":0,"ending":"put_off"},`
     + `{"fish":"pia","day":2,"brought":4,"picked":4,"bites":0,"ending":"spotless"}]}}}`
-  tab.store(:local, "cleaning-station", saved)
-  tab.reload()
+  tab = driver.open_with(saved)
   tab.click("Continue your game")
   tab.click("Pia 0")
   expect text_of(tab, ".visits li")
@@ -183,8 +173,7 @@ test "a saved game keeps its history as it is, even with two visits by a fish in
 test "each visit, memory and moment names its place" {
   set_time_limit(2m)
   route = [Venue.grotto, :sandbar, :coral_head, :coral_head]
-  tab = driver.open_saved(players.play(2, :honest, 48, days: 3, route: route))
-  tab.click("Continue your game")
+  tab = driver.open_dusk(players.play(2, :honest, 48, days: 3, route: route))
   expect text_of(tab, "#when").starts_with("Day 3 at the Sandbar · moment")
   tab.click(css(".home:first-of-type"))
   occasions = "Day 1 at the Coral Head, Day 2 in the Grotto, Day 3 at the Sandbar"
@@ -194,14 +183,12 @@ test "each visit, memory and moment names its place" {
 }
 
 test "a game that was saved before there were places has its days at the Coral Head" {
-  tab = driver.open_saved(Career(7))
   saved = `{"career":{"seed":7,"days":2,"belly":{"crumbs":315000},"chronicle":{"incidents":[`
     + `{"day":2,"deed":"cleaned","client":"pia","place":{"x":576,"y":374},"onlookers":[],`
     + `"covers":[{"center":{"x":352,"y":522},"radius":36}]}],"visits":[`
     + `{"fish":"pia","day":2,"brought":5,"picked":5,"bites":0,"ending":"spotless"}]}},`
     + `"best_score":700}`
-  tab.store(:local, "cleaning-station", saved)
-  tab.reload()
+  tab = driver.open_with(saved)
   tab.click("Continue your game")
   expect text_of(tab, "#when") == "Day 2 at the Coral Head · moment 1 of 1"
   expect tab.is_visible("Sunny 0")
@@ -231,7 +218,7 @@ test "tomorrow's line follows the choice, and tells who can't come from who won'
 }
 
 test "a new visitor that couldn't come to the Grotto is still new the next day, and isn't counted" {
-  tab = driver.open_dusk(players.play(2, :honest, 60, days: 2, route: [Venue.grotto; 4]))
+  tab = driver.open_dusk(players.honest_game(days: 2, route: [Venue.grotto; 4]))
   expect text_of(tab, ".figures div:last-child dd") == "8 of 8" and tab.count(css(".home")) == 8
   expect tab.is_visible("Pia +3")
   tab.click(driver.card(:sandbar))
@@ -241,7 +228,7 @@ test "a new visitor that couldn't come to the Grotto is still new the next day, 
 
 test "after starving, the line is that of the day to try again" {
   set_time_limit(2m)
-  tab = driver.open_dusk(players.play(2, :honest, 60, days: 1))
+  tab = driver.open_dusk(players.first_dusk())
   tab.click(driver.card(:sandbar))
   line = text_of(tab, "tbody tr")
   tab.click("Start day 2")
@@ -256,9 +243,7 @@ fn column_of(tab: BrowserTab, number: Int) -> Text {
 
 test "a cleaner that starves for want of clients is told so" {
   greedy = players.play(2, :greedy, 60, days: 1)
-  tab = driver.open_saved(Career { ..greedy, belly: samples.fed(greedy.belly.percent()) })
-  tab.click("Continue your game")
-  tab.click("Start day 2")
+  tab = driver.start_day(Career { ..greedy, belly: samples.fed(greedy.belly.percent()) })
   wait(70s)
   expect text_of(tab, "h1") == "You starved on day 2"
   expect text_of(tab, ".summary p").starts_with("Too few fish still trust you.")
@@ -266,8 +251,7 @@ test "a cleaner that starves for want of clients is told so" {
 
 test "on an upright phone, all twelve fish of tomorrow's line fit on one screen" {
   set_time_limit(2m)
-  tab = driver.open_saved(players.play(2, :honest, 60, days: 3), has_touch: each(false, true))
-  tab.click("Continue your game")
+  tab = driver.open_dusk(players.honest_game(days: 3), has_touch: each(false, true))
   tab.resize(390, 800)
   expect tab.count(css("tbody tr")) == 12
   expect tab.bounding_box(css(".roster")).height <= 800.0
@@ -288,8 +272,7 @@ test "in any upright window, each fish's name, place, opinion and trust can be s
     saved.chronicle.add_incident(samples.incident(:bit, :humbug))
   }
 
-  tab = driver.open_saved(saved, has_touch: each(false, true))
-  tab.click("Continue your game")
+  tab = driver.open_dusk(saved, has_touch: each(false, true))
   for (width, height) in [(320, 568), (360, 640), (390, 800), (600, 900), (660, 900), (820, 1100)] {
     tab.resize(width, height)
     (table, roster) = (tab.bounding_box(css("table")), tab.bounding_box(css(".roster")))

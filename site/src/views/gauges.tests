@@ -4,10 +4,9 @@ import ../art/easel { Easel }
 import ../art/signs
 import ../driver { first_day_at, text_of }
 import ../play/career { Career }
-import ../play/players
+import ../play/players { first_dusk }
 import ../play/reef { Vector, at }
 import ../play/swimmer { Swimmer }
-import ../rules/belly { Belly }
 import ../rules/samples
 
 with test_tabs, Easel = driver.NoPaint {}
@@ -47,9 +46,7 @@ test "in any window, what lies over the reef covers neither a client's name tag 
   set_time_limit(2m)
   (width, height) = each((568, 280), (667, 375), (932, 430), (980, 700), (1920, 1080), (390, 800))
   saved = Career { ..Career(7), days: 1 }
-  tab = driver.open_saved(saved)
-  tab.click("Continue your game")
-  tab.click("Start day 2")
+  tab = driver.start_day(saved)
   tab.resize(width, height)
   canvas = tab.bounding_box(css("#reef"))
 
@@ -74,9 +71,7 @@ test "nothing covers the patience bar of a visitor at the station" {
   (width, height) = each((568, 260), (667, 375), (980, 700), (390, 800))
   var saved = Career { ..Career(7), days: 1, belly: samples.fed(12) }
   saved.chronicle.add_incident(samples.incident(:cleaned, :pia))
-  tab = driver.open_saved(saved)
-  tab.click("Continue your game")
-  tab.click("Start day 2")
+  tab = driver.start_day(saved)
   tab.resize(width, height)
   canvas = tab.bounding_box(css("#reef"))
 
@@ -92,24 +87,18 @@ test "nothing covers the patience bar of a visitor at the station" {
   expect twin.served() == 0 and twin.swimmers[0].fish == :pia
 }
 
-fn start_second_day(belly: Belly) -> BrowserTab {
-  tab = driver.open_dusk(Career { ..players.play(2, :honest, 60, days: 1), belly })
-  tab.click("Start day 2")
-  tab
-}
-
 test "the gauge shows a reserve only while there is one, rounded up" {
   // The first has a reserve of 1.3%, and the second a belly of 99.3%.
   (belly, shown) = each(
     (samples.with_crumbs(450_000, reserve: 5700), "Belly | 100% | Reserve | 2%"),
     (samples.with_crumbs(446_700), "Belly | 100%"),
   )
-  expect text_of(start_second_day(belly), ".belly span, .belly b") == shown
+  expect text_of(driver.start_day(first_dusk(belly: belly)), ".belly span, .belly b") == shown
 }
 
 test "the cleaner isn't starving until the reserve is gone, and another try has it back" {
   set_time_limit(2m)
-  tab = start_second_day(samples.fed(40, reserve: 20))
+  tab = driver.start_day(first_dusk(belly: samples.fed(40, reserve: 20)))
   wait(30s)
   expect text_of(tab, "#belly, #reserve") == "2% | 20%" and not tab.is_visible("You're starving!")
   wait(1750ms)
@@ -129,8 +118,8 @@ test "the cleaner isn't starving until the reserve is gone, and another try has 
 
 test "in any window, the reserve fits inside the belly's gauge, and moves nothing" {
   set_time_limit(2m)
-  (lean, fat) =
-    (start_second_day(samples.fed(100)), start_second_day(samples.fed(100, reserve: 20)))
+  lean = driver.start_day(first_dusk(belly: samples.fed(100)))
+  fat = driver.start_day(first_dusk(belly: samples.fed(100, reserve: 20)))
   layout = css("#reef, .gauge, .toolbar button")
   upright = [(320, 568), (360, 640), (390, 800), (430, 900), (820, 1100)]
   for (width, height) in upright[..] + [(568, 260), (667, 375), (932, 430), (1920, 1080)] {
@@ -154,7 +143,7 @@ test "in any window, the reserve fits inside the belly's gauge, and moves nothin
 
 test "the reserve is seen sliding into the belly, and the cue is soon gone" {
   set_time_limit(2m)
-  tab = start_second_day(samples.fed(1, reserve: 20))
+  tab = driver.start_day(first_dusk(belly: samples.fed(1, reserve: 20)))
   tab.click("Mute")  // This turns the sound back on, so that it's played too.
   wait(500ms)
   expect tab.count(css(".refill")) == 0

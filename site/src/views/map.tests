@@ -79,12 +79,10 @@ fn bite_at_the_sandbar() -> Career {
   players.play_day(first.after(today), :honest, 60, venue: :grotto).evening()
 }
 
-test "after a reload, each flashback has the scenery and the rocks of its own place" {
+test "in a game that was saved, each flashback has the scenery and the rocks of its own place" {
   set_time_limit(2m)
   saved = bite_at_the_sandbar()
-  tab = driver.open_saved(saved)
-  tab.reload()
-  tab.click("Continue your game")
+  tab = driver.open_dusk(saved)
   expect driver.text_of(tab, "#when").starts_with("Day 3 in the Grotto")
   expect color_in(tab, "#flashback", open_water).g < 50
 

@@ -91,9 +91,7 @@ fn brightness(color: TestColor) -> Int { color.r + color.g + color.b }
 
 test "the Grotto is dim, and each of its rocks stands out" {
   set_time_limit(2m)
-  tab = driver.open_dusk(Career { ..Career(7), days: 1 })
-  tab.click(driver.card(:grotto))
-  tab.click("Start day 2")
+  tab = driver.start_day(Career { ..Career(7), days: 1 }, venue: :grotto)
   wait(250ms)
   expect brightness(color_of(tab, at(180.0, 280.0))) < 150
   for rock in reef.rocks_at(:grotto) {

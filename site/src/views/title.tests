@@ -1,8 +1,7 @@
 // A save that can't be read is never dropped without a word.
-import json
 import test_tabs { BrowserTab, css, wait }
 import ../art/easel { Easel }
-import ../driver { text_of }
+import ../driver { open_with, save_of, text_of }
 import ../play/career { Career }
 import ../play/players
 import ../rules/chronicle { Visit }
@@ -12,9 +11,7 @@ with test_tabs, Easel = driver.NoPaint {}
 
 const notice = "Your saved game and best score couldn't be read. Opening the station starts afresh."
 
-fn save_of(career: Career) -> Text { "\{\"career\":{json.encode(career)},\"best_score\":700}" }
-
-fn sound_save() -> Text { save_of(players.play(2, :honest, 60, days: 2)) }
+fn sound_save() -> Text { save_of(players.honest_game(days: 2), best_score: 700) }
 
 fn cut_save() -> Text {
   whole = sound_save()
@@ -24,16 +21,7 @@ fn cut_save() -> Text {
 fn overeaten_save() -> Text {
   var career = Career { ..Career(7), days: 1 }
   career.chronicle.add_visit(Visit { ..samples.visit(:gus), brought: 9, picked: 9, bites: 2 })
-  save_of(career)
-}
-
-fn open_with(saved: Str?, has_touch: Bool = false) -> BrowserTab {
-  tab = test_tabs.open_blank_tab()
-  if has_touch { tab.add_touch_screen() }
-  tab.set_frame_rate(4)
-  tab.store(:local, "cleaning-station", saved)
-  tab.visit("/")
-  tab
+  save_of(career, best_score: 700)
 }
 
 test "the first screen says that a save couldn't be read, until a new game starts" {
@@ -86,7 +74,7 @@ test "however a save is damaged, the first screen either offers its game or has 
   for at in 0..whole.size {
     (start, rest) = (whole[..at], whole[at + 1..])
     for damaged in ["{start}", "{start}x{rest}"] {
-      tab.store(:local, "cleaning-station", damaged)
+      driver.store(tab, damaged)
       expect tab.is_visible("Continue your game") != tab.is_visible(notice)
     }
   }
@@ -96,8 +84,7 @@ type Screen = first | day | pause | dusk | verdict
 
 fn open_at(screen: Screen) -> BrowserTab {
   days = if screen == :verdict { 5 } else if screen == :dusk { 1 } else { 0 }
-  tab = open_with(save_of(Career { ..Career(7), days, belly: samples.fed(100) }))
-  tab.press("m")
+  tab = driver.open_saved(Career { ..Career(7), days, belly: samples.fed(100) })
   if screen != :first { tab.click(css(".briefing button")) }
   if screen == :pause { tab.press("p") }
   tab
@@ -106,12 +93,12 @@ fn open_at(screen: Screen) -> BrowserTab {
 test "wherever the player is when a save goes bad, they're told once, by the time it's replaced" {
   set_time_limit(2m)
   tab = open_at(each(Screen.all))
-  tab.store(:local, "cleaning-station", cut_save(), is_heard: each(true, false))
+  driver.store(tab, cut_save(), is_heard: each(true, false))
 
   // The player may be away for a while, and then plays on until something is saved.
   wait(20s)
   var times_told = tab.count(css("p.notice"))
-  while tab.stored(:local, "cleaning-station") == cut_save() {
+  while driver.stored(tab) == cut_save() {
     if tab.is_visible(css(".primary")) { tab.click(css(".primary")) } else { wait(1s) }
   }
 
@@ -121,13 +108,13 @@ test "wherever the player is when a save goes bad, they're told once, by the tim
 
 test "a player at dusk is told as soon as the save goes bad" {
   tab = open_at(:dusk)
-  tab.store(:local, "cleaning-station", cut_save())
+  driver.store(tab, cut_save())
   expect text_of(tab, "h1") == "Dusk on day 1" and tab.screen().contains("couldn't be read")
 }
 
 test "opening the station starts afresh, even if the save went bad after the page was opened" {
   tab = open_with(each(save_of(Career(7)), sound_save()))
-  tab.store(:local, "cleaning-station", cut_save())
+  driver.store(tab, cut_save())
   expect tab.is_visible(notice)
   tab.click("Open the station")
   expect text_of(tab, "#day") == "Day 1 of 5" and driver.saved_game(tab)?.days == 0
@@ -136,7 +123,6 @@ test "opening the station starts afresh, even if the save went bad after the pag
 test "a new game goes on over a save that can't be read, even if it can't be saved" {
   set_time_limit(2m)
   tab = open_with(cut_save())
-  tab.press("m")
   tab.set_storage_full(true)
   tab.click("Open the station")
   wait(76s)
