@@ -79,9 +79,8 @@ test "a later day is saved on top of the earlier ones, just as it was played" {
 
   tab.click("Continue your game")
   tab.click("Start day 2")
-  wait(76s)
   var twin = morning.open(2, :coral_head)
-  while not twin.is_over() { twin.step() }
+  driver.wait_in_both(edit twin, 76s)
   expect twin.chronicle.visits.size == 7 + 9
   expect driver.saved_game(tab)
     == Career { seed: 2, days: 2, belly: twin.belly, chronicle: twin.chronicle }

@@ -1,7 +1,7 @@
 // Steps that the page's tests share.
 import browser
 import json
-import test_tabs { BrowserTab, css, open_blank_tab, wait }
+import test_tabs { BrowserTab, TestColor, css, open_blank_tab, wait }
 import ./art/easel { Easel }
 import ./play/autopilot
 import ./play/career { Career }
@@ -83,11 +83,26 @@ pub fn start_day(morning: Career, venue: Venue = :coral_head) -> BrowserTab {
 
 pub fn start_first_day() -> BrowserTab { start_day(Career(7)) }
 
-// The same first day as the page's, left alone, which tells a test where to aim.
+// A twin is the page's day over again, outside the page. It tells a test where things are.
+fn run(edit twin: Shift, time: Duration) {
+  for _ in 0..time.ms() * 60 / 1000 { twin.step() }
+}
+
+// The twin of the first day, if that's left alone.
 pub fn first_day_at(time: Duration) -> Shift {
   var twin = Career(7).open(1, :coral_head)
-  for _ in 0..time.ms() * 60 / 1000 { twin.step() }
+  run(edit twin, time)
   twin
+}
+
+pub fn wait_in_both(edit twin: Shift, time: Duration) {
+  wait(time)
+  run(edit twin, time)
+}
+
+pub fn click_in_both(tab: BrowserTab, edit twin: Shift, place: Vector) {
+  click(tab, place)
+  twin.order(:nip_at(place))
 }
 
 pub fn point(tab: BrowserTab, place: Vector) { tab.point_at(css("#reef"), place.x, place.y) }
@@ -116,18 +131,23 @@ pub fn last_out_fifth_day() -> BrowserTab {
   tab = start_day(morning)
   var twin = morning.open(5, :coral_head)
   for _ in 0..3 {
-    wait(7500ms)
-    for _ in 0..450 { twin.step() }
-    slime = autopilot.places_of(twin, :slime)[0]
-    nip(tab, slime)
-    twin.order(:nip_at(slime))
-    for _ in 0..30 { twin.step() }
+    wait_in_both(edit twin, 7500ms)
+    click_in_both(tab, edit twin, autopilot.places_of(twin, :slime)[0])
+    wait_in_both(edit twin, 500ms)
   }
 
   tab
 }
 
 pub fn text_of(tab: BrowserTab, selector: Str) -> Text { tab.texts(css(selector)).join(" | ") }
+
+// `place` is in the picture's own units, of which there are `width` across the canvas.
+pub fn color_at(tab: BrowserTab, canvas: Str, place: Vector, width: F64 = reef.width) -> TestColor {
+  scale = tab.bounding_box(css(canvas)).width / width
+  tab.color_at(css(canvas), place.x * scale, place.y * scale)
+}
+
+pub fn is_sand(color: TestColor) -> Bool { color.r > 220 and color.g > 190 and color.b < color.g }
 
 // Trust comes to 3 for Gus, −7 for Pia, −5 for Dot, −4 for Morag and −2 for Zip.
 pub fn open_second_evening() -> BrowserTab {

@@ -52,8 +52,7 @@ test "in any window, what lies over the reef covers neither a client's name tag 
 
   var twin = saved.open(2, :coral_head), advised = 0s
   for _ in 0..20 {
-    wait(500ms)
-    for _ in 0..30 { twin.step() }
+    driver.wait_in_both(edit twin, 500ms)
     if tab.is_visible(css("#advice span")) { advised += 500ms }
     overlays = tab.bounding_boxes(css(".gauge, .toolbar button, .remarks span"))
     tags = twin.swimmers.filter(it => it.is_client()).map(it => name_tag(canvas, it))
@@ -77,8 +76,7 @@ test "nothing covers the patience bar of a visitor at the station" {
 
   var twin = saved.open(2, :coral_head)
   for _ in 0..20 {
-    wait(250ms)
-    for _ in 0..15 { twin.step() }
+    driver.wait_in_both(edit twin, 250ms)
     bar = in_window(canvas, signs.bar_place(twin.swimmers[0]) - at(56.0, 6.0), at(112.0, 12.0))
     expect tab.bounding_boxes(css(".remarks span")).filter(it => it.overlaps(bar)).is_empty()
   }

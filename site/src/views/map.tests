@@ -1,21 +1,21 @@
 import test_tabs { BrowserTab, TestColor, css }
-import ../driver
+import ../driver { color_at, is_sand }
 import ../play/autopilot
 import ../play/career { Career }
 import ../play/chart { home_of }
 import ../play/players
-import ../play/reef { Vector, at }
+import ../play/reef { at }
 
 with test_tabs
 
-fn color_on_map(tab: BrowserTab, place: Vector) -> TestColor {
-  scale = tab.bounding_box(css("#map")).width / chart.width
-  tab.color_at(css("#map"), place.x * scale, place.y * scale)
+// The color of the ring round a fish's home.
+fn ring_of(tab: BrowserTab, fish: Fish) -> TestColor {
+  color_at(tab, "#map", home_of(fish) - at(0.0, 44.0), width: chart.width)
 }
 
 // The color halfway from the station to a fish, where the thread of what it first felt runs.
 fn felt_by(tab: BrowserTab, fish: Fish) -> Str {
-  color = color_on_map(tab, chart.station.mix(home_of(fish), 0.5))
+  color = color_at(tab, "#map", chart.station.mix(home_of(fish), 0.5), width: chart.width)
   if color.r > 170 { "red" } else if color.g > 130 { "green" } else { "water" }
 }
 
@@ -24,10 +24,8 @@ test "the map shows each fish's trust, opinion and threads" {
   tab = driver.open_second_evening()
   expect tab.texts(css(".home")).join(", ")
     == "Gus +3, Pia −7, Dot −5, Morag −4, Zip −2, Humbug 0, Rio 0, Bertha 0, Sunny 0"
-  expect color_on_map(tab, home_of(:pia) - at(0.0, 44.0))
-    == TestColor { r: 255, g: 111, b: 125, a: 255 }
-  expect color_on_map(tab, home_of(:morag) - at(0.0, 44.0))
-    == TestColor { r: 255, g: 182, b: 92, a: 255 }
+  expect ring_of(tab, :pia) == TestColor { r: 255, g: 111, b: 125, a: 255 }
+  expect ring_of(tab, :morag) == TestColor { r: 255, g: 182, b: 92, a: 255 }
   expect felt_by(tab, :gus) == "green" and felt_by(tab, :pia) == "red"
   expect felt_by(tab, :humbug) == "water"
 }
@@ -45,22 +43,14 @@ test "a flashback gives an open eye to a witness, and not to a fish behind a roc
   set_time_limit(2m)
   tab = driver.open_second_evening()
   tab.type("Moment", "3")
-  scale = tab.bounding_box(css("#flashback")).width / reef.width
-  expect tab.color_at(css("#flashback"), 200.0 * scale, 113.0 * scale).r > 230
-  expect tab.color_at(css("#flashback"), 1100.0 * scale, 473.0 * scale).r < 60
+  expect color_at(tab, "#flashback", at(200.0, 113.0)).r > 230
+  expect color_at(tab, "#flashback", at(1100.0, 473.0)).r < 60
   expect felt_by(tab, :pia) == "red" and felt_by(tab, :dot) == "water"
-}
-
-fn color_in(tab: BrowserTab, canvas: Str, place: Vector) -> TestColor {
-  scale = tab.bounding_box(css(canvas)).width / reef.width
-  tab.color_at(css(canvas), place.x * scale, place.y * scale)
 }
 
 // This is in the middle of a rock at the Coral Head and in the Grotto.
 const rock_place = at(950.0, 672.0)
 const open_water = at(400.0, 100.0)
-
-fn is_sand(color: TestColor) -> Bool { color.r > 220 and color.g > 190 and color.b < color.g }
 
 // Day 2 is at the Sandbar, and begins with a bite of Dot while Morag waits at the lowest berth on
 // the right. Day 3 is in the Grotto.
@@ -84,22 +74,22 @@ test "in a game that was saved, each flashback has the scenery and the rocks of 
   saved = bite_at_the_sandbar()
   tab = driver.open_dusk(saved)
   expect driver.text_of(tab, "#when").starts_with("Day 3 in the Grotto")
-  expect color_in(tab, "#flashback", open_water).g < 50
+  expect color_at(tab, "#flashback", open_water).g < 50
 
   tab.type("Moment", "8")
   expect driver.text_of(tab, "#deed, .account li")
     == "You bit Dot | Dot felt it: −8. | Gus, Pia and Morag saw it: −5."
-  expect is_sand(color_in(tab, "#flashback", rock_place))
-  expect color_in(tab, "#flashback", at(1071.0, 515.0 - 87.0)).r > 230  // Morag's eye is open.
+  expect is_sand(color_at(tab, "#flashback", rock_place))
+  expect color_at(tab, "#flashback", at(1071.0, 515.0 - 87.0)).r > 230  // Morag's eye is open.
   for rock in reef.rocks_at(:coral_head) + reef.rocks_at(:grotto) {
     if rock.center.x > 640 {
-      expect color_in(tab, "#flashback", reef.place_of(rock.center)).g > 150
+      expect color_at(tab, "#flashback", reef.place_of(rock.center)).g > 150
     }
   }
 
   tab.type("Moment", "1")
-  expect color_in(tab, "#flashback", open_water).g > 120
-  stone = color_in(tab, "#flashback", rock_place)
+  expect color_at(tab, "#flashback", open_water).g > 120
+  stone = color_at(tab, "#flashback", rock_place)
   expect stone.g < 130 and stone.b > stone.r
 }
 

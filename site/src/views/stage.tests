@@ -1,7 +1,7 @@
 // These tests look at the picture itself.
-import test_tabs { BrowserTab, TestColor, css, wait }
+import test_tabs { BrowserTab, TestColor, wait }
 import ../art/signs
-import ../driver { first_day_at, start_first_day }
+import ../driver { click_in_both, color_at, first_day_at, start_first_day, wait_in_both }
 import ../play/autopilot
 import ../play/career { Career }
 import ../play/reef { Vector, at }
@@ -12,7 +12,7 @@ with test_tabs
 
 // The wrasse has a black stripe that runs back from its mouth.
 fn has_stripe_at(tab: BrowserTab, x: F64, y: F64) -> Bool {
-  tab.color_at(css("#reef"), x, y).b < 70
+  color_at(tab, "#reef", at(x, y)).b < 70
 }
 
 test "the wrasse swims to the pointer" {
@@ -44,13 +44,9 @@ test "a key that's let go during a pause doesn't stay held" {
   expect has_stripe_at(tab, 615.0, 249.0)
 }
 
-fn color_of(tab: BrowserTab, place: Vector) -> TestColor {
-  tab.color_at(css("#reef"), place.x, place.y)
-}
-
 fn parasites_drawn(tab: BrowserTab, time: Duration) -> List<Bool> {
   places = autopilot.places_of(first_day_at(time), :parasite)
-  places.map(place => color_of(tab, place) == TestColor { r: 242, g: 37, b: 95, a: 255 })
+  places.map(place => color_at(tab, "#reef", place) == TestColor { r: 242, g: 37, b: 95, a: 255 })
 }
 
 test "each parasite is drawn where it can be nipped, until it's eaten" {
@@ -75,8 +71,7 @@ test "a client that swims past a rock is drawn in front of it" {
   click_in_both(tab, edit twin, copy twin.swimmers[3].pose.center)
   var over_rocks = List<Vector>()
   while over_rocks.is_empty() {
-    wait(50ms)
-    for _ in 0..3 { twin.step() }
+    wait_in_both(edit twin, 50ms)
     morag = twin.swimmers[3]
     parasites = morag.skin.morsels.filter(it => it.food == :parasite).map(it => morag.place_of(it))
     over_rocks = parasites.filter(place => {
@@ -84,7 +79,7 @@ test "a client that swims past a rock is drawn in front of it" {
     })
   }
 
-  expect color_of(tab, over_rocks[0]) == TestColor { r: 242, g: 37, b: 95, a: 255 }
+  expect color_at(tab, "#reef", over_rocks[0]) == TestColor { r: 242, g: 37, b: 95, a: 255 }
 }
 
 fn brightness(color: TestColor) -> Int { color.r + color.g + color.b }
@@ -93,9 +88,9 @@ test "the Grotto is dim, and each of its rocks stands out" {
   set_time_limit(2m)
   tab = driver.start_day(Career { ..Career(7), days: 1 }, venue: :grotto)
   wait(250ms)
-  expect brightness(color_of(tab, at(180.0, 280.0))) < 150
+  expect brightness(color_at(tab, "#reef", at(180.0, 280.0))) < 150
   for rock in reef.rocks_at(:grotto) {
-    stone = color_of(tab, reef.place_of(rock.center) - at(0.0, F64(rock.radius) * 0.4))
+    stone = color_at(tab, "#reef", reef.place_of(rock.center) - at(0.0, F64(rock.radius) * 0.4))
     expect stone.r > 50
   }
 }
@@ -106,7 +101,8 @@ test "only a fish that can see the wrasse has a bright eye over it" {
   driver.point(tab, at(628.0, 335.0))
   wait(6500ms)
   waiting = first_day_at(6500ms).swimmers.filter(swimmer => swimmer.errand != :served)
-  watching = waiting.filter(swimmer => color_of(tab, swimmer.eye() - at(0.0, 54.0)).r > 200)
+  watching =
+    waiting.filter(swimmer => color_at(tab, "#reef", swimmer.eye() - at(0.0, 54.0)).r > 200)
   expect watching.map(swimmer => swimmer.fish.title).join(" ") == "Pia Dot"
 }
 
@@ -117,7 +113,8 @@ test "a visitor's patience runs down from the right" {
 
   // Pia has waited for three of nine seconds, so the bar ends 17 to the right of its middle.
   bar = first_day_at(4s).swimmers[1].pose.center + at(0.0, 101.0)
-  expect color_of(tab, bar + at(10.0, 0.0)).r == 255 and color_of(tab, bar + at(28.0, 0.0)).r < 60
+  expect color_at(tab, "#reef", bar + at(10.0, 0.0)).r == 255
+    and color_at(tab, "#reef", bar + at(28.0, 0.0)).r < 60
 }
 
 test "at the station, a visitor's patience runs down too, and refills at a pick" {
@@ -125,9 +122,11 @@ test "at the station, a visitor's patience runs down too, and refills at a pick"
   tab = start_first_day()
   var twin = first_day_at(4s)
   wait(4s)
-  click_in_both(tab, edit twin, copy twin.swimmers[1].pose.center, then_wait: 10s)
+  click_in_both(tab, edit twin, copy twin.swimmers[1].pose.center)
+  wait_in_both(edit twin, 10s)
   expect fifths_of_bar(tab, twin) == 1
-  click_in_both(tab, edit twin, autopilot.places_of(twin, :parasite)[0], then_wait: 1s)
+  click_in_both(tab, edit twin, autopilot.places_of(twin, :parasite)[0])
+  wait_in_both(edit twin, 1s)
   expect fifths_of_bar(tab, twin) == 5
 
   driver.point(tab, at(640.0, 100.0))
@@ -137,15 +136,8 @@ test "at the station, a visitor's patience runs down too, and refills at a pick"
   expect driver.text_of(tab, "#audience") == "Gus has 5 parasites left."
 }
 
-fn click_in_both(tab: BrowserTab, edit twin: Shift, place: Vector, then_wait: Duration = 0s) {
-  driver.click(tab, place)
-  twin.order(:nip_at(place))
-  wait(then_wait)
-  for _ in 0..then_wait.ms() * 60 / 1000 { twin.step() }
-}
-
 // How much of Pia's bar is filled, to the nearest fifth.
 fn fifths_of_bar(tab: BrowserTab, twin: Shift) -> Size {
   bar = signs.bar_place(twin.swimmers[1])
-  [-40.0, -20.0, 0.0, 20.0, 40.0].count(x => color_of(tab, bar + at(x, 0.0)).r > 200)
+  [-40.0, -20.0, 0.0, 20.0, 40.0].count(x => color_at(tab, "#reef", bar + at(x, 0.0)).r > 200)
 }
