@@ -1,7 +1,7 @@
-// These tests repeat clicks, taps and presses of Space, on day 1 with Gus at the station.
+// Clicks, taps and presses of Space, single and repeated, on day 1 with Gus at the station.
 import test_tabs { BrowserTab, css, wait }
 import ./art/easel { Easel }
-import ./driver { click, first_day_at, start_first_day, text_of }
+import ./driver { click, first_day_at, nip, start_first_day, text_of }
 import ./play/autopilot
 import ./play/career { Career }
 
@@ -103,4 +103,24 @@ test "Space repeats a click, but not after a pause of a second" {
   tab.press("space")
   wait(1s)
   expect tab.is_visible("Groupers and eels bite back.") == is_paused
+}
+
+test "a parasite that's clicked twice is eaten once" {
+  tab = start_first_day()
+  wait(3s)
+  expect text_of(tab, "#belly") == "68%"
+  nip(tab, autopilot.places_of(first_day_at(3s), :parasite)[0])
+  expect text_of(tab, "#belly") == "70%"
+  nip(tab, autopilot.places_of(first_day_at(3500ms), :parasite)[0])
+  expect text_of(tab, "#belly") == "70%"
+}
+
+test "Space nips where the wrasse is, and a grouper bites back" {
+  tab = start_first_day()
+  driver.point(tab, autopilot.places_of(first_day_at(6s), :slime)[0])
+  wait(6s)
+  expect text_of(tab, "#belly") == "66%"
+  tab.press("space")
+  wait(250ms)
+  expect text_of(tab, "#belly, #advice") == "76% | Groupers and eels bite back."
 }
