@@ -6,10 +6,11 @@ import ../rules/opinion
 import ./autopilot
 import ./players
 
-test "a quick and honest cleaner gets through all five days, but only just" {
+test "a quick and honest cleaner gets through all five days, and keeps every client" {
   game = players.honest_game()
   expect game.days == 5 and game.next_day() is none
-  expect 0 < game.belly.percent() < 30 and game.regulars().size == 12
+  expect game.belly.percent() == 21 and game.belly.reserve_percent() == 6
+  expect game.regulars().size == 12
 }
 
 test "a cleaner that bites everyone loses its clients and starves" (seed: u8) {
@@ -121,30 +122,20 @@ test "an honest cleaner that nips every 0.4 s always survives, with more than 20
   expect games.sum(game => game.belly.crumbs + game.belly.reserve) > 40 * 20 * crumbs_per_percent
 }
 
-// A digest of every figure that was recorded before there were places to choose from.
+// A digest of all that a game saves, and of its score.
 fn fingerprint(game: Career) -> Text {
-  var account = "{game.days} \{\"crumbs\":{game.belly.crumbs}} {game.score()}"
-  for it in game.chronicle.incidents {
-    account.add(" {it.day} {it.deed.name} {it.client.name} {json.encode(it.place)}")
-    account.add(" {json.encode(it.onlookers)} {json.encode(it.covers)}")
-  }
-
-  for it in game.chronicle.visits {
-    account.add(" {it.fish.name} {it.day} {it.brought} {it.picked} {it.bites} {it.ending.name}")
-  }
-
-  codec.hex(sha256.sha256(account)[..8])
+  codec.hex(sha256.sha256("{json.encode(game)} {game.score()}")[..8])
 }
 
-// Only the greedy game has changed since, as its reserve takes it further into day 3.
-test "a game at the Coral Head goes as it did when that was the only place" {
-  (seed, habit, pace, as_it_went) = each(
-    (2, players.Habit.honest, 48, "ce28222bc61afe5f"),
-    (2, players.Habit.honest, 120, "c52776fcf6549573"),
-    (2, players.Habit.sly, 75, "d172ec02d6fc2633"),
-    (5, players.Habit.honest, 75, "2ec8a8b236d6ce11"),
-    (5, players.Habit.sly, 48, "b0390289025c6d9b"),
-    (5, players.Habit.greedy, 120, "cc43c471118f58c6"),
+// Any change to how a day plays shows here. If it was meant, pin the new fingerprints.
+test "six games at the Coral Head go just as they were pinned" {
+  (seed, habit, pace, pinned) = each(
+    (2, players.Habit.honest, 48, "a0a79f2bd70d2cfc"),
+    (2, players.Habit.honest, 120, "1f28c6d209e31c05"),
+    (2, players.Habit.sly, 75, "9f18773716e6f04c"),
+    (5, players.Habit.honest, 75, "362fdb2fd0578234"),
+    (5, players.Habit.sly, 48, "7151ca09cd0d2c3d"),
+    (5, players.Habit.greedy, 120, "7005e62da9de9ad2"),
   )
-  expect fingerprint(players.play(seed, habit, pace)) == as_it_went
+  expect fingerprint(players.play(seed, habit, pace)) == pinned
 }
