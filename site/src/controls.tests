@@ -124,3 +124,15 @@ test "Space nips where the wrasse is, and a grouper bites back" {
   wait(250ms)
   expect text_of(tab, "#belly, #advice") == "76% | Groupers and eels bite back."
 }
+
+test "Space takes nothing while Ctrl or Alt is held" {
+  (keys, belly) = each(("space", "76%"), ("ctrl+space", "66%"), ("alt+space", "66%"))
+  tab = start_first_day()
+  driver.point(tab, at(507.0, 363.0))
+  wait(6s)
+  expect text_of(tab, "#belly") == "66%"
+  tab.press(keys)
+  wait(250ms)
+  expect text_of(tab, "#belly") == belly
+  expect tab.is_visible("Groupers and eels bite back.") == (keys == "space")
+}

@@ -148,6 +148,18 @@ test "after starving, that morning's cards come back, and nothing is kept of the
   expect game.chronicle.incidents == first_dusk().chronicle.incidents
 }
 
+test "a reload after starving goes back to the dusk before, and forgets the place that was tried" {
+  set_time_limit(2m)
+  tab = driver.start_day(first_dusk(), venue: :sandbar)
+  wait(50s)
+  expect text_of(tab, "h1") == "You starved on day 2" and chosen(tab) == "The Sandbar"
+  tab.reload()
+  tab.click("Continue your game")
+  expect text_of(tab, "h1, .figures div:nth-child(-n + 2) > *")
+    == "Dusk on day 1 | Belly | 85% | Reserve | 1%"
+  expect chosen(tab) == "The Coral Head"
+}
+
 test "the choice starts afresh when another tab moves the game on" {
   tab = open_dusk(first_dusk())
   tab.click(driver.card(:sandbar))

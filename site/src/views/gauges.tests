@@ -7,6 +7,7 @@ import ../play/career { Career }
 import ../play/players { first_dusk }
 import ../play/reef { Vector, at }
 import ../play/swimmer { Swimmer }
+import ../rules/fish { Fish }
 import ../rules/samples
 
 with test_tabs, Easel = driver.NoPaint {}
@@ -152,4 +153,28 @@ test "the reserve is seen sliding into the belly, and the cue is soon gone" {
   expect tab.bounding_box(css(".refill")).x == bar.x
   wait(750ms)
   expect tab.count(css(".refill")) == 0
+}
+
+test "the gauges run six times as fast while nobody's here" {
+  set_time_limit(2m)
+  var morning = Career { ..Career(7), days: 1, belly: samples.fed(100) }
+  for fish in Fish.all.filter(it => it.first_day <= 2 and it != :pia) {
+    morning.chronicle.add_incident(samples.incident(:bit, fish))
+  }
+
+  tab = driver.start_day(morning)
+  wait(33s)
+  expect text_of(tab, "#belly, #daylight, #audience")
+    == "49% | 35 s | Nobody's here, and the hours slip by."
+  wait(1s)
+  expect text_of(tab, "#belly, #daylight") == "41% | 29 s"
+}
+
+test "the belly's gauge turns red at 25%, whatever is in reserve" {
+  belly = samples.fed(28, reserve: each(0, 20))
+  tab = driver.start_day(Career { ..Career(7), days: 1, belly })
+  wait(2s)
+  expect text_of(tab, "#belly") == "26%" and tab.count(css(".belly.low")) == 0
+  wait(750ms)
+  expect text_of(tab, "#belly") == "25%" and tab.count(css(".belly.low")) == 1
 }

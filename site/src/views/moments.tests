@@ -58,6 +58,19 @@ test "a replay runs from the first moment to the last, unless the player steps i
     and tab.is_visible("Replay")
 }
 
+test "a replay that's stopped stays put, and then goes on from there" with Easel = NoPaint {} {
+  tab = driver.open_dusk(players.first_dusk())
+  tab.click("Replay")
+  wait(2s)
+  tab.click("Stop")
+  expect text_of(tab, "#when").ends_with("moment 3 of 7")
+  wait(5s)
+  expect text_of(tab, "#when").ends_with("moment 3 of 7")
+  tab.click("Replay")
+  wait(1s)
+  expect text_of(tab, "#when").ends_with("moment 4 of 7")
+}
+
 test "a flashback gives an open eye to a witness, and not to a fish behind a rock" {
   set_time_limit(2m)
   tab = driver.open_second_evening()

@@ -87,3 +87,22 @@ test "in any upright window, each fish's name, place, opinion and trust can be s
     expect column_under(tab, "Trust") == "0 0 0 0 0 0 0 0 0 0 0 −16"
   }
 }
+
+test "after the last day, the line has every fish, even those that the Grotto kept away" {
+  tab = driver.open_dusk(players.honest_game(route: [Venue.grotto; 4]))
+  expect text_of(tab, ".roster h2") == "The line you'd have tomorrow"
+  expect column_under(tab, "Place") == "1 2 3 4 5 6 7 8 9 10 11 12"
+  expect column_under(tab, "Fish").ends_with("Sunny Opal")
+  expect column_under(tab, "Opinion").ends_with("New here New here")
+}
+
+test "a line that's sorted by name stays so when another place is chosen" {
+  by_name = "Bertha Dot Gus Humbug Morag Pia Rio Sunny Zip"
+  tab = driver.open_dusk(players.first_dusk())
+  tab.click("Fish")
+  expect column_under(tab, "Fish") == by_name
+  expect column_under(tab, "Place") == "8 4 1 7 5 3 2 9 6"
+  tab.click(driver.card(:grotto))
+  expect column_under(tab, "Fish") == by_name
+  expect column_under(tab, "Place") == "5 2 1 4 3{" Can't come".repeat(4)}"
+}

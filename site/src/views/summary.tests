@@ -69,3 +69,19 @@ test "the last evening gives a verdict and a score" {
   tab.click("Play again")
   expect text_of(tab, "#belly, #day") == "70% | Day 1 of 5"
 }
+
+test "a worse game doesn't lower the best score, and nor does playing again" {
+  tab = driver.open_with(driver.save_of(players.honest_game(), best_score: 800))
+  tab.click("Continue your game")
+  expect text_of(tab, ".summary p").contains("You scored 706:")
+  expect text_of(tab, ".summary p").ends_with("Your best is 800.")
+  tab.click("Play again")
+  save = driver.read_save(tab) else panic("nothing is saved")
+  expect save.career is some(new) and new == Career(new.seed) and save.best_score == 800
+}
+
+test "after four days in the Grotto, the score counts only the ten fish that had a visit" {
+  tab = driver.open_dusk(players.honest_game(route: [Venue.grotto; 4]))
+  expect text_of(tab, ".summary p").contains("You scored 490: 290 for food")
+  expect text_of(tab, ".figures div:last-child > *") == "Would return | 10 of 10"
+}
