@@ -28,7 +28,7 @@ pub fn Card.of(morning: Career, day: Day, venue: Venue) -> Card {
   (past, tide) = (morning.chronicle.incidents, Tide.on(day))
   clients = line.clients(day, venue, past)
   parasites = clients.sum(fish => Int(venue.parasites(opinion_of(fish, past), tide)))
-  bites = clients.sum(fish => if fish.is_local() { 2 } else { 1 })
+  bites = clients.sum(fish => fish.most_bites())
   (food, burn) = (parasites * Food.parasite.worth, venue.hunger(tide))
 
   // A client leaves at its last parasite or its last bite, so the best play leaves it one parasite.

@@ -19,11 +19,25 @@ const slime_reach = 21.0
 // How long a visitor stays at the station with no parasite picked, whatever its opinion.
 const station_patience = 12 * ticks_per_second
 
-// Fish that aren't being cleaned are further off, and so look smaller.
+// Fish that aren't being cleaned are further off, and so look smaller. At the station a client
+// grows toward a scale of 1, closing a share of the gap at each tick, until it can be nipped.
 pub const distant_scale = 0.4
+const closing_share = 0.06
+const ready_scale = 0.9
 
-// How long the day's first client takes to come close enough to be nipped.
-pub const approach_ticks = 29
+// How long the day's first client takes to come close enough to be nipped. A card's warning rests
+// on this, so the claim of `Card.of`, the pause screen and README.md each say what it comes to.
+pub const approach_ticks = count_approach_ticks()
+
+fn count_approach_ticks() -> Int {
+  var scale = distant_scale, ticks = 0
+  while scale <= ready_scale {
+    scale = next_scale(scale, true)
+    ticks += 1
+  }
+
+  ticks
+}
 
 pub type Errand = waiting(berth: Size) | served | leaving | passing
 
@@ -112,11 +126,15 @@ pub fn Swimmer.place_of(self, morsel: Morsel) -> Vector {
 }
 
 // It takes a client a moment to come close enough to be cleaned.
-pub fn Swimmer.is_ready(self) -> Bool { @errand == :served and @pose.scale > 0.9 }
+pub fn Swimmer.is_ready(self) -> Bool { @errand == :served and @pose.scale > ready_scale }
 
-// No fish looks larger than this at each of the day's first ticks. It starts at 0.4 and closes at
-// most 6% of the gap to 1 at each, and these figures leave a little room for rounding.
-const largest_scales = List.filled_by(approach_ticks, ticks => 1.0 - 0.59 * 0.9392.powi(ticks))
+// No fish looks larger than this at each of the day's first ticks. Only the proofs use it, and they
+// need a little room for rounding.
+const rounding_room = 0.0001
+
+const largest_scales = List.filled_by(approach_ticks, ticks => {
+  1.0 - (1.0 - distant_scale - rounding_room) * (1.0 - closing_share - rounding_room).powi(ticks)
+})
 
 // It's no nearer than a fish could have come, this many ticks into the day.
 pub spec fn Swimmer.is_approaching(self, ticks: Int) -> Bool {
@@ -155,10 +173,7 @@ pub fn Swimmer.is_called_at(self, place: Vector) -> Bool {
   is_at_berth and ((place - @pose.center) / at(115.0, 75.0)).length() <= 1.0
 }
 
-// A visitor bolts at the first bite, and a local at the second.
-pub fn Swimmer.has_had_enough(self) -> Bool {
-  @skin.eaten(:slime) >= if @fish.is_local() { 2 } else { 1 }
-}
+pub fn Swimmer.has_had_enough(self) -> Bool { @skin.eaten(:slime) >= @fish.most_bites() }
 
 pub spec fn Swimmer.is_clean(self) -> Bool { @skin.eaten(:parasite) == @skin.brought(:parasite) }
 
@@ -208,9 +223,10 @@ pub fn Swimmer.swim(edit self, tide: Tide, seconds: F64) {
 }
 
 fn next_scale(scale: F64, is_served: Bool) -> F64 {
+  // It closes at most 6% of the gap to 1, give or take rounding.
   claim if 0.0 <= scale <= 1.0 { 0.0 <= result <= 0.94 * scale + 0.060001 }
 
-  scale + ((if is_served { 1.0 } else { distant_scale }) - scale) * 0.06
+  scale + ((if is_served { 1.0 } else { distant_scale }) - scale) * closing_share
 }
 
 fn Swimmer.wanted_velocity(self, tide: Tide, seconds: F64) -> Vector {

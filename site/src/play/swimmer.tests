@@ -44,6 +44,10 @@ test "nothing can be nipped from a fish that's still on its way to the station, 
   }
 }
 
+test "the day's first client can be nipped after 29 ticks, as README.md says" {
+  expect approach_ticks == 29
+}
+
 test "of two parasites in reach, a nip takes the nearer" {
   client = Swimmer { ..at_the_station(), skin: Skin([4, 6], []) }
   [rear, front] = client.skin.morsels.map(it => client.place_of(it)) else panic("it has two")

@@ -31,6 +31,11 @@ pub Fish is Json
 
 pub fn Fish.is_local(self) -> Bool { @species.is_local }
 
+// A client bolts at this many bites.
+pub fn Fish.most_bites(self) -> Int {
+  if @is_local() { 2 } else { 1 }
+}
+
 // Such as "local grouper" or "visiting tang".
 pub fn Fish.kind(self) -> Text {
   "{if @is_local() { "local" } else { "visiting" }} {@species.label}"
