@@ -218,7 +218,7 @@ fn give(edit today: Shift, order: Order, edit nips: Nips) {
     nips.latest is some((step, place)) and nips.steps - step < 30 and (aim - place).length() <= 30.0
   nips.latest = (nips.steps, aim)
   if is_repeat and nips.is_under_way {
-    expect today.wrasse == before.wrasse
+    expect today.wrasse == before.wrasse and today.pending_nip == before.pending_nip
     return
   }
 

@@ -10,6 +10,7 @@ import ../rules/sight { Cover }
 import ../rules/skin { Morsel }
 import ../rules/tide { Day, Tide, ticks_per_day, ticks_per_second }
 import ../rules/venue { Venue }
+import ./nip { Nip, Press, Quarry }
 import ./reef { Vector }
 import ./schedule { Arrival, clients_among, is_in_time_order }
 import ./swimmer { Errand, Swimmer, approach_ticks }
@@ -33,15 +34,6 @@ pub type Event =
 pub data Cue { event: Event, place: Vector, age: Int = 0 }
 pub const cue_lifetime = 90
 
-// The morsel that a nip was aimed at, and how far off its middle the aim was.
-data Quarry { fish: Fish, morsel: Size, offset: Vector }
-
-// Where a click, a tap or Space was aimed, and how many steps ago. The next one is a repeat if it's
-// both this soon and this near.
-data Press { place: Vector, age: Int = 0 }
-const repeat_steps = ticks_per_second / 2
-const repeat_reach = 30.0
-
 pub type Shift {
   pub readonly day: Day,
   pub readonly venue: Venue,
@@ -52,9 +44,9 @@ pub type Shift {
   pub readonly cues: List<Cue> = [],
   // These are in the order that they arrived, which is the order that they're served in.
   pub readonly swimmers: List<Swimmer> = [],
+  // The nip that the wrasse is on its way to make.
+  pub readonly pending_nip: Nip? = none,
   expected: List<Arrival>,
-  quarry: Quarry? = none,
-  nip_is_repeat: Bool = false,
   last_press: Press? = none,
   rng: Rng,
 }
@@ -124,9 +116,8 @@ pub type Shift {
   }
   claim every method except [step, nip, eat, tick] { @belly == old @belly }
   // Nobody is bitten unless the latest nip went for slime as it was ordered.
-  claim every method except [order] {
-    identical(@quarry, old @quarry) and @nip_is_repeat == old @nip_is_repeat
-  }
+  claim every method except [order, step] { identical(@pending_nip, old @pending_nip) }
+  claim every method except [order] { keeps_its_purpose(old @pending_nip, @pending_nip) }
   claim every method except [order, eat] {
     if (old self).spares_slime() {
       @spares_slime() and @bites_taken() == (old self).bites_taken()
@@ -151,7 +142,7 @@ pub type Shift {
   }
   // No client is near enough to be nipped in the day's first ticks, so no nip has a quarry.
   claim @ticks >= 0 and every swimmer in @swimmers { swimmer.is_approaching(@ticks) }
-  claim @ticks >= approach_ticks or @quarry is none
+  claim @ticks >= approach_ticks or @pending_nip?.quarry is none
   // So a cleaner that can't last that long gets nothing to eat.
   claim every method except [nip, eat] {
     if (old self).lacks_time() { @lacks_time() }
@@ -234,32 +225,31 @@ pub fn Shift.exposure(self) -> Incident? {
   if client.is_ready() and is_close { @imagine(:bit, client.fish, @wrasse.position) } else { none }
 }
 
-// What a nip takes is settled as it's ordered. Otherwise the client could drift while the wrasse is
-// on its way, and turn an honest nip into a bite.
 pub fn Shift.order(edit self, order: Order) {
   // A repeat leaves a nip that's under way as it is, and otherwise doesn't go for slime.
   claim if (old self).is_repeat(order) {
-    if (old @wrasse).is_about_to_nip() {
-      identical(@wrasse, old @wrasse) and identical(@quarry, old @quarry)
+    if old @pending_nip is not none {
+      identical(@wrasse, old @wrasse) and identical(@pending_nip, old @pending_nip)
     } else {
       @spares_slime()
     }
   }
 
-  // A nip is known for a repeat from when it's ordered until the next one is.
-  spec is_ignored = (old self).is_repeat(order) and (old @wrasse).is_about_to_nip()
-  claim @nip_is_repeat
-    == if (old self).aim_of(order) is none or is_ignored {
-      old @nip_is_repeat
+  // Any other press orders a nip, unless the wrasse is dazed, and that's known for a repeat or not.
+  spec is_ignored = (old self).is_repeat(order) and old @pending_nip is not none
+  claim if (old self).aim_of(order) is not none and not is_ignored {
+    if @pending_nip is some(ordered) {
+      ordered.is_repeat == (old self).is_repeat(order)
     } else {
-      (old self).is_repeat(order)
+      (old @wrasse).is_dazed()
     }
+  }
 
   // The next press is measured from this one, even if this one did nothing.
   claim if (old self).aim_of(order) is some(aim) {
     identical(@last_press, some(Press { place: aim, age: 0 }))
   } else {
-    identical(@last_press, old @last_press) and identical(@quarry, old @quarry)
+    identical(@last_press, old @last_press) and identical(@pending_nip, old @pending_nip)
   }
 
   place = match order {
@@ -268,13 +258,11 @@ pub fn Shift.order(edit self, order: Order) {
     :follow(_) | :head(_) => return @wrasse.obey(order)
   }
 
-  is_repeat = @last_press is some(last)
-    and last.age < repeat_steps
-    and (place - last.place).length() <= repeat_reach
+  is_repeat = @last_press is some(last) and last.is_repeated_at(place)
   @last_press = Press { place }
-  if is_repeat and @wrasse.is_about_to_nip() { return }
-  @quarry = @quarry_at(place, spares_slime: is_repeat)
-  @nip_is_repeat = is_repeat
+  if is_repeat and @pending_nip is not none { return }
+  ordered = Nip { aim: place, quarry: @quarry_at(place, spares_slime: is_repeat), is_repeat }
+  @pending_nip = if @wrasse.is_dazed() { none } else { ordered }
   @wrasse.obey(order)
 }
 
@@ -292,7 +280,7 @@ fn Shift.quarry_at(self, place: Vector, spares_slime: Bool = false) -> Quarry? {
 
 // Where the quarry has got to, if its fish is still at the station.
 fn Shift.quarry_place(self) -> Vector? {
-  quarry = try @quarry
+  quarry = try @pending_nip?.quarry
   client = @swimmers[try @served()]
   if client.fish != quarry.fish { return none }
   client.place_of(client.skin.morsels[quarry.morsel]) + quarry.offset
@@ -307,8 +295,12 @@ pub fn Shift.step(edit self) {
   @age_last_press()
   for edit cue in @cues { cue.age += 1 }
   @cues.retain(cue => cue.age < cue_lifetime)
-  if @quarry_place() is some(place) { @wrasse.adjust_aim(place) }
-  if @wrasse.swim() { @nip(@wrasse.position) }
+  if @quarry_place() is some(place) and edit @pending_nip is some(pending) { pending.aim = place }
+  if @wrasse.swim(@pending_nip?.aim) {
+    @nip(@wrasse.position)
+    @pending_nip = none
+  }
+
   prove @belly.total() == (old @belly).total_after(@food_taken() - (old self).food_taken())
   prove if @ticks < approach_ticks { @belly == old @belly }
   spec fed = @belly.total()
@@ -381,11 +373,13 @@ fn Shift.move_swimmers(edit self) {
 }
 
 fn Shift.nip(edit self, place: Vector) {
-  proved require identical(place, @wrasse.position)
+  proved require @pending_nip is not none and identical(place, @wrasse.position)
   claim @belly.total() == (old @belly).total_after(@food_taken() - (old self).food_taken())
   claim if @ticks < approach_ticks { @belly == old @belly }
 
-  if @served() is some(index) and @quarry is some(quarry) and @swimmers[index].fish == quarry.fish {
+  if @served() is some(index)
+      and @pending_nip?.quarry is some(quarry)
+      and @swimmers[index].fish == quarry.fish {
     @eat(index, quarry.morsel, place)
   } else if @called_at(place) is some(index) {
     @call(index)
@@ -397,7 +391,10 @@ fn Shift.nip(edit self, place: Vector) {
 // A repeat calls nobody over a visitor, or clicking on at a berth would send off the fish that the
 // first click called.
 fn Shift.called_at(self, place: Vector) -> Size? {
-  if @nip_is_repeat and @swimmers.any(swimmer => swimmer.is_served_visitor()) { return none }
+  if @pending_nip?.is_repeat == true and @swimmers.any(swimmer => swimmer.is_served_visitor()) {
+    return none
+  }
+
   @swimmers.find_where(swimmer => swimmer.is_called_at(place))
 }
 
@@ -483,7 +480,7 @@ fn Shift.answer_bite(edit self, index: Size, place: Vector) {
 // left of its parasites, but a visitor takes offense and leaves.
 fn Shift.call(edit self, index: Size) {
   proved require index < @swimmers.size and @swimmers[index].errand is :waiting(_)
-  proved require not @nip_is_repeat
+  proved require @is_making_a_fresh_nip()
     or @swimmers.all(it => it.errand != :served or it.fish.is_local())
 
   if @served() is some(current) {

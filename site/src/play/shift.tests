@@ -59,10 +59,15 @@ fn click(edit shift: Shift, place: Vector, then_steps: Int = 60) {
   for _ in 0..then_steps { shift.step() }
 }
 
-// Nips without waiting for the wrasse to get there.
+// Lands a nip without waiting for the wrasse to get there.
+fn land(edit shift: Shift, pending: Nip) {
+  shift.pending_nip = pending
+  shift.nip(pending.aim)
+  shift.pending_nip = none
+}
+
 fn nip_now(edit shift: Shift, place: Vector) {
-  shift.quarry = shift.quarry_at(place)
-  shift.nip(place)
+  land(edit shift, Nip { aim: place, quarry: shift.quarry_at(place) })
 }
 
 // Nips the first of the client's morsels of this kind, and returns where that was.
@@ -190,9 +195,11 @@ test "nipping the same parasite twice feeds the cleaner once" {
 test "a nip that was aimed at one client takes nothing from the next" {
   var shift = first_day()
   run(edit shift, 5)
+  quarry = shift.quarry_at(autopilot.places_of(shift, :parasite)[0])
+  expect quarry?.fish == :gus
   pick_clean(edit shift, :gus)
   run(edit shift, 2)
-  shift.nip(reef.station)
+  land(edit shift, Nip { aim: reef.station, quarry })
   expect served_fish(shift) == :pia
   expect shift.swimmers[index_of(shift, :pia)].skin.morsels.all(it => not it.is_eaten)
 }

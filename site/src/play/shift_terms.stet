@@ -134,9 +134,18 @@ spec fn Shift.is_repeat(self, order: Order) -> Bool {
     and (aim - last.place).length() <= 30.0
 }
 
-// If the latest nip has a quarry at all, it's a parasite on a fish that has already come.
+// There's a nip under way, and it isn't a repeat.
+spec fn Shift.is_making_a_fresh_nip(self) -> Bool { @pending_nip?.is_repeat == false }
+
+// Either the nip is over, or nothing but its aim has changed.
+spec fn keeps_its_purpose(before: Nip?, after: Nip?) -> Bool {
+  now = after else return true
+  before is some(was) and identical(now.quarry, was.quarry) and now.is_repeat == was.is_repeat
+}
+
+// If the pending nip has a quarry at all, it's a parasite on a fish that has already come.
 spec fn Shift.spares_slime(self) -> Bool {
-  quarry = @quarry else return true
+  quarry = @pending_nip?.quarry else return true
   @expected.all(it => it.fish != quarry.fish) and every swimmer in @swimmers {
     if swimmer.fish == quarry.fish { swimmer.skin.morsels.get(quarry.morsel)?.food != :slime }
   }
@@ -203,7 +212,7 @@ spec fn Shift.is_true_ending(self, client: Swimmer, ending: Ending) -> Bool {
   match ending {
     :spotless => is_served and client.is_clean()
     :bolted => is_served and client.skin.eaten(:slime) >= bites_to_bolt(client.fish)
-    :sent_off => is_served and not client.fish.is_local() and not @nip_is_repeat
+    :sent_off => is_served and not client.fish.is_local() and @is_making_a_fresh_nip()
     :gave_up => has_overstayed(client)
     :put_off =>
       not is_served and not client.fish.is_local() and @opinion_of(client.fish) == :shunning

@@ -13,8 +13,6 @@ pub type Wrasse {
   pub readonly facing: F64 = 1.0,
   goal: Vector? = none,
   direction: Vector = at(0.0, 0.0),
-  // Where it's about to nip. It finishes that before it follows the pointer again.
-  aim: Vector? = none,
   chewing: Int = 0,
   dazed: Int = 0,
 }
@@ -23,40 +21,31 @@ pub fn Wrasse.new() -> Wrasse { Wrasse {} }
 
 pub fn Wrasse.is_dazed(self) -> Bool { @dazed > 0 }
 
-pub fn Wrasse.is_about_to_nip(self) -> Bool { @aim is not none }
-
 pub type Order = follow(Vector) | head(Vector) | nip_at(Vector) | nip
 
 pub fn Wrasse.obey(edit self, order: Order) {
   match order {
-    :follow(place) => @goal = within_reef(place)
+    :follow(place) | :nip_at(place) => @goal = within_reef(place)
     :head(direction) => {
       @direction = direction.normalize_or_zero()
       @goal = none
     }
-    :nip_at(place) => {
-      @goal = within_reef(place)
-      if not @is_dazed() { @aim = @goal }
-    }
-    :nip => if not @is_dazed() { @aim = @position }
+    :nip => {}
   }
 }
 
-pub fn Wrasse.adjust_aim(edit self, place: Vector) {
-  if @aim is not none { @aim = within_reef(place) }
-}
-
-// Moves on by a tick, and returns true if it nips where it now is.
-pub fn Wrasse.swim(edit self) -> Bool {
+// Moves on by a tick, and returns true if it nips where it now is. If it has a nip to make at
+// `aim`, it finishes that before it follows the pointer again.
+pub fn Wrasse.swim(edit self, aim: Vector?) -> Bool {
+  target = aim.map(within_reef)
   @chewing = max(@chewing - 1, 0)
   @dazed = max(@dazed - 1, 0)
-  @velocity = @next_velocity()
+  @velocity = @next_velocity(target)
   @position = within_reef(@position + @velocity)
   if @velocity.x.abs() > 1.0 { @facing = @velocity.x.sign() }
 
-  target = @aim else return false
-  if @chewing > 0 or (target - @position).length() > 1.0 { return false }
-  @aim = none
+  has_arrived = target is some(place) and (place - @position).length() <= 1.0
+  if @chewing > 0 or not has_arrived { return false }
   @chewing = chewing_time
   true
 }
@@ -67,9 +56,9 @@ pub fn Wrasse.daze(edit self) {
   @velocity = at(-6.0 * @facing, -9.0)
 }
 
-fn Wrasse.next_velocity(self) -> Vector {
+fn Wrasse.next_velocity(self, aim: Vector?) -> Vector {
   if @is_dazed() { return @velocity * 0.94 }
-  if @aim is some(target) { return at_most(target - @position, dart_speed) }
+  if aim is some(target) { return at_most(target - @position, dart_speed) }
   if @goal is some(target) { return at_most((target - @position) * 0.35, dart_speed) }
   @velocity.mix(@direction * cruise_speed, 0.25)
 }
