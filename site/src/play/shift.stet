@@ -151,7 +151,7 @@ pub type Shift {
   claim every swimmer in @swimmers {
     if swimmer.errand is :waiting(_) and not swimmer.fish.is_local() { swimmer.neglected == 0 }
   }
-  claim every method except [step, tick, move_swimmers, nip, eat] {
+  claim every method except [step, tick, move_swimmers, nip, eat, answer_pick] {
     every fish: Fish { @neglect_of(fish) == (old self).neglect_of(fish) }
   }
   // It leaves in the same tick that they run out.
@@ -430,27 +430,29 @@ fn Shift.eat(edit self, index: Size, morsel: Size, place: Vector) {
   prove if (old self).is_settled() { @most_crumbs() <= (old self).most_crumbs() }
   prove if (old self).is_settled() and food == :slime { not @swimmers[index].is_clean() }
   @cues.push(Cue { event: :ate(food), place })
-  if food == :slime { return @answer_bite(index, place) }
+  match food {
+    :parasite => @answer_pick(index, place)
+    :slime => @answer_bite(index, place)
+  }
+}
+
+// A pick starts a visitor's 12 seconds afresh, and the last one ends the visit.
+fn Shift.answer_pick(edit self, index: Size, place: Vector) {
+  proved require index < @swimmers.size and @swimmers[index].errand == :served
+  proved require identical(place, @wrasse.position)
+
+  spec picked = old @swimmers[index]
+  claim @swimmers[index].neglected == 0 and @swimmers[index].skin == picked.skin
+  spec was_unfinished = picked.skin.eaten(:slime) < bites_to_bolt(picked.fish)
+  claim if was_unfinished and (old self).is_settled_but_for(picked.fish) {
+    @is_settled() and adds_sound_visits(old @chronicle, @chronicle, @day, @venue)
+  }
+
   @swimmers[index].neglected = 0
   if @swimmers[index].skin.parasites_left() > 0 { return }
-
   @cues.push(Cue { event: :finished, place: @swimmers[index].pose.center })
   @record(:cleaned, @swimmers[index].fish, place)
   @end_visit(index, :spotless)
-
-  // After three changes in a row, the prover needs to take the day's claims one at a time.
-  prove continues(old @chronicle, @chronicle)
-  prove @food_taken() == (old self).food_taken() + food.worth
-  prove keep_their_skins(old self, self)
-  prove every fish: Fish {
-    if (old self).is_away(fish) { @is_away(fish) }
-  }
-
-  prove if (old self).is_settled() { @is_settled() }
-  prove if (old self).is_settled() { adds_sound_visits(old @chronicle, @chronicle, @day, @venue) }
-  prove every fish: Fish {
-    every deed: Deed { @unrecorded(deed, fish) == (old self).unrecorded(deed, fish) }
-  }
 }
 
 fn Shift.answer_bite(edit self, index: Size, place: Vector) {
