@@ -16,6 +16,7 @@ import ./schedule { Arrival, clients_among, is_in_time_order }
 import ./swimmer { Errand, Swimmer, approach_ticks }
 import ./wrasse { Order, Wrasse }
 
+part shift_nips
 part shift_terms
 
 // While no fish is near, this many ticks pass at each step.
@@ -111,12 +112,12 @@ pub type Shift {
       <= crumbs_per_percent * (@food_taken() - (old self).food_taken())
   }
   // Only a nip takes anything, and only that and hunger change the belly.
-  claim every method except [step, nip, eat] {
+  claim every method except [step, move_wrasse, nip, eat] {
     skins_are_untouched(old self, self) and @food_taken() == (old self).food_taken()
   }
-  claim every method except [step, nip, eat, tick] { @belly == old @belly }
+  claim every method except [step, move_wrasse, nip, eat, tick] { @belly == old @belly }
   // Nobody is bitten unless the latest nip went for slime as it was ordered.
-  claim every method except [order, step] { identical(@pending_nip, old @pending_nip) }
+  claim every method except [order, step, move_wrasse] { identical(@pending_nip, old @pending_nip) }
   claim every method except [order] { keeps_its_purpose(old @pending_nip, @pending_nip) }
   claim every method except [order, eat] {
     if (old self).spares_slime() {
@@ -132,26 +133,26 @@ pub type Shift {
   }
   claim every method { @parasites_by_dusk() == (old self).parasites_by_dusk() }
   // Nothing adds to the food that's left, so a cleaner that can't reach dusk never comes to.
-  claim every method except [step, nip, eat] { @food_left() <= (old self).food_left() }
+  claim every method except [step, move_wrasse, nip, eat] { @food_left() <= (old self).food_left() }
   claim every method except [step, tick] { @ticks == old @ticks }
   claim every method except [step, tick] {
     if (old self).is_settled() { @most_crumbs() <= (old self).most_crumbs() }
   }
-  claim every method except [nip, eat] {
+  claim every method except [move_wrasse, nip, eat] {
     if (old self).is_settled() and (old self).lacks_food() { @lacks_food() }
   }
   // No client is near enough to be nipped in the day's first ticks, so no nip has a quarry.
   claim @ticks >= 0 and every swimmer in @swimmers { swimmer.is_approaching(@ticks) }
   claim @ticks >= approach_ticks or @pending_nip?.quarry is none
   // So a cleaner that can't last that long gets nothing to eat.
-  claim every method except [nip, eat] {
+  claim every method except [move_wrasse, nip, eat] {
     if (old self).lacks_time() { @lacks_time() }
   }
   // A visitor's 12 seconds start as it gets the station, and only a tick or a nip moves them.
   claim every swimmer in @swimmers {
     if swimmer.errand is :waiting(_) and not swimmer.fish.is_local() { swimmer.neglected == 0 }
   }
-  claim every method except [step, tick, move_swimmers, nip, eat, answer_pick] {
+  claim every method except [step, tick, move_swimmers, move_wrasse, nip, eat, answer_pick] {
     every fish: Fish { @neglect_of(fish) == (old self).neglect_of(fish) }
   }
   // It leaves in the same tick that they run out.
@@ -225,67 +226,6 @@ pub fn Shift.exposure(self) -> Incident? {
   if client.is_ready() and is_close { @imagine(:bit, client.fish, @wrasse.position) } else { none }
 }
 
-pub fn Shift.order(edit self, order: Order) {
-  // A repeat leaves a nip that's under way as it is, and otherwise doesn't go for slime.
-  claim if (old self).is_repeat(order) {
-    if old @pending_nip is not none {
-      identical(@wrasse, old @wrasse) and identical(@pending_nip, old @pending_nip)
-    } else {
-      @spares_slime()
-    }
-  }
-
-  // Any other press orders a nip, unless the wrasse is dazed, and that's known for a repeat or not.
-  spec is_ignored = (old self).is_repeat(order) and old @pending_nip is not none
-  claim if (old self).aim_of(order) is not none and not is_ignored {
-    if @pending_nip is some(ordered) {
-      ordered.is_repeat == (old self).is_repeat(order)
-    } else {
-      (old @wrasse).is_dazed()
-    }
-  }
-
-  // The next press is measured from this one, even if this one did nothing.
-  claim if (old self).aim_of(order) is some(aim) {
-    identical(@last_press, some(Press { place: aim, age: 0 }))
-  } else {
-    identical(@last_press, old @last_press) and identical(@pending_nip, old @pending_nip)
-  }
-
-  place = match order {
-    :nip_at(aim) => aim
-    :nip => @wrasse.position
-    :follow(_) | :head(_) => return @wrasse.obey(order)
-  }
-
-  is_repeat = @last_press is some(last) and last.is_repeated_at(place)
-  @last_press = Press { place }
-  if is_repeat and @pending_nip is not none { return }
-  ordered = Nip { aim: place, quarry: @quarry_at(place, spares_slime: is_repeat), is_repeat }
-  @pending_nip = if @wrasse.is_dazed() { none } else { ordered }
-  @wrasse.obey(order)
-}
-
-// A repeat goes by the player's time, which neither hurries in a quiet spell nor stops for a pause.
-pub fn Shift.age_last_press(edit self) {
-  if edit @last_press is some(last) { last.age += 1 }
-}
-
-fn Shift.quarry_at(self, place: Vector, spares_slime: Bool = false) -> Quarry? {
-  client = @swimmers[try @served()]
-  morsel = try client.morsel_at(place)
-  if spares_slime and client.skin.morsels[morsel].food == :slime { return none }
-  Quarry { fish: client.fish, morsel, offset: place - client.place_of(client.skin.morsels[morsel]) }
-}
-
-// Where the quarry has got to, if its fish is still at the station.
-fn Shift.quarry_place(self) -> Vector? {
-  quarry = try @pending_nip?.quarry
-  client = @swimmers[try @served()]
-  if client.fish != quarry.fish { return none }
-  client.place_of(client.skin.morsels[quarry.morsel]) + quarry.offset
-}
-
 // Moves on by a sixtieth of a second of the player's time. The cues that this adds have an age
 // of 0.
 pub fn Shift.step(edit self) {
@@ -295,12 +235,7 @@ pub fn Shift.step(edit self) {
   @age_last_press()
   for edit cue in @cues { cue.age += 1 }
   @cues.retain(cue => cue.age < cue_lifetime)
-  if @quarry_place() is some(place) and edit @pending_nip is some(pending) { pending.aim = place }
-  if @wrasse.swim(@pending_nip?.aim) {
-    @nip(@wrasse.position)
-    @pending_nip = none
-  }
-
+  @move_wrasse()
   prove @belly.total() == (old @belly).total_after(@food_taken() - (old self).food_taken())
   prove if @ticks < approach_ticks { @belly == old @belly }
   spec fed = @belly.total()
@@ -370,134 +305,6 @@ fn Shift.move_swimmers(edit self) {
   prove every swimmer in @swimmers { swimmer.is_approaching(@ticks) }
   prove if (old self).spares_slime() { @spares_slime() }
   @swimmers.retain(swimmer => not swimmer.has_gone())
-}
-
-fn Shift.nip(edit self, place: Vector) {
-  proved require @pending_nip is not none and identical(place, @wrasse.position)
-  claim @belly.total() == (old @belly).total_after(@food_taken() - (old self).food_taken())
-  claim if @ticks < approach_ticks { @belly == old @belly }
-
-  if @served() is some(index)
-      and @pending_nip?.quarry is some(quarry)
-      and @swimmers[index].fish == quarry.fish {
-    @eat(index, quarry.morsel, place)
-  } else if @called_at(place) is some(index) {
-    @call(index)
-  } else {
-    @cues.push(Cue { event: :missed, place })
-  }
-}
-
-// A repeat calls nobody over a visitor, or clicking on at a berth would send off the fish that the
-// first click called.
-fn Shift.called_at(self, place: Vector) -> Size? {
-  if @pending_nip?.is_repeat == true and @swimmers.any(swimmer => swimmer.is_served_visitor()) {
-    return none
-  }
-
-  @swimmers.find_where(swimmer => swimmer.is_called_at(place))
-}
-
-fn Shift.eat(edit self, index: Size, morsel: Size, place: Vector) {
-  proved require index < @swimmers.size and @swimmers[index].errand == :served
-  proved require identical(place, @wrasse.position)
-
-  // The morsel that was nipped goes into the belly and the reserve, unless it has gone already.
-  claim if (old @swimmers[index].skin.morsels).get(morsel) is some(nipped) {
-    worth = if nipped.is_eaten { 0 } else { Int(nipped.food.worth) }
-    @belly.percent() == min((old @belly).percent() + worth, 100)
-      and @belly.total() == (old @belly).total_after(worth)
-      and @swimmers[index].skin.morsels
-        == (old @swimmers[index].skin.morsels).with_item_at(morsel, Morsel {
-          ..nipped,
-          is_eaten: true,
-        })
-  }
-
-  // The count of neglect starts afresh just when a parasite is picked.
-  claim @swimmers[index].neglected
-    == if @swimmers[index].skin.eaten(:parasite) > (old @swimmers[index]).skin.eaten(:parasite) {
-      0
-    } else {
-      old @swimmers[index].neglected
-    }
-
-  food = @swimmers[index].skin.feed(morsel, edit @belly) else return
-  prove @food_taken() == (old self).food_taken() + food.worth
-  prove keep_their_skins(old self, self)
-  prove @parasites_by_dusk() == (old self).parasites_by_dusk()
-  prove if (old self).is_settled() { @food_left() == (old self).food_left() - food.worth }
-  prove if (old self).is_settled() { @most_crumbs() <= (old self).most_crumbs() }
-  prove if (old self).is_settled() and food == :slime { not @swimmers[index].is_clean() }
-  @cues.push(Cue { event: :ate(food), place })
-  match food {
-    :parasite => @answer_pick(index, place)
-    :slime => @answer_bite(index, place)
-  }
-}
-
-// A pick starts a visitor's 12 seconds afresh, and the last one ends the visit.
-fn Shift.answer_pick(edit self, index: Size, place: Vector) {
-  proved require index < @swimmers.size and @swimmers[index].errand == :served
-  proved require identical(place, @wrasse.position)
-
-  spec picked = old @swimmers[index]
-  claim @swimmers[index].neglected == 0 and @swimmers[index].skin == picked.skin
-  spec was_unfinished = picked.skin.eaten(:slime) < bites_to_bolt(picked.fish)
-  claim if was_unfinished and (old self).is_settled_but_for(picked.fish) {
-    @is_settled() and adds_sound_visits(old @chronicle, @chronicle, @day, @venue)
-  }
-
-  @swimmers[index].neglected = 0
-  if @swimmers[index].skin.parasites_left() > 0 { return }
-  @cues.push(Cue { event: :finished, place: @swimmers[index].pose.center })
-  @record(:cleaned, @swimmers[index].fish, place)
-  @end_visit(index, :spotless)
-}
-
-fn Shift.answer_bite(edit self, index: Size, place: Vector) {
-  proved require index < @swimmers.size and @swimmers[index].errand == :served
-  proved require identical(place, @wrasse.position)
-
-  spec bitten = old @swimmers[index]
-  claim accounted_for(old self, self, :bit, bitten.fish)
-  spec was_unfinished =
-    not bitten.is_clean() and bitten.skin.eaten(:slime) <= bites_to_bolt(bitten.fish)
-  claim if was_unfinished and (old self).is_settled_but_for(bitten.fish) {
-    @is_settled() and adds_sound_visits(old @chronicle, @chronicle, @day, @venue)
-  }
-
-  fish = @swimmers[index].fish
-  @record(:bit, fish, place)
-  @swimmers[index].velocity.y += 900.0
-  if fish.species.is_predator {
-    @wrasse.daze()
-    @cues.push(Cue { event: :snapped, place })
-  }
-
-  if @swimmers[index].has_had_enough() { @end_visit(index, :bolted) }
-}
-
-// Brings a waiting fish to the station at once. A local who is there goes back to wait with what's
-// left of its parasites, but a visitor takes offense and leaves.
-fn Shift.call(edit self, index: Size) {
-  proved require index < @swimmers.size and @swimmers[index].errand is :waiting(_)
-  proved require @is_making_a_fresh_nip()
-    or @swimmers.all(it => it.errand != :served or it.fish.is_local())
-
-  if @served() is some(current) {
-    if @swimmers[current].fish.is_local() {
-      @swimmers[current].errand = @swimmers[index].errand
-    } else {
-      @record(:rushed, @swimmers[current].fish, @swimmers[current].pose.center)
-      @end_visit(current, :sent_off)
-    }
-  }
-
-  // Seeing a visitor sent off may have been the last straw for the fish that was called.
-  if not @swimmers[index].is_client() { return }
-  @swimmers[index].errand = :served
-  @cues.push(Cue { event: :called, place: @swimmers[index].pose.center })
 }
 
 // A client that finds every berth taken hangs back, out of sight, until one is free.

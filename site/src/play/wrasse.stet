@@ -37,6 +37,8 @@ pub fn Wrasse.obey(edit self, order: Order) {
 // Moves on by a tick, and returns true if it nips where it now is. If it has a nip to make at
 // `aim`, it finishes that before it follows the pointer again.
 pub fn Wrasse.swim(edit self, aim: Vector?) -> Bool {
+  claim if result { aim is not none }
+
   target = aim.map(within_reef)
   @chewing = max(@chewing - 1, 0)
   @dazed = max(@dazed - 1, 0)
