@@ -35,6 +35,11 @@ pub type Event =
 pub data Cue { event: Event, place: Vector, age: Int = 0 }
 pub const cue_lifetime = 90
 
+// The claims are grouped under the headings of README.md's "What is proved", and each backs a rule
+// there, unless it's marked "Support". Those only serve other proofs.
+//
+// A method that's excepted from a claim either does what the claim rules out for the rest, or runs
+// in the middle of a change. Only `order`, `step` and `age_last_press` can be called from outside.
 pub type Shift {
   pub readonly day: Day,
   pub readonly venue: Venue,
@@ -51,44 +56,21 @@ pub type Shift {
   last_press: Press? = none,
   rng: Rng,
 }
-  // Whatever the player does, a day only adds to the history that it began with.
-  claim every method { continues(old @chronicle, @chronicle) }
-  // A fish's history gains a visit just when it stops being a client. Since that visit stays, the
-  // fish can't become a client again.
+  // ---- Food ----
+  // The belly and the reserve gain no more than the worth of what's taken from the clients' skins.
   claim every method {
-    every fish: Fish { @visits_by_dusk(fish) == (old self).visits_by_dusk(fish) }
+    @belly.total() - (old @belly).total()
+      <= crumbs_per_percent * (@food_taken() - (old self).food_taken())
   }
-  // Nor can a fish that has arrived go back to being expected.
-  claim every method {
-    every arrival in @expected { (old @expected).has(arrival) }
+  // Only a nip and hunger change them, and the claims of `step` and `tick` say by how much.
+  claim every method except [step, move_wrasse, nip, eat, tick] { @belly == old @belly }
+  // Support: only a nip takes anything from a skin, and only a tick moves the clock.
+  claim every method except [step, move_wrasse, nip, eat] {
+    skins_are_untouched(old self, self) and @food_taken() == (old self).food_taken()
   }
-  // Clients come only from the front of the line, so none arrives before one that's ahead of it.
-  claim every method {
-    is_tail_of(clients_among(@expected), clients_among(old @expected))
-  }
-  claim is_in_time_order(@expected)
-  // No fish is in two places at once. The second claim is the form that the proofs use.
-  claim every fish: Fish {
-    @swimmers.count(it => it.fish == fish) + @expected.count(it => it.fish == fish) <= 1
-  }
-  claim every i, one in @swimmers {
-    every j, other in @swimmers { i == j or one.fish != other.fish }
-  }
-  // Each deed is recorded once, against the fish that it was done to, and none is made up. Each of
-  // the exceptions does half of that job.
-  claim every method except [record, end_visit, answer_bite] {
-    every fish: Fish {
-      every deed: Deed { @unrecorded(deed, fish) == (old self).unrecorded(deed, fish) }
-    }
-  }
-  // No client stays once it's clean or has had enough, so each new visit's ending fits its figures.
-  // The exceptions are also called between a bite and its answer.
-  claim every method except [end_visit, answer_bite] {
-    if (old self).is_settled() {
-      @is_settled() and adds_sound_visits(old @chronicle, @chronicle, @day, @venue)
-    }
-  }
-  claim every method { @day == old @day and @venue == old @venue }
+  claim every method except [step, tick] { @ticks == old @ticks }
+
+  // ---- Parasites ----
   // A fish keeps the skin that it came with, and nothing is eaten from it away from the station.
   claim every method { keep_their_skins(old self, self) }
   // A fish that has gone doesn't come back that day, so it can't bring a second skin.
@@ -97,7 +79,63 @@ pub type Shift {
       if (old self).is_away(fish) { @is_away(fish) }
     }
   }
-  // Nor does it learn anything, so its mind is made up.
+
+  // ---- Repeats ----
+  // What a nip goes for changes only at a later press.
+  claim every method except [order] { keeps_its_purpose(old @pending_nip, @pending_nip) }
+  // Nobody is bitten unless the nip went for slime as it was ordered.
+  claim every method except [order, eat] {
+    if (old self).spares_slime() {
+      @spares_slime() and @bites_taken() == (old self).bites_taken()
+    }
+  }
+  // Support: a nip stays as it is while it lands, so all that comes of it knows if it's a repeat.
+  claim every method except [order, step, move_wrasse] { identical(@pending_nip, old @pending_nip) }
+
+  // ---- The line ----
+  // Clients come only from the front of the line, so none arrives before one that's ahead of it.
+  claim every method {
+    is_tail_of(clients_among(@expected), clients_among(old @expected))
+  }
+  // Support: those who are expected stay in order, and nobody joins them.
+  claim is_in_time_order(@expected)
+  claim every method {
+    every arrival in @expected { (old @expected).has(arrival) }
+  }
+  // Support: no fish is in two places at once, said once by counts and once by positions.
+  claim every fish: Fish {
+    @swimmers.count(it => it.fish == fish) + @expected.count(it => it.fish == fish) <= 1
+  }
+  claim every i, one in @swimmers {
+    every j, other in @swimmers { i == j or one.fish != other.fish }
+  }
+
+  // ---- Patience ----
+  // A visitor's 12 seconds start as it gets the station, and it leaves as they run out.
+  claim every swimmer in @swimmers {
+    if swimmer.errand is :waiting(_) and not swimmer.fish.is_local() { swimmer.neglected == 0 }
+  }
+  claim every method except [move_swimmers] {
+    if (old self).neglects_nobody() { @neglects_nobody() }
+  }
+  // Locals wait all day.
+  claim every swimmer in @swimmers {
+    if swimmer.fish.is_local() { swimmer.patience is none }
+  }
+  // Support: only a tick or a pick moves the 12 seconds.
+  claim every method except [step, tick, move_swimmers, move_wrasse, nip, eat, answer_pick] {
+    every fish: Fish { @neglect_of(fish) == (old self).neglect_of(fish) }
+  }
+
+  // ---- Trust ----
+  // Each deed is recorded once, against the fish that it was done to, and none is made up. Each of
+  // the exceptions does half of that job.
+  claim every method except [record, end_visit, answer_bite] {
+    every fish: Fish {
+      every deed: Deed { @unrecorded(deed, fish) == (old self).unrecorded(deed, fish) }
+    }
+  }
+  // A fish that has gone learns nothing more, so its mind is made up.
   claim every method {
     every fish: Fish {
       if (old self).is_away(fish) {
@@ -106,63 +144,51 @@ pub type Shift {
       }
     }
   }
-  // The belly and the reserve gain no more than the worth of what's taken from the clients' skins.
+
+  // ---- Histories ----
+  // Whatever the player does, a day only adds to the history that it began with.
+  claim every method { continues(old @chronicle, @chronicle) }
+  // A fish's history gains a visit just when it stops being a client. Since that visit stays, the
+  // fish can't become a client again.
   claim every method {
-    @belly.total() - (old @belly).total()
-      <= crumbs_per_percent * (@food_taken() - (old self).food_taken())
+    every fish: Fish { @visits_by_dusk(fish) == (old self).visits_by_dusk(fish) }
   }
-  // Only a nip takes anything, and only that and hunger change the belly.
-  claim every method except [step, move_wrasse, nip, eat] {
-    skins_are_untouched(old self, self) and @food_taken() == (old self).food_taken()
-  }
-  claim every method except [step, move_wrasse, nip, eat, tick] { @belly == old @belly }
-  // Nobody is bitten unless the latest nip went for slime as it was ordered.
-  claim every method except [order, step, move_wrasse] { identical(@pending_nip, old @pending_nip) }
-  claim every method except [order] { keeps_its_purpose(old @pending_nip, @pending_nip) }
-  claim every method except [order, eat] {
-    if (old self).spares_slime() {
-      @spares_slime() and @bites_taken() == (old self).bites_taken()
+  // No client stays once it's clean or has had enough, so each new visit's ending fits its figures.
+  // The exceptions are also called between a bite and its answer.
+  claim every method except [end_visit, answer_bite] {
+    if (old self).is_settled() {
+      @is_settled() and adds_sound_visits(old @chronicle, @chronicle, @day, @venue)
     }
   }
-  // A fish learns nothing before it comes, so it brings the parasites that were counted at dawn.
+  // Support: so that all of a day's deeds and visits have the same day and place.
+  claim every method { @day == old @day and @venue == old @venue }
+
+  // ---- Cards ----
+  // The day's parasites add up to what was counted at dawn.
+  claim every method { @parasites_by_dusk() == (old self).parasites_by_dusk() }
+  // A cleaner with too little food to reach dusk never comes to have enough.
+  claim every method except [move_wrasse, nip, eat] {
+    if (old self).is_settled() and (old self).lacks_food() { @lacks_food() }
+  }
+  // Nor does one that can't last until the first nip get anything to eat.
+  claim every method except [move_wrasse, nip, eat] {
+    if (old self).lacks_time() { @lacks_time() }
+  }
+  // Support: a fish learns nothing before it comes, so it brings the parasites that were counted.
   claim every method {
     every arrival in @expected {
       opinion.trust_of(arrival.fish, @chronicle.incidents)
         == opinion.trust_of(arrival.fish, old @chronicle.incidents)
     }
   }
-  claim every method { @parasites_by_dusk() == (old self).parasites_by_dusk() }
-  // Nothing adds to the food that's left, so a cleaner that can't reach dusk never comes to.
+  // Support: nothing adds to the food that's left, and a nip only moves some of it into the belly.
   claim every method except [step, move_wrasse, nip, eat] { @food_left() <= (old self).food_left() }
-  claim every method except [step, tick] { @ticks == old @ticks }
   claim every method except [step, tick] {
     if (old self).is_settled() { @most_crumbs() <= (old self).most_crumbs() }
   }
-  claim every method except [move_wrasse, nip, eat] {
-    if (old self).is_settled() and (old self).lacks_food() { @lacks_food() }
-  }
-  // No client is near enough to be nipped in the day's first ticks, so no nip has a quarry.
+  // Support: in the day's first ticks no client is near enough for a nip to have a quarry.
   claim @ticks >= 0 and every swimmer in @swimmers { swimmer.is_approaching(@ticks) }
   claim @ticks >= approach_ticks or @pending_nip?.quarry is none
-  // So a cleaner that can't last that long gets nothing to eat.
-  claim every method except [move_wrasse, nip, eat] {
-    if (old self).lacks_time() { @lacks_time() }
-  }
-  // A visitor's 12 seconds start as it gets the station, and only a tick or a nip moves them.
-  claim every swimmer in @swimmers {
-    if swimmer.errand is :waiting(_) and not swimmer.fish.is_local() { swimmer.neglected == 0 }
-  }
-  claim every method except [step, tick, move_swimmers, move_wrasse, nip, eat, answer_pick] {
-    every fish: Fish { @neglect_of(fish) == (old self).neglect_of(fish) }
-  }
-  // It leaves in the same tick that they run out.
-  claim every method except [move_swimmers] {
-    if (old self).neglects_nobody() { @neglects_nobody() }
-  }
-  // Locals wait all day.
-  claim every swimmer in @swimmers {
-    if swimmer.fish.is_local() { swimmer.patience is none }
-  }
 
 pub fn Shift.new(
   day: Day,

@@ -1,5 +1,6 @@
-// A nip's whole course: it's ordered, the wrasse swims to it, and it takes a morsel or calls a
-// fish.
+// A nip's whole course. It's ordered, the wrasse swims to it, and it takes a morsel or calls a fish
+// forward. `place` is handed down from `nip`, and required to be the wrasse's mouth at each stage,
+// so that `record` can prove that a deed is judged there.
 part of shift
 
 pub fn Shift.order(edit self, order: Order) {

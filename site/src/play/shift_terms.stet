@@ -1,5 +1,86 @@
-// The terms that shift.stet's claims are written in. None of this runs.
+// The terms that Shift's claims are written in, under the same headings. None of this runs. It
+// keeps its own figures on purpose, so that one slip can't change both the code and what checks it.
 part of shift
+
+// ---- Food ----
+
+// The worth of all that has been eaten, in visits that have ended and in those under way.
+spec fn Shift.food_taken(self) -> Int {
+  @chronicle.visits.sum(visit => 2 * visit.picked + 10 * visit.bites)
+    + @swimmers.sum(it => if it.is_client() {
+      2 * it.skin.eaten(:parasite) + 10 * it.skin.eaten(:slime)
+    } else {
+      0
+    })
+}
+
+// The cleaner has kept all that it ate and had room for, and lost just the hunger of each tick.
+spec fn food_adds_up(before: Shift, now: Shift) -> Bool {
+  fed = before.belly.total_after(now.food_taken() - before.food_taken())
+  now.belly.total() == max(fed - before.venue.hunger(before.tide()) * (now.ticks - before.ticks), 0)
+}
+
+// ---- Parasites ----
+
+// Each fish that's near has either just come, or has what's left of the skin that it had.
+spec fn keep_their_skins(before: Shift, after: Shift) -> Bool {
+  every now in after.swimmers {
+    before.expected.any(it => it.fish == now.fish) or any was in before.swimmers {
+      was.fish == now.fish
+        and (now.skin == was.skin or (was.errand == :served and now.skin.remains_of(was.skin)))
+    }
+  }
+}
+
+spec fn skins_are_untouched(before: Shift, after: Shift) -> Bool {
+  every now in after.swimmers {
+    before.expected.any(it => it.fish == now.fish)
+      or any was in before.swimmers { was.fish == now.fish and now.skin == was.skin }
+  }
+}
+
+// The fish isn't near, and isn't still to come today.
+pub spec fn Shift.is_away(self, fish: Fish) -> Bool {
+  @swimmers.all(it => it.fish != fish) and @expected.all(it => it.fish != fish)
+}
+
+// ---- Repeats ----
+
+// Space is aimed at the wrasse's mouth.
+spec fn Shift.aim_of(self, order: Order) -> Vector? {
+  if order is :nip_at(place) { place } else if order is :nip { @wrasse.position } else { none }
+}
+
+spec fn Shift.is_repeat(self, order: Order) -> Bool {
+  @aim_of(order) is some(aim)
+    and @last_press is some(last)
+    and 2 * last.age < ticks_per_second
+    and (aim - last.place).length() <= 30.0
+}
+
+// There's a nip under way, and it isn't a repeat.
+spec fn Shift.is_making_a_fresh_nip(self) -> Bool { @pending_nip?.is_repeat == false }
+
+// Either the nip is over, or nothing but its aim has changed.
+spec fn keeps_its_purpose(before: Nip?, after: Nip?) -> Bool {
+  now = after else return true
+  before is some(was) and identical(now.quarry, was.quarry) and now.is_repeat == was.is_repeat
+}
+
+// If the pending nip has a quarry at all, it's a parasite on a fish that has already come.
+spec fn Shift.spares_slime(self) -> Bool {
+  quarry = @pending_nip?.quarry else return true
+  @expected.all(it => it.fish != quarry.fish) and every swimmer in @swimmers {
+    if swimmer.fish == quarry.fish { swimmer.skin.morsels.get(quarry.morsel)?.food != :slime }
+  }
+}
+
+spec fn Shift.bites_taken(self) -> Int {
+  @chronicle.visits.sum(visit => Int(visit.bites))
+    + @swimmers.sum(it => if it.is_client() { Int(it.skin.eaten(:slime)) } else { 0 })
+}
+
+// ---- The line ----
 
 spec fn is_tail_of(rest: [Fish], whole: [Fish]) -> Bool {
   rest.size <= whole.size and rest == whole[whole.size - rest.size..]
@@ -14,10 +95,30 @@ spec fn Shift.can_admit(self) -> Bool {
   any arrival in @expected { arrival.tick <= @ticks and (arrival.is_passing or has_room) }
 }
 
-// The fish isn't near, and isn't still to come today.
-pub spec fn Shift.is_away(self, fish: Fish) -> Bool {
-  @swimmers.all(it => it.fish != fish) and @expected.all(it => it.fish != fish)
+// ---- Patience ----
+
+spec fn has_overstayed(swimmer: Swimmer) -> Bool {
+  match swimmer.errand {
+    :waiting(_) => swimmer.patience is some(limit) and swimmer.waited >= limit
+    :served => not swimmer.fish.is_local() and swimmer.neglected >= 12 * ticks_per_second
+    :leaving | :passing => false
+  }
 }
+
+spec fn Shift.neglect_of(self, fish: Fish) -> Int {
+  @swimmers.sum(it => if it.fish == fish { it.neglected } else { 0 })
+}
+
+// No visitor is still at the station after 12 seconds with no parasite picked.
+pub spec fn Shift.neglects_nobody(self) -> Bool {
+  every swimmer in @swimmers {
+    if swimmer.errand == :served and not swimmer.fish.is_local() {
+      swimmer.neglected < 12 * ticks_per_second
+    }
+  }
+}
+
+// ---- Trust ----
 
 // How many more times the fish's visits show this deed than the incidents do.
 spec fn Shift.unrecorded(self, deed: Deed, fish: Fish) -> Int {
@@ -84,72 +185,7 @@ spec fn only_the_disgusted_left(before: [Swimmer], now: Shift, client: Fish) -> 
   }
 }
 
-// Each fish that's near has either just come, or has what's left of the skin that it had.
-spec fn keep_their_skins(before: Shift, after: Shift) -> Bool {
-  every now in after.swimmers {
-    before.expected.any(it => it.fish == now.fish) or any was in before.swimmers {
-      was.fish == now.fish
-        and (now.skin == was.skin or (was.errand == :served and now.skin.remains_of(was.skin)))
-    }
-  }
-}
-
-spec fn skins_are_untouched(before: Shift, after: Shift) -> Bool {
-  every now in after.swimmers {
-    before.expected.any(it => it.fish == now.fish)
-      or any was in before.swimmers { was.fish == now.fish and now.skin == was.skin }
-  }
-}
-
-// The worth of all that has been eaten, in visits that have ended and in those under way.
-spec fn Shift.food_taken(self) -> Int {
-  @chronicle.visits.sum(visit => 2 * visit.picked + 10 * visit.bites)
-    + @swimmers.sum(it => if it.is_client() {
-      2 * it.skin.eaten(:parasite) + 10 * it.skin.eaten(:slime)
-    } else {
-      0
-    })
-}
-
-// The cleaner has kept all that it ate and had room for, and lost just the hunger of each tick.
-spec fn food_adds_up(before: Shift, now: Shift) -> Bool {
-  fed = before.belly.total_after(now.food_taken() - before.food_taken())
-  now.belly.total() == max(fed - before.venue.hunger(before.tide()) * (now.ticks - before.ticks), 0)
-}
-
-spec fn Shift.bites_taken(self) -> Int {
-  @chronicle.visits.sum(visit => Int(visit.bites))
-    + @swimmers.sum(it => if it.is_client() { Int(it.skin.eaten(:slime)) } else { 0 })
-}
-
-// Space is aimed at the wrasse's mouth.
-spec fn Shift.aim_of(self, order: Order) -> Vector? {
-  if order is :nip_at(place) { place } else if order is :nip { @wrasse.position } else { none }
-}
-
-spec fn Shift.is_repeat(self, order: Order) -> Bool {
-  @aim_of(order) is some(aim)
-    and @last_press is some(last)
-    and 2 * last.age < ticks_per_second
-    and (aim - last.place).length() <= 30.0
-}
-
-// There's a nip under way, and it isn't a repeat.
-spec fn Shift.is_making_a_fresh_nip(self) -> Bool { @pending_nip?.is_repeat == false }
-
-// Either the nip is over, or nothing but its aim has changed.
-spec fn keeps_its_purpose(before: Nip?, after: Nip?) -> Bool {
-  now = after else return true
-  before is some(was) and identical(now.quarry, was.quarry) and now.is_repeat == was.is_repeat
-}
-
-// If the pending nip has a quarry at all, it's a parasite on a fish that has already come.
-spec fn Shift.spares_slime(self) -> Bool {
-  quarry = @pending_nip?.quarry else return true
-  @expected.all(it => it.fish != quarry.fish) and every swimmer in @swimmers {
-    if swimmer.fish == quarry.fish { swimmer.skin.morsels.get(quarry.morsel)?.food != :slime }
-  }
-}
+// ---- Histories ----
 
 // Counts a fish's visits that have ended, that are under way, and that are still to come today.
 pub spec fn Shift.visits_by_dusk(self, fish: Fish) -> Int {
@@ -158,7 +194,37 @@ pub spec fn Shift.visits_by_dusk(self, fish: Fish) -> Int {
     + @expected.count(arrival => arrival.is_visit_by(fish))
 }
 
-// Counts the parasites of those same visits, for all the fish.
+// What has to have happened for a client's visit to end this way.
+spec fn Shift.is_true_ending(self, client: Swimmer, ending: Ending) -> Bool {
+  is_served = client.errand == :served
+  match ending {
+    :spotless => is_served and client.is_clean()
+    :bolted => is_served and client.skin.eaten(:slime) >= bites_to_bolt(client.fish)
+    :sent_off => is_served and not client.fish.is_local() and @is_making_a_fresh_nip()
+    :gave_up => has_overstayed(client)
+    :put_off =>
+      not is_served and not client.fish.is_local() and @opinion_of(client.fish) == :shunning
+    :closed => @ticks >= ticks_per_day or @belly.is_empty()
+  }
+}
+
+// No client is still here that should have left, spotless or bitten.
+pub spec fn Shift.is_settled(self) -> Bool {
+  every swimmer in @swimmers {
+    if swimmer.is_client() { swimmer.is_unfinished() }
+  }
+}
+
+// This holds in the middle of a nip, before the fish that was nipped has answered it.
+spec fn Shift.is_settled_but_for(self, fish: Fish) -> Bool {
+  every swimmer in @swimmers {
+    if swimmer.is_client() and swimmer.fish != fish { swimmer.is_unfinished() }
+  }
+}
+
+// ---- Cards ----
+
+// Counts the parasites of all the visits that have ended, are under way or are still to come today.
 pub spec fn Shift.parasites_by_dusk(self) -> Int {
   @chronicle.visits.sum(visit => Int(visit.brought))
     + @swimmers.sum(it => if it.is_client() { Int(it.skin.brought(:parasite)) } else { 0 })
@@ -204,53 +270,4 @@ pub spec fn Shift.is_doomed(self) -> Bool {
   claim if result and @ticks >= ticks_per_day { @belly.is_empty() }
 
   @lacks_food() or @lacks_time()
-}
-
-// What has to have happened for a client's visit to end this way.
-spec fn Shift.is_true_ending(self, client: Swimmer, ending: Ending) -> Bool {
-  is_served = client.errand == :served
-  match ending {
-    :spotless => is_served and client.is_clean()
-    :bolted => is_served and client.skin.eaten(:slime) >= bites_to_bolt(client.fish)
-    :sent_off => is_served and not client.fish.is_local() and @is_making_a_fresh_nip()
-    :gave_up => has_overstayed(client)
-    :put_off =>
-      not is_served and not client.fish.is_local() and @opinion_of(client.fish) == :shunning
-    :closed => @ticks >= ticks_per_day or @belly.is_empty()
-  }
-}
-
-spec fn has_overstayed(swimmer: Swimmer) -> Bool {
-  match swimmer.errand {
-    :waiting(_) => swimmer.patience is some(limit) and swimmer.waited >= limit
-    :served => not swimmer.fish.is_local() and swimmer.neglected >= 12 * ticks_per_second
-    :leaving | :passing => false
-  }
-}
-
-spec fn Shift.neglect_of(self, fish: Fish) -> Int {
-  @swimmers.sum(it => if it.fish == fish { it.neglected } else { 0 })
-}
-
-// No visitor is still at the station after 12 seconds with no parasite picked.
-pub spec fn Shift.neglects_nobody(self) -> Bool {
-  every swimmer in @swimmers {
-    if swimmer.errand == :served and not swimmer.fish.is_local() {
-      swimmer.neglected < 12 * ticks_per_second
-    }
-  }
-}
-
-// No client is still here that should have left, spotless or bitten.
-pub spec fn Shift.is_settled(self) -> Bool {
-  every swimmer in @swimmers {
-    if swimmer.is_client() { swimmer.is_unfinished() }
-  }
-}
-
-// This holds in the middle of a nip, before the fish that was nipped has answered it.
-spec fn Shift.is_settled_but_for(self, fish: Fish) -> Bool {
-  every swimmer in @swimmers {
-    if swimmer.is_client() and swimmer.fish != fish { swimmer.is_unfinished() }
-  }
 }
