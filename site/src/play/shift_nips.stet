@@ -131,12 +131,15 @@ fn Shift.eat(edit self, index: Size, morsel: Size, place: Vector) {
   prove @parasites_by_dusk() == (old self).parasites_by_dusk()
   prove if (old self).is_settled() { @food_left() == (old self).food_left() - food.worth }
   prove if (old self).is_settled() { @most_crumbs() <= (old self).most_crumbs() }
-  prove if (old self).is_settled() and food == :slime { not @swimmers[index].is_clean() }
   @cues.push(Cue { event: :ate(food), place })
+  prove if (old self).is_settled() { @is_settled_but_for(@swimmers[index].fish) }
+  prove if (old self).is_settled() and food == :slime { not @swimmers[index].is_clean() }
   match food {
     :parasite => @answer_pick(index, place)
     :slime => @answer_bite(index, place)
   }
+
+  prove keep_their_skins(old self, self)
 }
 
 // A pick starts a visitor's 12 seconds afresh, and the last one ends the visit.
