@@ -262,6 +262,8 @@ pub fn Shift.step(edit self) {
   for edit cue in @cues { cue.age += 1 }
   @cues.retain(cue => cue.age < cue_lifetime)
   @move_wrasse()
+
+  // These steps and invariants carry the sum of food, and each fish's skin, across the ticks.
   prove @belly.total() == (old @belly).total_after(@food_taken() - (old self).food_taken())
   prove if @ticks < approach_ticks { @belly == old @belly }
   spec fed = @belly.total()
@@ -269,6 +271,7 @@ pub fn Shift.step(edit self) {
   spec hunger = @venue.hunger(@tide())
   prove hunger >= 0
   for _ in 0..if @is_quiet() { quiet_pace } else { 1 } {
+    invariant keep_their_skins(old self, self)
     invariant @food_taken() == taken
     invariant @venue.hunger(@tide()) == hunger
     invariant @belly.total() == max(fed - hunger * (@ticks - old @ticks), 0)
@@ -437,7 +440,7 @@ fn Shift.record(edit self, deed: Deed, client: Fish, place: Vector) {
     @cues.push(Cue { event, place: swimmer.eye() })
   }
 
-  // Those who are still to come saw none of it.
+  // Those who are still to come saw none of it. These steps show that, so the cards stay true.
   prove every arrival in @expected { @swimmers.all(it => it.fish != arrival.fish) }
   prove every arrival in @expected { not incident.is_known_to(arrival.fish) }
   prove every fish in clients_among(@expected) { @expected.any(it => it.fish == fish) }

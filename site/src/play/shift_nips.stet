@@ -64,7 +64,8 @@ fn Shift.quarry_place(self) -> Vector? {
   client.place_of(client.skin.morsels[quarry.morsel]) + quarry.offset
 }
 
-// The wrasse swims on for a step, and makes its nip if it has got there.
+// The wrasse swims on for a step, and makes its nip if it has got there. This is apart from `step`,
+// whose proof is out of reach if it has to follow the swimming too.
 fn Shift.move_wrasse(edit self) {
   claim @belly.total() == (old @belly).total_after(@food_taken() - (old self).food_taken())
   claim if @ticks < approach_ticks { @belly == old @belly }
@@ -101,6 +102,8 @@ fn Shift.called_at(self, place: Vector) -> Size? {
   @swimmers.find_where(swimmer => swimmer.is_called_at(place))
 }
 
+// The client's answer is called from here, and not after this returns. In between, a fish that's
+// clean or has had enough is still a client, which Shift's claims don't let a method leave behind.
 fn Shift.eat(edit self, index: Size, morsel: Size, place: Vector) {
   proved require index < @swimmers.size and @swimmers[index].errand == :served
   proved require identical(place, @wrasse.position)
@@ -126,19 +129,18 @@ fn Shift.eat(edit self, index: Size, morsel: Size, place: Vector) {
     }
 
   food = @swimmers[index].skin.feed(morsel, edit @belly) else return
+
+  // These are sums over all the fish, so the prover needs telling how one mouthful moves each.
   prove @food_taken() == (old self).food_taken() + food.worth
-  prove keep_their_skins(old self, self)
   prove @parasites_by_dusk() == (old self).parasites_by_dusk()
   prove if (old self).is_settled() { @food_left() == (old self).food_left() - food.worth }
-  prove if (old self).is_settled() { @most_crumbs() <= (old self).most_crumbs() }
   @cues.push(Cue { event: :ate(food), place })
-  prove if (old self).is_settled() { @is_settled_but_for(@swimmers[index].fish) }
-  prove if (old self).is_settled() and food == :slime { not @swimmers[index].is_clean() }
   match food {
     :parasite => @answer_pick(index, place)
     :slime => @answer_bite(index, place)
   }
 
+  // Without this step, the proof that each fish keeps its skin needs a far longer search.
   prove keep_their_skins(old self, self)
 }
 
@@ -161,6 +163,7 @@ fn Shift.answer_pick(edit self, index: Size, place: Vector) {
   @end_visit(index, :spotless)
 }
 
+// A bite is recorded, a grouper or an eel snaps back, and a client that has had enough bolts.
 fn Shift.answer_bite(edit self, index: Size, place: Vector) {
   proved require index < @swimmers.size and @swimmers[index].errand == :served
   proved require identical(place, @wrasse.position)
