@@ -22,7 +22,7 @@ view Page() {
   <main class="dark" on.keydown={controls.key_down(event)} on.keyup={controls.key_up(event)}>
     if game.phase == :evening {
       // Another tab may change the game, and the key then starts this screen afresh.
-      <Evening key={game.progress} progress={game.progress} morning={game.current}/>
+      <Evening key={game.progress} progress={game.progress} morning={game.morning}/>
     } else {
       <Stage/>
     }

@@ -25,14 +25,16 @@ pub var phase = Phase.title
 // Behind the title, this is a day that plays by itself.
 pub var attempt = demonstration()
 
-// The game that this tab goes on from, and that its screen is about.
-pub live current: Career = @saved.value.career else @attempt.morning
+// The game that the next day begins from. With nothing saved, it's the one that this tab last
+// played.
+pub live morning: Career = @saved.value.career else @attempt.morning
 
-// A day on which the cleaner starved isn't saved, so that it can be tried again. It's shown until
-// then, or until another tab moves the game on.
-live has_starved = @attempt.today.belly.is_empty() and @attempt.morning == @current
+live has_starved = @attempt.today.belly.is_empty() and @attempt.morning == @morning
 
-pub live progress: Career = if @has_starved { @attempt.evening() } else { @current }
+// The game that the evening shows, which is `morning` unless the cleaner has starved. That day
+// isn't saved, so that it can be tried again, but it's shown until then, or until another tab moves
+// on.
+pub live progress: Career = if @has_starved { @attempt.evening() } else { @morning }
 pub live best_score = @saved.value.best_score
 pub live is_save_unreadable = @saved.is_unreadable
 
@@ -60,7 +62,7 @@ fn demonstration() -> Attempt {
 }
 
 pub fn start_day(venue: Venue) {
-  if @saved.value.career is none and @current.days == 0 {
+  if @saved.value.career is none and @morning.days == 0 {
     start_over(none)
   } else {
     open_station(venue)
@@ -71,7 +73,7 @@ pub fn start_day(venue: Venue) {
 pub fn replace_unreadable_save() { start_over(copy @saved.value.career) }
 
 fn open_station(venue: Venue) {
-  @attempt = Attempt.begin(@current, venue) else return show_evening()
+  @attempt = Attempt.begin(@morning, venue) else return show_evening()
   @phase = :playing
 }
 

@@ -62,6 +62,6 @@ pub view Evening(progress: Career, morning: Career) {
         </tabs.Panel>
       </aside>
     </div>
-    <Roster progress={morning} chosen={@venue} is_retry={progress.has_starved()}/>
+    <Roster morning={morning} chosen={@venue} is_retry={progress.has_starved()}/>
   </div>
 }

@@ -23,23 +23,23 @@ pub data Entry {
 pub Entry is fields.Fields
 
 // Those who will come are listed first, then those who can't, and then those who will stay away.
-fn entries(progress: Career, venue: Venue) -> List<Entry> {
-  tomorrow = progress.days + 1
-  coming = line.clients(tomorrow, venue, progress.chronicle.incidents)
+fn entries(morning: Career, venue: Venue) -> List<Entry> {
+  tomorrow = morning.days + 1
+  coming = line.clients(tomorrow, venue, morning.chronicle.incidents)
   absent = Fish.all
     .filter(fish => fish.first_day <= tomorrow and not coming.has(fish))
-    .sorted_by(fish => not opinion.will_return(fish, progress.chronicle.incidents))
-  known = progress.acquaintances()
+    .sorted_by(fish => not opinion.will_return(fish, morning.chronicle.incidents))
+  known = morning.acquaintances()
   var rows = List<Entry>()
   for i, fish in coming + absent {
-    trust = opinion.trust_of(fish, progress.chronicle.incidents)
+    trust = opinion.trust_of(fish, morning.chronicle.incidents)
     rows.push(Entry {
       place: i + 1,
       name: fish.title,
       kind: fish.kind(),
       opinion: if known.has(fish) { Opinion.of(trust).label } else { "New here" },
       trust,
-      visits: progress.chronicle.visits_of(fish).size,
+      visits: morning.chronicle.visits_of(fish).size,
       is_coming: i < coming.size,
     })
   }
@@ -47,9 +47,9 @@ fn entries(progress: Career, venue: Venue) -> List<Entry> {
   rows
 }
 
-// After starving, `progress` is that morning's game, and `is_retry` is true.
-pub view Roster(progress: Career, chosen: Venue, is_retry: Bool) {
-  live is_over = progress.next_day() is none
+// After starving, `morning` lacks that day, and `is_retry` is true.
+pub view Roster(morning: Career, chosen: Venue, is_retry: Bool) {
+  live is_over = morning.next_day() is none
 
   // Once there's no place to choose, the line is the one that leaves nobody out.
   live venue = if @is_over { Venue.coral_head } else { chosen }
@@ -71,12 +71,8 @@ pub view Roster(progress: Career, chosen: Venue, is_retry: Bool) {
     column("trust", "Trust", numeric: true),
     column("visits", "Visits", hidden: @is_narrow, numeric: true),
   ]
-  live table = data_table.table(
-    entries(progress, @venue),
-    entry => entry.name,
-    @columns,
-    default_sort: "place",
-  )
+  live table =
+    data_table.table(entries(morning, @venue), entry => entry.name, @columns, default_sort: "place")
 
   <section class="roster" class.compact={@is_narrow}>
     <h2>{@title}</h2>

@@ -13,7 +13,7 @@ action confirm_start_over() {
   skip if running
 
   // Another tab may save a game while the question is open, and the answer isn't about that one.
-  given_up = copy game.current
+  given_up = copy game.morning
   detail = "The reef will forget you, and this game will be lost."
   if await dialog.confirm(
     "Start a new game?",
