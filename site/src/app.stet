@@ -5,6 +5,7 @@ import ./controls
 import ./game
 import ./play/shift { Shift }
 import ./rules/chronicle { Chronicle }
+import ./saving
 import ./sound
 import ./views/evening { Evening }
 import ./views/stage { Stage }
@@ -16,7 +17,7 @@ claim never uses Chronicle.add_incident except [Shift.record]
 claim never uses Chronicle.add_visit except [Shift.end_visit]
 
 // Nor can anything else write over the saved game.
-claim never uses Storage.set except [game.save_day, game.save_new_game, sound.toggle]
+claim never uses Storage.set except [saving.add_day, saving.start_game, sound.toggle]
 
 view Page() {
   <main class="dark" on.keydown={controls.key_down(event)} on.keyup={controls.key_up(event)}>
@@ -26,6 +27,7 @@ view Page() {
     } else {
       <Stage/>
     }
+    <saving.Watch has_notice={game.phase == :title}/>
     <toasts.ToastList/>
     <tooltips.Tooltips/>
   </main>

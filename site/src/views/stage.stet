@@ -5,6 +5,7 @@ import ../art/scene
 import ../controls
 import ../game
 import ../play/reef
+import ../saving
 import ./gauges { Gauges }
 import ./help { Help }
 import ./title { Title }
@@ -21,7 +22,7 @@ fn animate(canvas: HTMLCanvasElement) {
 }
 
 pub view Stage() {
-  <div class="stage" class.with-notice={game.phase == :title and game.is_save_unreadable}>
+  <div class="stage" class.with-notice={game.phase == :title and saving.is_unreadable}>
     <canvas
       id="reef"
       width="1280"

@@ -6,6 +6,7 @@ import ../play/career { Career, points_per_regular }
 import ../play/report
 import ../rules/tide { Tide }
 import ../rules/venue { Venue }
+import ../saving
 import ../wording
 import ./cards { Cards }
 
@@ -63,7 +64,7 @@ pub view Summary(progress: Career, morning: Career, edit venue: Venue) {
         "{verdict.detail} "
         <strong>"You scored {progress.score()}: "</strong>
         "{progress.food_eaten()} for food, and {points_per_regular} for each fish that would return. "
-        "Your best is {max(game.best_score, progress.score())}."
+        "Your best is {max(saving.best_score, progress.score())}."
       </Heading>
       <button class="primary" on.click={game.start_over(copy progress)}>"Play again"</button>
     }

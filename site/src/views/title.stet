@@ -1,9 +1,10 @@
 // The first screen, which lies over a day that plays by itself.
 import ../game
+import ../saving
 import ../wording
 
 pub view Title() {
-  if game.is_save_unreadable {
+  if saving.is_unreadable {
     <p class="notice" role="alert">
       "{wording.unreadable_save} Opening the station starts afresh."
     </p>
@@ -25,16 +26,10 @@ pub view Title() {
       <strong class="sight">"Mind who can see"</strong>
       "Every witness remembers. Rocks and shoals block the view."
     </p>
-    if game.is_save_unreadable {
-      <button class="primary" autofocus on.click={game.replace_unreadable_save()}>
-        "Open the station"
-      </button>
-    } else if game.progress.days == 0 {
-      <button class="primary" autofocus on.click={game.start_day(:coral_head)}>
-        "Open the station"
-      </button>
-    } else {
+    if game.can_continue {
       <button class="primary" autofocus on.click={game.show_evening()}>"Continue your game"</button>
+    } else {
+      <button class="primary" autofocus on.click={game.open_station()}>"Open the station"</button>
     }
   </section>
 }
