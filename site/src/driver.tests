@@ -26,6 +26,13 @@ pub fn save_of(game: Career, best_score: Int = 0) -> Text {
   "\{\"career\":{json.encode(game)},\"best_score\":{best_score}}"
 }
 
+pub fn sound_save() -> Text { save_of(players.honest_game(days: 2), best_score: 700) }
+
+pub fn cut_save() -> Text {
+  whole = sound_save()
+  Text(whole.first_bytes(whole.size - 20))
+}
+
 // The page takes this for the work of another tab. One that was asleep wouldn't hear of it.
 pub fn store(tab: BrowserTab, save: Str?, is_heard: Bool = true) {
   tab.store(:local, save_key, save, is_heard: is_heard)

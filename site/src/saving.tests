@@ -1,7 +1,7 @@
-// What the browser keeps, and what older versions of the page kept.
-import test_tabs { css, open_tab, wait }
+// What the browser keeps, what older versions of the page kept, and a save that goes bad in a game.
+import test_tabs { BrowserTab, css, open_tab, wait }
 import ./art/easel { Easel }
-import ./driver { start_first_day, text_of }
+import ./driver { cut_save, open_with, start_first_day, text_of }
 import ./play/career { Career }
 import ./play/players
 import ./rules/chronicle { Visit }
@@ -63,7 +63,7 @@ test "a game that was saved before there was a reserve opens with none" {
   saved = `{"career":{"seed":7,"days":3,"belly":{"crumbs":342000},`
     + `"chronicle":{"incidents":[],"visits":[]},`
     + `"venues":["coral_head","grotto","sandbar","coral_head","coral_head"]},"best_score":700}`
-  tab = driver.open_with(saved)
+  tab = open_with(saved)
   tab.click("Continue your game")
   expect text_of(tab, "h1, .figures div:nth-child(-n + 2) > *")
     == "Dusk on day 3 | Belly | 76% | Parasites today | 0"
@@ -75,7 +75,7 @@ test "a game that was saved before there were places has its days at the Coral H
     + `"covers":[{"center":{"x":352,"y":522},"radius":36}]}],"visits":[`
     + `{"fish":"pia","day":2,"brought":5,"picked":5,"bites":0,"ending":"spotless"}]}},`
     + `"best_score":700}`
-  tab = driver.open_with(saved)
+  tab = open_with(saved)
   tab.click("Continue your game")
   expect text_of(tab, "#when") == "Day 2 at the Coral Head · moment 1 of 1"
   expect tab.is_visible("Sunny 0")
@@ -88,11 +88,54 @@ test "a saved game keeps its history as it is, even with two visits by a fish in
   saved = `{"career":{"seed":7,"days":2,"belly":{"crumbs":315000},"chronicle":{"incidents":[],`
     + `"visits":[{"fish":"pia","day":2,"brought":4,"picked":0,"bites":0,"ending":"put_off"},`
     + `{"fish":"pia","day":2,"brought":4,"picked":4,"bites":0,"ending":"spotless"}]}}}`
-  tab = driver.open_with(saved)
+  tab = open_with(saved)
   tab.click("Continue your game")
   tab.click("Pia 0")
   expect text_of(tab, ".visits li")
     == "Day 2 at the Coral Head: 0 of 4 parasites picked. Left in disgust. | Day 2 at the Coral Head: 4 of 4 parasites picked. Left spotless."
   tab.click("Start day 3")
   expect text_of(tab, "#day") == "Day 3 of 5"
+}
+
+// A save that goes bad
+
+type Screen = first | day | pause | dusk | verdict
+
+fn open_at(screen: Screen) -> BrowserTab {
+  days = if screen == :verdict { 5 } else if screen == :dusk { 1 } else { 0 }
+  tab = driver.open_saved(Career { ..Career(7), days, belly: samples.fed(100) })
+  if screen != :first { tab.click(css(".briefing button")) }
+  if screen == :pause { tab.press("p") }
+  tab
+}
+
+test "wherever the player is when a save goes bad, they're told once, by the time it's replaced" {
+  set_time_limit(2m)
+  tab = open_at(each(Screen.all))
+  driver.store(tab, cut_save(), is_heard: each(true, false))
+
+  // The player may be away for a while, and then plays on until something is saved.
+  wait(20s)
+  var times_told = tab.count(css("p.notice"))
+  while driver.stored(tab) == cut_save() {
+    if tab.is_visible(css(".primary")) { tab.click(css(".primary")) } else { wait(1s) }
+  }
+
+  times_told += tab.screen().split_text("couldn't be read").list().size - 1
+  expect times_told == 1
+}
+
+test "a player at dusk is told as soon as the save goes bad" {
+  tab = open_at(:dusk)
+  driver.store(tab, cut_save())
+  expect text_of(tab, "h1") == "Dusk on day 1" and tab.screen().contains("couldn't be read")
+}
+
+test "a new game goes on over a save that can't be read, even if it can't be saved" {
+  set_time_limit(2m)
+  tab = open_with(cut_save())
+  tab.set_storage_full(true)
+  tab.click("Open the station")
+  wait(76s)
+  expect text_of(tab, "h1") == "Dusk on day 1" and not tab.screen().contains("couldn't be read")
 }

@@ -17,11 +17,16 @@ pub fn Save.parse(text: Str) -> Save? {
   saved = try json.try_decode<Save>(text)
   is_damaged = match saved.career {
     some(game) => game.chronicle.visits.any(visit => visit.picked + visit.bites > body.site_count)
-    none => text.contains(`"chronicle"`)
+    none => mentions_a_game(text)
   }
 
   if is_damaged { none } else { saved }
 }
+
+// The decoder skips a field that it doesn't know, so a game under a damaged name reads as no game.
+// `json.decode_strict` would refuse that, but it adds 20 KB to a download of 128 KB. So this looks
+// in the text for a field that every game has, and that nothing else in a save does.
+fn mentions_a_game(text: Str) -> Bool { text.contains(`"chronicle"`) }
 
 // `known` is the game that the player is giving up. Returns false if another tab has saved a
 // different one, since the player can't have meant to give that up.

@@ -1,22 +1,14 @@
-// A save that can't be read is never dropped without a word.
-import test_tabs { BrowserTab, css, wait }
+// The first screen's notice of a save that can't be read.
+import test_tabs { css }
 import ../art/easel { Easel }
-import ../driver { open_with, save_of, text_of }
+import ../driver { cut_save, open_with, save_of, sound_save, text_of }
 import ../play/career { Career }
-import ../play/players
 import ../rules/chronicle { Visit }
 import ../rules/samples
 
 with test_tabs, Easel = driver.NoPaint {}
 
 const notice = "Your saved game and best score couldn't be read. Opening the station starts afresh."
-
-fn sound_save() -> Text { save_of(players.honest_game(days: 2), best_score: 700) }
-
-fn cut_save() -> Text {
-  whole = sound_save()
-  Text(whole.first_bytes(whole.size - 20))
-}
 
 fn overeaten_save() -> Text {
   var career = Career { ..Career(7), days: 1 }
@@ -80,51 +72,10 @@ test "however a save is damaged, the first screen either offers its game or has 
   }
 }
 
-type Screen = first | day | pause | dusk | verdict
-
-fn open_at(screen: Screen) -> BrowserTab {
-  days = if screen == :verdict { 5 } else if screen == :dusk { 1 } else { 0 }
-  tab = driver.open_saved(Career { ..Career(7), days, belly: samples.fed(100) })
-  if screen != :first { tab.click(css(".briefing button")) }
-  if screen == :pause { tab.press("p") }
-  tab
-}
-
-test "wherever the player is when a save goes bad, they're told once, by the time it's replaced" {
-  set_time_limit(2m)
-  tab = open_at(each(Screen.all))
-  driver.store(tab, cut_save(), is_heard: each(true, false))
-
-  // The player may be away for a while, and then plays on until something is saved.
-  wait(20s)
-  var times_told = tab.count(css("p.notice"))
-  while driver.stored(tab) == cut_save() {
-    if tab.is_visible(css(".primary")) { tab.click(css(".primary")) } else { wait(1s) }
-  }
-
-  times_told += tab.screen().split_text("couldn't be read").list().size - 1
-  expect times_told == 1
-}
-
-test "a player at dusk is told as soon as the save goes bad" {
-  tab = open_at(:dusk)
-  driver.store(tab, cut_save())
-  expect text_of(tab, "h1") == "Dusk on day 1" and tab.screen().contains("couldn't be read")
-}
-
 test "opening the station starts afresh, even if the save went bad after the page was opened" {
   tab = open_with(each(save_of(Career(7)), sound_save()))
   driver.store(tab, cut_save())
   expect tab.is_visible(notice)
   tab.click("Open the station")
   expect text_of(tab, "#day") == "Day 1 of 5" and driver.saved_game(tab)?.days == 0
-}
-
-test "a new game goes on over a save that can't be read, even if it can't be saved" {
-  set_time_limit(2m)
-  tab = open_with(cut_save())
-  tab.set_storage_full(true)
-  tab.click("Open the station")
-  wait(76s)
-  expect text_of(tab, "h1") == "Dusk on day 1" and not tab.screen().contains("couldn't be read")
 }
