@@ -7,8 +7,6 @@ import ./easel { Easel }
 pub type Pen = CanvasRenderingContext2D
 
 // Gives the canvas enough pixels for this screen, and returns a pen that draws in the given units.
-// A reset of the browser's graphics wipes every canvas, so one that isn't painted at each frame has
-// to be painted again `on_contextrestored`.
 pub fn prepare(canvas: HTMLCanvasElement, width: F64, height: F64) -> Pen? {
   density = (F64(Window.size().0) * window.device_pixel_ratio / width).clamp(1.0, 2.0)
   pixels = (width * density).round().to_int_clamped(1, 4096)

@@ -15,8 +15,11 @@ import ./tones
 
 const home_radius = 44.0
 
+pub data Reputation { residents: List<Fish>, incidents: List<Incident>, chosen: Fish? }
+
 // The last of the incidents stands out. If a fish is chosen, only its own threads are drawn.
-pub fn draw(pen: Pen, residents: [Fish], incidents: [Incident], chosen: Fish?) {
+pub fn draw(pen: Pen, shown: Reputation) {
+  Reputation { residents, incidents, chosen } = shown
   draw_waters(pen)
   threads = chart.threads(incidents).filter(thread => chosen is none or chosen == thread.fish)
   for i, thread in threads {

@@ -32,7 +32,7 @@ legend { margin: 0 0 0.35rem; padding: 0; font-size: 0.9rem; font-weight: 400 }
 .choice.chosen { border-color: var(--primary); background: var(--accent) }
 .choice:has(:focus-visible) { outline: 2px solid white; outline-offset: 2px }
 
-canvas {
+.picture {
   grid-area: 1 / 1 / -1 / 2;
   height: 0;
   min-height: 100%;
@@ -82,7 +82,7 @@ canvas {
     line-height: 1.3;
   }
 
-  canvas, .starve { grid-area: 1 / 1 }
+  .picture, .starve { grid-area: 1 / 1 }
   .name, .fact { grid-column: 1; padding-inline: 0.2rem }
   .name { margin-top: 0.25rem }
 }

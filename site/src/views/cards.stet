@@ -1,11 +1,12 @@
 // The three places to choose from.
 import browser
-import ../art/brush
+import ../art/brush { Pen }
 import ../art/scene
 import ../play/card { Card, all_warn }
 import ../play/career { Career }
 import ../play/reef
 import ../rules/venue { Venue }
+import ./picture { Picture }
 
 pub view Cards(morning: Career, cards: List<Card>, edit chosen: Venue) {
   <fieldset class="cards">
@@ -21,12 +22,14 @@ pub view Cards(morning: Career, cards: List<Card>, edit chosen: Venue) {
     </legend>
     for card in cards {
       <label class="choice" class.chosen={card.venue == @chosen}>
-        <canvas
-          width="320"
-          height="180"
+        <Picture
+          class="picture"
           aria-hidden="true"
-          on.mount={keep_painted(element, card.venue)}
-        ></canvas>
+          subject={card.venue}
+          draw={draw_small}
+          width={reef.width * picture_scale}
+          height={reef.height * picture_scale}
+        />
         <span class="name">
           <input
             type="radio"
@@ -50,13 +53,7 @@ pub view Cards(morning: Career, cards: List<Card>, edit chosen: Venue) {
 
 const picture_scale = 0.25
 
-fn keep_painted(canvas: HTMLCanvasElement, venue: Venue) {
-  paint(canvas, venue)
-  canvas.on_contextrestored(_ => paint(canvas, venue))
-}
-
-fn paint(canvas: HTMLCanvasElement, venue: Venue) {
-  pen = brush.prepare(canvas, reef.width * picture_scale, reef.height * picture_scale) else return
+fn draw_small(pen: Pen, venue: Venue) {
   pen.scale(picture_scale, picture_scale)
   scene.draw_view(pen, venue)
 }

@@ -1,7 +1,5 @@
 // The map of how the cleaner's reputation formed.
-import browser
 import extra/zoomable { Zoomable }
-import ../art/brush
 import ../art/map as drawing
 import ../art/tones
 import ../play/chart
@@ -9,6 +7,7 @@ import ../rules/fish { Fish }
 import ../rules/incident { Incident }
 import ../rules/opinion { Opinion }
 import ../wording
+import ./picture { Picture }
 
 pub view ReefMap(
   residents: List<Fish>,
@@ -16,30 +15,20 @@ pub view ReefMap(
   chosen: Fish?,
   on.choose: Fish?,
 ) {
-  task follow_changes {
-    restart on residents, incidents, chosen
-
-    await next_draw()
-    paint()
-  }
-
-  fn paint() {
-    canvas = document.element("canvas#map")
-    pen = brush.prepare(canvas, chart.width, chart.height) else return
-    drawing.draw(pen, residents, incidents, chosen)
-  }
+  live reputation = drawing.Reputation { residents, incidents, chosen }
 
   <figure>
     <Zoomable label="Map of your reputation" most={3.0}>
       <div class="chart">
-        <canvas
+        <Picture
           id="map"
-          width="1000"
-          height="640"
           role="img"
           aria-label="Threads run to each fish from what it felt or saw"
-          on.mount={element.on_contextrestored(_ => paint())}
-        ></canvas>
+          subject={@reputation}
+          draw={drawing.draw}
+          width={chart.width}
+          height={chart.height}
+        />
         for fish in residents {
           trust = opinion.trust_of(fish, incidents)
           <button

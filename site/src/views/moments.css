@@ -1,4 +1,4 @@
-canvas { border-radius: 0.6rem }
+.flashback { border-radius: 0.6rem }
 
 /* There's a tick for each incident, and a bite's is taller. */
 .ticks {

@@ -1,12 +1,11 @@
 // A way to go back through the incidents, and see who saw each.
-import browser
 import icons { Icon }
-import ../art/brush
 import ../art/flashback
 import ../art/tones
 import ../play/reef
 import ../rules/incident { Incident }
 import ../wording { names, signed }
+import ./picture { Picture }
 
 // `shown` is how many of the incidents the map includes, and the last of those is pictured here.
 pub view Moments(incidents: List<Incident>, edit shown: Int) {
@@ -30,7 +29,16 @@ pub view Moments(incidents: List<Incident>, edit shown: Int) {
   }
 
   if incidents.get(@shown - 1) is some(incident) {
-    <Flashback incident={incident}/>
+    <Picture
+      id="flashback"
+      class="flashback"
+      role="img"
+      aria-label="Who could see it"
+      subject={incident}
+      draw={flashback.draw}
+      width={reef.width}
+      height={reef.height}
+    />
     <div class="ticks" aria-hidden="true">
       for i, other in incidents key i {
         <i
@@ -71,29 +79,6 @@ pub view Moments(incidents: List<Incident>, edit shown: Int) {
   } else {
     <p class="empty">"Nothing has happened yet that a fish would remember."</p>
   }
-}
-
-view Flashback(incident: Incident) {
-  task follow_changes {
-    restart on incident
-
-    await next_draw()
-    paint()
-  }
-
-  fn paint() {
-    pen = brush.prepare(document.element("canvas#flashback"), reef.width, reef.height) else return
-    flashback.draw(pen, incident)
-  }
-
-  <canvas
-    id="flashback"
-    width="1280"
-    height="720"
-    role="img"
-    aria-label="Who could see it"
-    on.mount={element.on_contextrestored(_ => paint())}
-  ></canvas>
 }
 
 view Account(incident: Incident) {
