@@ -3,7 +3,13 @@ import browser
 import math { pi }
 import ../play/reef { at, height, width }
 import ./brush { Pen, curve, disc, line, oval, scatter, shape, toward }
+import ./cover { Stone }
 import ./flora { draw_anemone, draw_branch, draw_seagrass }
+
+pub const stone = Stone {
+  shades: ["#6a7fa3", "#3a4c75", "#1f2d52"],
+  crust: ["#e98aa0", "#58b89c", "#c99be8", "#3f9c8c"],
+}
 
 pub fn draw_backdrop(pen: Pen) {
   pen.fill_style =

@@ -3,22 +3,18 @@ import browser
 import math { tau }
 import ../play/reef { at }
 import ../rules/sight { Cover }
-import ../rules/venue { Venue }
 import ./brush { Pen, disc, oval, scatter, toward }
 
 // Points that turn by this angle, as a sunflower's seeds do, fill a circle evenly.
 const golden_angle = 2.39996
 
-pub fn draw_rock(pen: Pen, rock: Cover, venue: Venue) {
-  is_in_cave = venue == :grotto
-  (center, radius) = (reef.place_of(rock.center), F64(rock.radius))
-  shades = if is_in_cave {
-    ["#7a78b4", "#4a4884", "#2e2c60"]
-  } else {
-    ["#6a7fa3", "#3a4c75", "#1f2d52"]
-  }
+// How a place's rocks look. `shades` run from top to bottom, and `crust` has the colors of the
+// sponges and algae on the side that gets the light.
+pub data Stone { shades: [Str; 3], crust: [Str; 4] }
 
-  pen.fill_style = brush.top_to_bottom(pen, center.y - radius, center.y + radius, shades)
+pub fn draw_rock(pen: Pen, rock: Cover, stone: Stone) {
+  (center, radius) = (reef.place_of(rock.center), F64(rock.radius))
+  pen.fill_style = brush.top_to_bottom(pen, center.y - radius, center.y + radius, stone.shades)
   pen.begin_path()
   pen.arc(center.x, center.y, radius, 0, tau)
   pen.fill()
@@ -29,17 +25,10 @@ pub fn draw_rock(pen: Pen, rock: Cover, venue: Venue) {
     oval(pen, pit, size, "#22305580")
   }
 
-  // Sponges and algae crust the side that gets the light.
-  colors = if is_in_cave {
-    ["#5fd6d0", "#8f86dc", "#a79cec", "#4a9fc0"]
-  } else {
-    ["#e98aa0", "#58b89c", "#c99be8", "#3f9c8c"]
-  }
-
   for i in 0..26 {
     angle = -0.25 - 2.65 * F64(i) / 25.0
     place = center + toward(angle) * (radius - 4.0 - 9.0 * scatter(i, rock.center.x))
-    disc(pen, place, 2.5 + 4.0 * scatter(i, rock.center.y), colors[(i / 5 + rock.center.y) % 4])
+    disc(pen, place, 2.5 + 4.0 * scatter(i, rock.center.y), stone.crust[(i / 5 + rock.center.y) % 4])
   }
 }
 

@@ -17,7 +17,7 @@ pub fn draw(pen: Pen, incident: Incident) {
   rocks = reef.rocks_at(incident.venue)
   scenery.draw_backdrop(pen, incident.venue)
   for rock in incident.covers.filter(it => rocks.has(it)) {
-    cover.draw_rock(pen, rock, incident.venue)
+    cover.draw_rock(pen, rock, scenery.stone_at(incident.venue))
   }
 
   for onlooker in incident.onlookers {

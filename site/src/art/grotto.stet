@@ -4,7 +4,13 @@ import browser
 import math { pi, tau }
 import ../play/reef { Vector, at, height, width }
 import ./brush { Pen, curve, disc, glow, line, oval, scatter, shape, toward }
+import ./cover { Stone }
 import ./flora { draw_anemone, draw_branch }
+
+pub const stone = Stone {
+  shades: ["#7a78b4", "#4a4884", "#2e2c60"],
+  crust: ["#5fd6d0", "#8f86dc", "#a79cec", "#4a9fc0"],
+}
 
 pub fn draw_backdrop(pen: Pen) {
   draw_vaults(pen)

@@ -43,7 +43,7 @@ pub fn draw_view(pen: Pen, venue: Venue) {
 
 fn draw_still(pen: Pen, venue: Venue) {
   scenery.draw_backdrop(pen, venue)
-  for rock in reef.rocks_at(venue) { cover.draw_rock(pen, rock, venue) }
+  for rock in reef.rocks_at(venue) { cover.draw_rock(pen, rock, scenery.stone_at(venue)) }
   scenery.draw_corals(pen, venue)
 }
 

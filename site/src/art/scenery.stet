@@ -4,6 +4,7 @@ import ../play/reef { at, height, width }
 import ../rules/venue { Venue }
 import ./brush { Pen, disc, scatter }
 import ./coral_head
+import ./cover { Stone }
 import ./grotto
 import ./sandbar
 
@@ -13,6 +14,12 @@ pub fn draw_backdrop(pen: Pen, venue: Venue) {
     :grotto => grotto.draw_backdrop(pen)
     :sandbar => sandbar.draw_backdrop(pen)
   }
+}
+
+// The Sandbar has no rocks, and so no stone of its own.
+pub table stone_at(venue: Venue) -> Stone {
+  :coral_head or :sandbar => coral_head.stone
+  :grotto                 => grotto.stone
 }
 
 // These grow in front of the rocks.
