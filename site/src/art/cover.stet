@@ -28,7 +28,12 @@ pub fn draw_rock(pen: Pen, rock: Cover, stone: Stone) {
   for i in 0..26 {
     angle = -0.25 - 2.65 * F64(i) / 25.0
     place = center + toward(angle) * (radius - 4.0 - 9.0 * scatter(i, rock.center.x))
-    disc(pen, place, 2.5 + 4.0 * scatter(i, rock.center.y), stone.crust[(i / 5 + rock.center.y) % 4])
+    disc(
+      pen,
+      place,
+      2.5 + 4.0 * scatter(i, rock.center.y),
+      stone.crust[(i / 5 + rock.center.y) % 4],
+    )
   }
 }
 
